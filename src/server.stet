@@ -1,0 +1,120 @@
+// The event loop. Each round takes in what the sockets have, and then gives every session a turn.
+import conns { Conns }
+import idmap { Id }
+import net
+import sockets
+import tasks
+import ./registry { Client, Registry }
+import ./session { Progress, Session }
+
+const drain_timeout = 2s
+
+const limits = conns.Limits {
+  max_unsent_bytes: session.buffer_size,
+  max_connections: 4096,
+  idle_timeout: forever,  // A service may have no more to say. TCP keepalive drops a dead one.
+  write_timeout: 60s,
+}
+
+// A client has a session for just as long as the registry knows it. Its socket may last a little
+// longer, while the last of its output is sent.
+type Server {
+  sockets: Conns<Id<Client>> = Conns.new(limits),
+  sessions: Map<Id<Client>, Session> = Map(),
+  registry: Registry = Registry.new(),
+}
+
+// Serves the clients that connect to `listener`, until this task is canceled.
+pub fn run(take listener: net.Conn) {
+  var server = Server {}, is_busy = false
+  while not tasks.is_canceled() {
+    patience = if is_busy { 0s } else { forever }
+    tasks.limit_waits(patience, () => server.sockets.wait_and_accept([listener.id()]))
+    while server.sockets.next() is some(event) { server.handle(event) }
+
+    is_busy = server.give_turns()
+  }
+
+  Net.close(listener)
+  tasks.uncanceled(drain_timeout, () => server.drain())
+}
+
+fn Server.handle(edit self, take event: conns.Event<Id<Client>>) {
+  match take event {
+    :accepted(socket, _) => @accept(socket)
+    :data(client, bytes) => if edit @sessions.get(client) is some(open) { open.receive(bytes) }
+    :read_closed(client) => if edit @sessions.get(client) is some(open) { open.end_input() }
+    :writable(_) => {}  // Its turn sends the rest.
+    :closed(client, _) => @end_session(client)
+  }
+}
+
+fn Server.accept(edit self, take socket: net.Conn) {
+  // A socket has no peer if it has already been reset.
+  address = Sockets.peer_address(socket) else return
+  client = @registry.connect("{address}")
+  @sessions[client] = Session.new(client)
+  if not @sockets.add(client, socket) { @end_session(client) }
+}
+
+// Returns whether there may be more to do without waiting.
+fn Server.give_turns(edit self) -> Bool {
+  var is_busy = false, ended = List<Id<Client>>()
+  for client, edit open in @sessions {
+    match give_turn(edit open, client, edit @sockets, edit @registry) {
+      :idle => {}
+      :busy => is_busy = true
+      :ended => ended.push(client)
+    }
+  }
+
+  for client in ended { @end_session(client) }
+
+  is_busy or not ended.is_empty()
+}
+
+// A session does no work until its socket has taken what it last wrote.
+fn give_turn(
+  edit open: Session,
+  client: Id<Client>,
+  edit all: Conns<Id<Client>>,
+  edit registry: Registry,
+) -> Progress {
+  all.pause(client, not open.has_room_for_input())
+  if flush(edit open, client, edit all) is some(stalled) { return stalled }
+  progress = open.take_turn(edit registry)
+  if progress is :ended { :ended } else { flush(edit open, client, edit all) else progress }
+}
+
+// Hands a session's output to its socket. If the socket can't take it, returns what becomes of the
+// session.
+fn flush(edit open: Session, client: Id<Client>, edit all: Conns<Id<Client>>) -> Progress? {
+  if open.output.is_empty() { return none }
+  match all.send(client, open.output) {
+    :queued => open.output = ""
+    :full => return :idle
+    :closed => return :ended
+  }
+
+  none
+}
+
+// Every way that a connection can end comes through here.
+fn Server.end_session(edit self, client: Id<Client>) {
+  ended = @sessions.swap_remove(client) else return
+  @registry.disconnect(client)
+
+  // There will be no later turn, so the socket has to take the last output now.
+  @sockets.set_max_unsent(client, Size.max_items())
+  _ = @sockets.send(client, ended.output)
+  @sockets.close(client)
+}
+
+fn Server.drain(edit self) {
+  for client in @sessions.keys() { @end_session(client) }
+
+  while not @sockets.is_empty() and not tasks.is_canceled() {
+    @sockets.wait()
+    while @sockets.next() is not none {}
+  }
+}

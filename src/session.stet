@@ -1,0 +1,87 @@
+// The protocol, for one connection. It turns input into output, and leaves the socket to the
+// server.
+import idmap { Id }
+import ./descriptor { BadDescriptor }
+import ./registry { Client, OverQuota, Registry }
+
+const max_line_size = 4096
+
+// A session stops working when it has this much output, and the server stops reading for one that
+// has this much input.
+pub const buffer_size = 64 << 10
+
+pub type Session {
+  client: Id<Client>,
+  input: List<u8> = [],
+  has_input_ended: Bool = false,
+  pub output: Text = "",
+}
+
+// How a turn left a session. One that's `busy` needs another turn even if nothing else happens.
+pub type Progress = idle | busy | ended
+
+pub fn Session.new(client: Id<Client>) -> Session { Session { client } }
+
+pub fn Session.receive(edit self, bytes: [u8]) { @input.extend(bytes) }
+
+pub fn Session.end_input(edit self) { @has_input_ended = true }
+
+pub fn Session.has_room_for_input(self) -> Bool { @input.size < buffer_size }
+
+// Runs at most one command, so that a client that sends many at once doesn't hold up the others.
+pub fn Session.take_turn(edit self, edit registry: Registry) -> Progress {
+  line_end = @input.find_or_end('\n')
+  line = copy (@input[..line_end].strip_suffix("\r") else @input[..line_end])
+  if line.size > max_line_size {
+    return @end_with("too_long a line is at most {max_line_size} bytes")
+  }
+
+  if line_end < @input.size {
+    @input.remove_range(0, line_end + 1)
+    return @run_command(edit registry, line)
+  }
+
+  if not @has_input_ended { return :idle }
+
+  // The sender may have crashed partway through this line, so it isn't run.
+  if @input.is_empty() { :ended } else { @end_with("bad_command the last line has no newline") }
+}
+
+fn Session.run_command(edit self, edit registry: Registry, line: [u8]) -> Progress {
+  text = line.utf8() else return @end_with("bad_command a line has to be UTF-8")
+  (command, rest) = text.cut(' ')
+  argument = (rest else "").trim()
+  match command {
+    "register" => @register(edit registry, argument)
+
+    // The client may be speaking another protocol, as a browser would, so no more of it is run.
+    else => return @end_with("bad_command expected register")
+  }
+
+  :busy
+}
+
+fn Session.register(edit self, edit registry: Registry, text: Str) {
+  parsed = descriptor.parse(text) catch e { return @say("error bad_descriptor {e.reason}") }
+  number = registry.register(@client, parsed) catch e { return @refuse(e, "registrations") }
+  @say("registered {number}")
+}
+
+fn Session.refuse(edit self, quota: OverQuota, things: Str) {
+  holder = match quota {
+    :client => "this connection"
+    :server => "the registry"
+  }
+
+  @say("error full {holder} has too many {things}")
+}
+
+fn Session.end_with(edit self, error: Str) -> Progress {
+  @say("error {error}")
+  :ended
+}
+
+fn Session.say(edit self, line: Str) {
+  @output.add(line)
+  @output.push('\n')
+}
