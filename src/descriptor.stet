@@ -16,6 +16,18 @@ pub type Descriptor {
 
 pub data BadDescriptor { reason: Text }
 
+// Returns none if the attribute is missing, or isn't a number.
+pub fn Descriptor.number(self, name: Str) -> read Number? {
+  if @attributes.get(name) is some(:decimal(number)) { number } else { none }
+}
+
+// A missing attribute counts as null. A condition that hangs on comparing values of different
+// kinds has no answer, and doesn't pass.
+pub fn Descriptor.passes(self, condition: filters.Filter) -> Bool {
+  answer = condition.evaluate(name => @attributes.get(name.text) else :null, (_, _) => none)
+  answer == true
+}
+
 // Whether an attribute can have this name.
 pub fn is_name(text: Str) -> Bool {
   first = text.get(0) else return false

@@ -17,6 +17,43 @@ fn ask(connection: Str, line: Str) -> List<Text> {
   send(connection, "{line}\n").lines().map(reply => copy reply)
 }
 
+// Asks for a listing, and leaves out the addresses.
+fn listing() -> List<Text> {
+  ask("operator", "list").map(line => {
+    var words = line.words().list()
+    if words.size > 2 { _ = words.remove(2) }
+    words.join(" ")
+  })
+}
+
+test "a registration is listed for as long as its connection is open" {
+  with_server(() => {
+    expect listing() == ["end"]
+    _ = ask("a", `register {"n":1}`)
+    _ = ask("b", `register {"n":2}`)
+    _ = ask("a", `register {"n":3}`)
+    _ = ask("c", `register {"n":4}`)
+    close("b")
+    wait(48h)
+    expect listing()
+      == [`registration 1 {"n":1}`, `registration 3 {"n":3}`, `registration 4 {"n":4}`, "end"]
+
+    _ = ask("a", "nonsense")
+    expect listing() == [`registration 4 {"n":4}`, "end"]
+  })
+}
+
+test "a listing that's larger than the buffers arrives whole, before the next reply" {
+  with_server(() => {
+    padding = "x".repeat(4000)
+    for _ in 0..100 { _ = ask("a", "register \{\"padding\":\"{padding}\"}") }
+
+    lines = ask("operator", "list\nregister \{}")
+    expect lines.size == 102 and lines[100..] == ["end", "registered 101"]
+    for i, line in lines[..100] { expect line.starts_with("registration {i + 1} ") }
+  })
+}
+
 test "each registration gets a number of its own" {
   with_server(() => {
     expect ask("a", `register {"codec":"h264"}`) == ["registered 1"]

@@ -38,6 +38,15 @@ pub fn Registry.register(edit self, client: Id<Client>, take descriptor: Descrip
   @last_registration
 }
 
+// Returns the live registrations, oldest first.
+pub fn Registry.registration_ids(self) -> List<Id<Registration>> {
+  @registrations.ids().sorted_by(id => @registrations.at(id).number)
+}
+
+pub fn Registry.registration(self, id: Id<Registration>) -> read Registration? {
+  @registrations.get(id)
+}
+
 // Forgets a client, along with all that it registered.
 pub fn Registry.disconnect(edit self, client: Id<Client>) {
   while @registered_by.members_of(client).last() is some(id) {

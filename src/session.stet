@@ -2,7 +2,7 @@
 // server.
 import idmap { Id }
 import ./descriptor { BadDescriptor }
-import ./registry { Client, OverQuota, Registry }
+import ./registry { Client, OverQuota, Registration, Registry }
 
 const max_line_size = 4096
 
@@ -10,10 +10,14 @@ const max_line_size = 4096
 // has this much input.
 pub const buffer_size = 64 << 10
 
+// A line of a listing. It's only looked up as it's written, so a slow reader holds little memory.
+type ListingLine = registration(Id<Registration>) | end
+
 pub type Session {
   client: Id<Client>,
   input: List<u8> = [],
   has_input_ended: Bool = false,
+  listing: Deque<ListingLine> = Deque(),
   pub output: Text = "",
 }
 
@@ -28,8 +32,18 @@ pub fn Session.end_input(edit self) { @has_input_ended = true }
 
 pub fn Session.has_room_for_input(self) -> Bool { @input.size < buffer_size }
 
-// Runs at most one command, so that a client that sends many at once doesn't hold up the others.
+// Writes what the client is still owed, and then runs at most one command, so that a client that
+// sends many at once doesn't hold up the others.
 pub fn Session.take_turn(edit self, edit registry: Registry) -> Progress {
+  while @listing.pop_front() is some(line) {
+    @write_listing_line(registry, line)
+    if @output.size >= buffer_size { return :busy }
+  }
+
+  @run_next_command(edit registry)
+}
+
+fn Session.run_next_command(edit self, edit registry: Registry) -> Progress {
   line_end = @input.find_or_end('\n')
   line = copy (@input[..line_end].strip_suffix("\r") else @input[..line_end])
   if line.size > max_line_size {
@@ -53,9 +67,10 @@ fn Session.run_command(edit self, edit registry: Registry, line: [u8]) -> Progre
   argument = (rest else "").trim()
   match command {
     "register" => @register(edit registry, argument)
+    "list" if argument.is_empty() => @start_listing(registry)
 
     // The client may be speaking another protocol, as a browser would, so no more of it is run.
-    else => return @end_with("bad_command expected register")
+    else => return @end_with("bad_command expected register or list")
   }
 
   :busy
@@ -65,6 +80,22 @@ fn Session.register(edit self, edit registry: Registry, text: Str) {
   parsed = descriptor.parse(text) catch e { return @say("error bad_descriptor {e.reason}") }
   number = registry.register(@client, parsed) catch e { return @refuse(e, "registrations") }
   @say("registered {number}")
+}
+
+fn Session.start_listing(edit self, registry: Registry) {
+  for id in registry.registration_ids() { @listing.push_back(:registration(id)) }
+
+  @listing.push_back(:end)
+}
+
+// An entry that has gone since the listing began is left out.
+fn Session.write_listing_line(edit self, registry: Registry, line: ListingLine) {
+  match line {
+    :registration(id) => if registry.registration(id) is some(entry) {
+      @say("registration {entry.number} {entry.address} {entry.descriptor.json}")
+    }
+    :end => @say("end")
+  }
 }
 
 fn Session.refuse(edit self, quota: OverQuota, things: Str) {

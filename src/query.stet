@@ -1,0 +1,97 @@
+// A standing query: any number of ranges, and then a condition.
+//
+//     width=1280..3840 fps=29.97..60 where codec = "h264" and region in ("eu", "us")
+import filters { Filter }
+import ./descriptor { Descriptor, Number }
+
+const max_query_size = 1024
+
+pub data Range { name: Text, low: Number, high: Number }
+
+pub type Query {
+  pub readonly ranges: List<Range>,
+  pub readonly condition: Filter,
+  pub readonly text: Text,  // as the client wrote it
+}
+
+pub data BadQuery { reason: Text }
+
+pub fn Query.matches(self, offer: Descriptor) -> Bool {
+  @ranges.all(range => range.matches(offer)) and offer.passes(@condition)
+}
+
+pub fn Range.matches(self, offer: Descriptor) -> Bool {
+  value = offer.number(@name) else return false
+  @low.compare(value) <= 0 and value.compare(@high) <= 0
+}
+
+pub fn parse(text: Str) -> Query fails BadQuery {
+  if text.size > max_query_size { fail BadQuery { reason: "it's over {max_query_size} bytes" } }
+
+  // An operator is shown the text, so it mustn't be able to pass for other lines.
+  if text.char_list().any(char => char.is_unsafe_to_print()) {
+    fail BadQuery { reason: "it has a control character" }
+  }
+
+  var ranges = List<Range>(), rest = text.trim()
+  while not rest.is_empty() {
+    (word, after) = rest.cut(' ')
+    rest = (after else "").trim_start()
+    if word == "where" {
+      return Query { ranges, condition: parse_condition(rest), text }
+    }
+
+    ranges.push(parse_range(word))
+  }
+
+  Query { ranges, condition: filters.everything(), text }
+}
+
+fn parse_range(word: Str) -> Range fails BadQuery {
+  range = read_range(word) else fail BadQuery { reason: "expected NAME=LOW..HIGH or where: {word}" }
+  if range.low.compare(range.high) > 0 {
+    fail BadQuery { reason: "the low end of {range.name} is above its high end" }
+  }
+
+  range
+}
+
+fn read_range(word: Str) -> Range? {
+  (name, ends) = word.cut('=')
+  (low, high) = (try ends).cut_text("..")
+
+  // 0...5 could be from 0 to .5, or from 0. to 5.
+  if not descriptor.is_name(name) or word.contains("...") { return none }
+  Range { name, low: try descriptor.parse_number(low), high: try descriptor.parse_number(try high) }
+}
+
+fn parse_condition(text: Str) -> Filter fails BadQuery {
+  if text.is_empty() { fail BadQuery { reason: "where needs a condition" } }
+  condition = filters.parse(text) catch e { fail BadQuery { reason: e.public_message() } }
+  if not fits_descriptors(condition) {
+    fail BadQuery { reason: "attributes are flat, and are only texts, numbers and booleans" }
+  }
+
+  condition
+}
+
+// A filter can also speak of related rows and of dates. It would then never match, and its client
+// would wait without knowing why.
+fn fits_descriptors(filter: Filter) -> Bool {
+  match filter {
+    :all_of(parts) | :any_of(parts) | :none_of(parts) => parts.all(fits_descriptors)
+    :compare(left, _, right) => operand_fits(left) and operand_fits(right)
+    :one_of(operand, values) => operand_fits(operand) and values.all(value_fits)
+    :is_null(operand) => operand_fits(operand)
+    :exists(_, _) => false
+  }
+}
+
+fn operand_fits(operand: filters.Operand) -> Bool {
+  match operand {
+    :field(name) => name.levels_up == 0 and descriptor.is_name(name.text)
+    :value(value) => value_fits(value)
+  }
+}
+
+fn value_fits(value: filters.Value) -> Bool { value is not :date(_) | :time(_) }
