@@ -2,7 +2,8 @@
 // server.
 import idmap { Id }
 import ./descriptor { BadDescriptor }
-import ./registry { Client, OverQuota, Registration, Registry }
+import ./journal { Registration }
+import ./registry { Client, OverQuota, Registry }
 
 const max_line_size = 4096
 

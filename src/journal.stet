@@ -1,0 +1,71 @@
+// The changes to the registry, in order, and each watcher's place in them.
+//
+// A change is stored once, however many watchers there are, and each reads it when its client is
+// ready. So a slow client holds no copies, and a costly query only delays its own client.
+import ./descriptor { Descriptor }
+import ./query { Query }
+
+// `number` is what clients know it by, and is never used again.
+pub data Entry { number: Int, address: Text, descriptor: Descriptor }
+
+pub type Registration = Frozen<Entry>
+pub type Change = appeared(Registration) | disappeared(Registration)
+
+pub type Journal { changes: List<Change> = [], last_number: Int = 0 }
+
+// What one watcher has yet to read: `present`, from its last item back, and then the journal from
+// `position` on.
+pub type Feed {
+  pub readonly query: Query,
+  present: List<Registration>,
+  is_synced: Bool = false,
+  position: Int,
+}
+
+// `synced` comes once, after the registrations that were there when the feed was opened.
+pub type Step = notice(Change) | no_match | synced
+
+pub fn Journal.new() -> Journal { Journal {} }
+
+// Makes a registration, and records that it has appeared.
+pub fn Journal.add(edit self, address: Str, take descriptor: Descriptor) -> Registration {
+  @last_number += 1
+  registration = Frozen.of(Entry { number: @last_number, address, descriptor })
+  @changes.push(:appeared(registration))
+  registration
+}
+
+pub fn Journal.remove(edit self, take registration: Registration) {
+  @changes.push(:disappeared(registration))
+}
+
+// `live` is every registration that has been added and not removed.
+pub fn Journal.open_feed(self, take query: Query, live: [Registration]) -> Feed {
+  present = live.sorted_by(registration => -registration.number)
+  Feed { query, present, position: @changes.size }
+}
+
+// Moves a feed on by one step, or returns none if it has caught up.
+pub fn Journal.advance(self, edit feed: Feed) -> Step? {
+  if feed.present.pop() is some(registration) { return feed.judge(:appeared(registration)) }
+  if not feed.is_synced {
+    feed.is_synced = true
+    return :synced
+  }
+
+  if feed.position == @changes.size { return none }
+  change = @changes[feed.position]
+  feed.position += 1
+  feed.judge(change)
+}
+
+// Neither a descriptor nor a query ever changes, so a registration's two changes get one verdict.
+fn Feed.judge(self, change: Change) -> Step {
+  if @query.matches(change.registration().descriptor) { :notice(change) } else { :no_match }
+}
+
+fn Change.registration(self) -> read Registration {
+  match self {
+    :appeared(registration) | :disappeared(registration) => registration
+  }
+}
