@@ -1,4 +1,5 @@
 // These tests run the real main on a simulated network and clock.
+import tasks
 import server/scenarios { checkpoint, close, send_sigterm, wait, write_bytes }
 
 with scenarios
@@ -17,12 +18,91 @@ fn ask(connection: Str, line: Str) -> List<Text> {
   send(connection, "{line}\n").lines().map(reply => copy reply)
 }
 
+fn receive(connection: Str) -> List<Text> { send(connection, "").lines().map(line => copy line) }
+
 // Asks for a listing, and leaves out the addresses.
 fn listing() -> List<Text> {
   ask("operator", "list").map(line => {
     var words = line.words().list()
     if words.size > 2 { _ = words.remove(2) }
     words.join(" ")
+  })
+}
+
+test "a watcher is told once as each matching service comes and goes" {
+  with_server(() => {
+    expect ask("client", `watch width=1280..1920 where codec = "h264"`)
+      == ["watching 1", "synced 1"]
+    _ = ask("narrow", `register {"codec":"h264","width":1279}`)
+    _ = ask("other", `register {"codec":"av1","width":1920}`)
+    _ = ask("match", `register {"codec":"h264","width":1920}`)
+    expect receive("client") == [`appeared 1 3 {"codec":"h264","width":1920}`]
+
+    close("narrow")
+    close("other")
+    wait(48h)
+    expect receive("client") == []
+
+    _ = send("match", "register \{\"codec\":\"h264\",\"width\":1280}")  // It crashes mid-line.
+    close("match")
+    expect receive("client") == ["disappeared 1 3"]
+    expect receive("client") == []
+  })
+}
+
+test "a late query reports the services that are still there, once" {
+  with_server(() => {
+    for name in ["a", "b", "c"] { _ = ask(name, "register \{}") }
+
+    close("a")
+    expect ask("client", "watch")
+      == ["watching 1", "appeared 1 2 \{}", "appeared 1 3 \{}", "synced 1"]
+    close("b")
+    expect receive("client") == ["disappeared 1 2"]
+  })
+}
+
+test "one connection can register and hold several queries" {
+  with_server(() => {
+    _ = ask("a", "watch n=1..2\nwatch n=2..3")
+    expect ask("a", `register {"n":2}`)
+      == ["registered 1", `appeared 1 1 {"n":2}`, `appeared 2 1 {"n":2}`]
+    expect ask("a", "watch n=3..2") == ["error bad_query the low end of n is above its high end"]
+    expect listing() == [`registration 1 {"n":2}`, "watcher 1 n=1..2", "watcher 2 n=2..3", "end"]
+
+    close("a")
+    expect listing() == ["end"]
+  })
+}
+
+test "watchers that open while services come and go are each told once" {
+  with_server(() => {
+    told = simulate(only: [], () => tasks.map_index(6, i => {
+      if i % 3 == 0 { return ask("client-{i}", "watch") }
+
+      // Two services stay, and two are disconnected just after they register.
+      _ = ask(
+        "client-{i}",
+        if i % 3 == 1 { `register {"stays":true}` } else { "register \{}\nbye" },
+      )
+      []
+    }))
+
+    for i in [0, 3] {
+      var seen = Set<Text>(), present = Map<Text, Text>()
+      for line in told[i] + receive("client-{i}") {
+        match line.words().list() {
+          ["appeared", _, number, json] => {
+            expect seen.add(number)
+            present[number] = json
+          }
+          ["disappeared", _, number] => expect present.swap_remove(number) == "\{}"
+          else => expect line.starts_with("watching ") or line.starts_with("synced ")
+        }
+      }
+
+      expect present.values() == [`{"stays":true}`, `{"stays":true}`]
+    }
   })
 }
 

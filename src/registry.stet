@@ -90,6 +90,11 @@ pub fn Registry.registration(self, id: Id<Registration>) -> read Registration? {
   @registrations.get(id)
 }
 
+// Returns the live watchers, oldest first.
+pub fn Registry.watcher_ids(self) -> List<Id<Watcher>> {
+  @watchers.ids().sorted_by(id => @watchers.at(id).number)
+}
+
 pub fn Registry.watchers_of(self, client: Id<Client>) -> [Id<Watcher>] {
   @opened_by.members_of(client)
 }

@@ -2,8 +2,9 @@
 // server.
 import idmap { Id }
 import ./descriptor { BadDescriptor }
-import ./journal { Registration }
-import ./registry { Client, OverQuota, Registry }
+import ./journal { Registration, Step }
+import ./query
+import ./registry { Client, OverQuota, Registry, Watcher }
 
 const max_line_size = 4096
 
@@ -12,7 +13,7 @@ const max_line_size = 4096
 pub const buffer_size = 64 << 10
 
 // A line of a listing. It's only looked up as it's written, so a slow reader holds little memory.
-type ListingLine = registration(Id<Registration>) | end
+type ListingLine = registration(Id<Registration>) | watcher(Id<Watcher>) | end
 
 pub type Session {
   client: Id<Client>,
@@ -39,6 +40,14 @@ pub fn Session.take_turn(edit self, edit registry: Registry) -> Progress {
   while @listing.pop_front() is some(line) {
     @write_listing_line(registry, line)
     if @output.size >= buffer_size { return :busy }
+  }
+
+  for watcher in copy registry.watchers_of(@client) {
+    number = registry.watcher(watcher)?.number else panic("a client's watchers are all live")
+    while registry.advance(watcher) is some(step) {
+      @write_step(number, step)
+      if @output.size >= buffer_size { return :busy }
+    }
   }
 
   @run_next_command(edit registry)
@@ -68,10 +77,11 @@ fn Session.run_command(edit self, edit registry: Registry, line: [u8]) -> Progre
   argument = (rest else "").trim()
   match command {
     "register" => @register(edit registry, argument)
+    "watch" => @watch(edit registry, argument)
     "list" if argument.is_empty() => @start_listing(registry)
 
     // The client may be speaking another protocol, as a browser would, so no more of it is run.
-    else => return @end_with("bad_command expected register or list")
+    else => return @end_with("bad_command expected register, watch or list")
   }
 
   :busy
@@ -83,8 +93,25 @@ fn Session.register(edit self, edit registry: Registry, text: Str) {
   @say("registered {number}")
 }
 
+fn Session.watch(edit self, edit registry: Registry, text: Str) {
+  parsed = query.parse(text) catch e { return @say("error bad_query {e.reason}") }
+  number = registry.watch(@client, parsed) catch e { return @refuse(e, "watchers") }
+  @say("watching {number}")
+}
+
+fn Session.write_step(edit self, watcher: Int, step: Step) {
+  match step {
+    :notice(:appeared(entry)) => @say("appeared {watcher} {entry.number} {entry.descriptor.json}")
+    :notice(:disappeared(entry)) => @say("disappeared {watcher} {entry.number}")
+    :synced => @say("synced {watcher}")
+    :no_match => {}
+  }
+}
+
 fn Session.start_listing(edit self, registry: Registry) {
   for id in registry.registration_ids() { @listing.push_back(:registration(id)) }
+
+  for id in registry.watcher_ids() { @listing.push_back(:watcher(id)) }
 
   @listing.push_back(:end)
 }
@@ -94,6 +121,9 @@ fn Session.write_listing_line(edit self, registry: Registry, line: ListingLine) 
   match line {
     :registration(id) => if registry.registration(id) is some(entry) {
       @say("registration {entry.number} {entry.address} {entry.descriptor.json}")
+    }
+    :watcher(id) => if registry.watcher(id) is some(entry) {
+      @say("watcher {entry.number} {entry.address} {entry.feed.query.text}".trim_end())
     }
     :end => @say("end")
   }
