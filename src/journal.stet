@@ -11,7 +11,8 @@ pub data Entry { number: Int, address: Text, descriptor: Descriptor }
 pub type Registration = Frozen<Entry>
 pub type Change = appeared(Registration) | disappeared(Registration)
 
-pub type Journal { changes: List<Change> = [], last_number: Int = 0 }
+// A position counts every change that there has been. Those before `start` have been forgotten.
+pub type Journal { changes: List<Change> = [], pub readonly start: Int = 0, last_number: Int = 0 }
 
 // What one watcher has yet to read: `present`, from its last item back, and then the journal from
 // `position` on.
@@ -19,13 +20,15 @@ pub type Feed {
   pub readonly query: Query,
   present: List<Registration>,
   is_synced: Bool = false,
-  position: Int,
+  pub readonly position: Int,
 }
 
 // `synced` comes once, after the registrations that were there when the feed was opened.
 pub type Step = notice(Change) | no_match | synced
 
 pub fn Journal.new() -> Journal { Journal {} }
+
+pub fn Journal.end(self) -> Int { @start + @changes.size }
 
 // Makes a registration, and records that it has appeared.
 pub fn Journal.add(edit self, address: Str, take descriptor: Descriptor) -> Registration {
@@ -42,7 +45,7 @@ pub fn Journal.remove(edit self, take registration: Registration) {
 // `live` is every registration that has been added and not removed.
 pub fn Journal.open_feed(self, take query: Query, live: [Registration]) -> Feed {
   present = live.sorted_by(registration => -registration.number)
-  Feed { query, present, position: @changes.size }
+  Feed { query, present, position: @end() }
 }
 
 // Moves a feed on by one step, or returns none if it has caught up.
@@ -53,10 +56,18 @@ pub fn Journal.advance(self, edit feed: Feed) -> Step? {
     return :synced
   }
 
-  if feed.position == @changes.size { return none }
-  change = @changes[feed.position]
+  if feed.position == @end() { return none }
+  change = @changes[feed.position - @start]
   feed.position += 1
   feed.judge(change)
+}
+
+// No feed may still need the changes that this drops.
+pub fn Journal.forget_before(edit self, position: Int) {
+  require @start <= position <= @end()
+
+  @changes.remove_range(0, position - @start)
+  @start = position
 }
 
 // Neither a descriptor nor a query ever changes, so a registration's two changes get one verdict.

@@ -106,6 +106,49 @@ test "watchers that open while services come and go are each told once" {
   })
 }
 
+// Registers 400 KB, which is more than the buffers on the way to a client hold.
+fn register_bulk(connection: Str) {
+  padding = "x".repeat(4000)
+  for _ in 0..100 { _ = ask(connection, "register \{\"padding\":\"{padding}\"}") }
+}
+
+test "a watcher that pauses holds up nobody, and misses nothing" {
+  with_server(() => {
+    _ = ask("slow", "watch")
+    _ = ask("quick", "watch n=1..1")
+    register_bulk("bulk")
+    _ = ask("brief", `register {"n":1}`)
+    close("brief")
+    expect receive("quick") == [`appeared 2 101 {"n":1}`, "disappeared 2 101"]
+
+    lines = receive("slow")
+    expect lines[100..] == [`appeared 1 101 {"n":1}`, "disappeared 1 101"]
+    for i, line in lines[..100] { expect line.starts_with("appeared 1 {i + 1} ") }
+  })
+}
+
+test "a client that stops reading is dropped after a minute, along with its registration" {
+  with_server(() => {
+    _ = ask("stuck", `register {"n":1}` + "\nwatch")
+    _ = ask("client", "watch n=1..1")
+    register_bulk("bulk")
+    wait(30s)
+    expect receive("client") == []
+    wait(30s)
+    expect receive("client") == ["disappeared 2 1"]
+  })
+}
+
+test "a client that crashes while it's behind is dropped at once" {
+  with_server(() => {
+    _ = ask("stuck", `register {"n":1}` + "\nwatch")
+    _ = ask("client", "watch n=1..1")
+    register_bulk("bulk")
+    close("stuck")
+    expect receive("client") == ["disappeared 2 1"]
+  })
+}
+
 test "a registration is listed for as long as its connection is open" {
   with_server(() => {
     expect listing() == ["end"]
@@ -125,9 +168,7 @@ test "a registration is listed for as long as its connection is open" {
 
 test "a listing that's larger than the buffers arrives whole, before the next reply" {
   with_server(() => {
-    padding = "x".repeat(4000)
-    for _ in 0..100 { _ = ask("a", "register \{\"padding\":\"{padding}\"}") }
-
+    register_bulk("a")
     lines = ask("operator", "list\nregister \{}")
     expect lines.size == 102 and lines[100..] == ["end", "registered 101"]
     for i, line in lines[..100] { expect line.starts_with("registration {i + 1} ") }

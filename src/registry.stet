@@ -81,6 +81,27 @@ pub fn Registry.disconnect(edit self, client: Id<Client>) {
   _ = @clients.remove(client)
 }
 
+// Returns the clients that have a watcher with more than `max_lag` changes left to read.
+pub fn Registry.lagging_clients(self, max_lag: Int) -> List<Id<Client>> {
+  var lagging = List<Id<Client>>()
+  for at, watcher in @watchers.values {
+    if @journal.end() - watcher.feed.position <= max_lag { continue }
+    lagging.push_unique(
+      @opened_by.owner_of(@watchers.id_at(at)) else panic("a watcher has a client")
+    )
+  }
+
+  lagging
+}
+
+// Frees the changes that every watcher has read.
+pub fn Registry.trim(edit self) {
+  var oldest = @journal.end()
+  for watcher in @watchers.values { oldest = min(oldest, watcher.feed.position) }
+
+  @journal.forget_before(oldest)
+}
+
 // Returns the live registrations, oldest first.
 pub fn Registry.registration_ids(self) -> List<Id<Registration>> {
   @registrations.ids().sorted_by(id => @registrations.at(id).number)

@@ -77,6 +77,7 @@ test "watchers that read at any pace are told what a plain model says" (actions:
       }
     }
 
+    registry.trim()
     listed = registry.registration_ids().filter_map(id => registry.registration(id)?.number)
     expect listed == services.map(service => service.number)
     expect registry.watchers.size() == listeners.size
@@ -87,6 +88,26 @@ test "watchers that read at any pace are told what a plain model says" (actions:
 
     expect listener.told == listener.due
   }
+}
+
+test "changes are kept just until the slowest watcher has read them, or has left" {
+  var registry = Registry.new(), told = List<Text>()
+  service = registry.connect("service")
+  slow = registry.connect("slow")
+  _ = registry.watch(slow, query.parse(""))
+  for _ in 0..3 { _ = registry.register(service, offer(0)) }
+
+  expect registry.lagging_clients(3) == [] and registry.lagging_clients(2) == [slow]
+
+  watcher = registry.watchers_of(slow)[0]
+  for _ in 0..2 { _ = read_step(edit registry, watcher, edit told) }
+
+  registry.trim()
+  expect told == ["synced", "appeared 1"] and registry.journal.start == 1
+
+  registry.disconnect(slow)
+  registry.trim()
+  expect registry.journal.start == 3
 }
 
 test "a full registry refuses more, until a client leaves" {

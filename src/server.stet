@@ -9,6 +9,10 @@ import ./session { Progress, Session }
 
 const drain_timeout = 2s
 
+// How many changes a watcher may leave unread, which bounds the journal's memory. It allows for a
+// full registry to empty and fill again, twice over.
+const max_lag = 50_000
+
 const limits = conns.Limits {
   max_unsent_bytes: session.buffer_size,
   max_connections: 4096,
@@ -68,8 +72,16 @@ fn Server.give_turns(edit self) -> Bool {
     }
   }
 
+  // A client that's this far behind is disconnected, since it mustn't miss a notice unawares.
+  for client in @registry.lagging_clients(max_lag) {
+    Log.line("disconnecting a client that is over {max_lag} changes behind")
+    if edit @sessions.get(client) is some(open) { open.say_too_slow() }
+    ended.push(client)
+  }
+
   for client in ended { @end_session(client) }
 
+  @registry.trim()
   is_busy or not ended.is_empty()
 }
 

@@ -7,6 +7,7 @@ import ./query
 import ./registry { Client, OverQuota, Registry, Watcher }
 
 const max_line_size = 4096
+const turn_length = 1ms
 
 // A session stops working when it has this much output, and the server stops reading for one that
 // has this much input.
@@ -37,20 +38,30 @@ pub fn Session.has_room_for_input(self) -> Bool { @input.size < buffer_size }
 // Writes what the client is still owed, and then runs at most one command, so that a client that
 // sends many at once doesn't hold up the others.
 pub fn Session.take_turn(edit self, edit registry: Registry) -> Progress {
+  turn_end = Clock.monotonic() + turn_length
   while @listing.pop_front() is some(line) {
     @write_listing_line(registry, line)
-    if @output.size >= buffer_size { return :busy }
+    if @must_yield(turn_end) { return :busy }
   }
 
   for watcher in copy registry.watchers_of(@client) {
     number = registry.watcher(watcher)?.number else panic("a client's watchers are all live")
     while registry.advance(watcher) is some(step) {
       @write_step(number, step)
-      if @output.size >= buffer_size { return :busy }
+      if @must_yield(turn_end) { return :busy }
     }
   }
 
   @run_next_command(edit registry)
+}
+
+// Tells the client why it's about to be disconnected.
+pub fn Session.say_too_slow(edit self) {
+  @say("error too_slow this connection fell too far behind")
+}
+
+fn Session.must_yield(self, turn_end: MonotonicTime) -> Bool {
+  @output.size >= buffer_size or Clock.monotonic() >= turn_end
 }
 
 fn Session.run_next_command(edit self, edit registry: Registry) -> Progress {
