@@ -1,0 +1,205 @@
+#!/usr/bin/env python3
+"""Tries the built server for what a simulation can't show: real crashes, sizes and time."""
+import contextlib
+import json
+import os
+import resource
+import socket
+import subprocess
+import sys
+import time
+
+PORT = int(os.environ["PORT"])
+
+
+class Client:
+    def __init__(self):
+        self.socket = socket.create_connection(("127.0.0.1", PORT), timeout=60)
+        self.file = self.socket.makefile("r")
+
+    def send(self, *lines):
+        self.socket.sendall("".join(line + "\n" for line in lines).encode())
+
+    def line(self):
+        line = self.file.readline()
+        assert line, "the server closed the connection"
+        return line.rstrip("\n")
+
+    def ask(self, *lines):
+        self.send(*lines)
+        return [self.line() for _ in lines]
+
+    def until(self, prefix):
+        """Returns the lines before the first that has this prefix."""
+        lines = []
+        while not (line := self.line()).startswith(prefix):
+            lines.append(line)
+        return lines
+
+    def watch(self, query):
+        """Returns the notices about what's already there."""
+        assert self.ask("watch " + query)[0].startswith("watching ")
+        return self.until("synced ")
+
+    def close(self):
+        self.file.close()
+        self.socket.close()
+
+
+@contextlib.contextmanager
+def server():
+    command = [os.environ["PROGRAM"], "--listen", f"127.0.0.1:{PORT}"]
+    with subprocess.Popen(command, stdout=subprocess.PIPE) as process:
+        try:
+            assert process.stdout.readline().startswith(b"listening on ")
+            yield
+            process.terminate()
+            assert process.wait(10) == 0
+        finally:
+            process.kill()
+
+
+def in_batches(lines):
+    """Sends commands on as few connections as the quota allows, and returns those."""
+    clients = []
+    for start in range(0, len(lines), 256):
+        clients.append(Client())
+        replies = clients[-1].ask(*lines[start : start + 256])
+        assert not any(reply.startswith("error") for reply in replies), replies
+    return clients
+
+
+def largest_registration(number):
+    attributes = {"n": number} | {f"a{i}": i for i in range(62)} | {"text": ""}
+    size = len("register " + json.dumps(attributes))
+    return "register " + json.dumps(attributes | {"text": "a" * (4096 - size)})
+
+
+def numbers(notices, kind):
+    assert all(notice.startswith(kind + " ") for notice in notices)
+    return sorted(int(notice.split(" ", 3)[2]) for notice in notices)
+
+
+def a_killed_service_disappears():
+    watcher = Client()
+    watcher.watch("")
+    script = f"""import socket, time
+s = socket.create_connection(("127.0.0.1", {PORT}))
+s.sendall(b"register {{}}\\n")
+time.sleep(60)"""
+    with subprocess.Popen([sys.executable, "-c", script]) as service:
+        try:
+            assert watcher.line() == "appeared 1 1 {}"
+        finally:
+            service.kill()
+    assert watcher.line() == "disappeared 1 1"
+    assert watcher.ask("list") == ["watcher 1 127.0.0.1:%d" % watcher.socket.getsockname()[1]]
+
+
+def a_half_closed_client_is_answered_and_then_dropped():
+    client = Client()
+    client.socket.sendall(b"register {}\nwatch\nregister {}")
+    client.socket.shutdown(socket.SHUT_WR)
+    assert client.file.read().splitlines() == [
+        "registered 1",
+        "watching 1",
+        "appeared 1 1 {}",
+        "synced 1",
+        "error bad_command the last line has no newline",
+    ]
+    assert Client().ask("list") == ["end"]
+
+
+def a_crash_is_noticed_when_both_directions_are_backed_up():
+    watcher, stuck = Client(), Client()
+    watcher.watch("")
+    stuck.ask(largest_registration(0))
+    assert watcher.line().startswith("appeared 1 1 ")
+    stuck.socket.settimeout(1)
+    with contextlib.suppress(TimeoutError):
+        for _ in range(1000):
+            stuck.socket.sendall(b"list\n" * 20_000)
+        raise AssertionError("the server never stopped reading")
+    stuck.close()
+    watcher.socket.settimeout(10)
+    assert watcher.line() == "disappeared 1 1"
+
+
+def a_full_registry_of_the_largest_descriptors():
+    everything = list(range(1, 10_001))
+    early = Client()
+    early.watch("n=0..9999")
+    services = in_batches([largest_registration(i) for i in range(10_000)])
+    assert Client().ask("register {}") == ["error full the registry has too many registrations"]
+    assert numbers([early.line() for _ in everything], "appeared") == everything
+
+    late = Client()
+    assert numbers(late.watch("n=100..199"), "appeared") == list(range(101, 201))
+    late.send("list")
+    assert len(late.until("end")) == 10_002
+
+    # This query takes far longer to answer than the next is allowed to wait.
+    costly = Client()
+    slow_condition = " or ".join([f"text like '%{'a' * 200}b'"] * 4)
+    assert costly.ask("watch where " + slow_condition) == ["watching 3"]
+    started = time.monotonic()
+    assert len(Client().watch("n=5..5")) == 1
+    assert time.monotonic() - started < 5
+    costly.close()
+
+    for service in services:
+        service.close()
+    assert numbers([early.line() for _ in everything], "disappeared") == everything
+
+
+def thousands_of_connections_come_and_go():
+    hard_limit = resource.getrlimit(resource.RLIMIT_NOFILE)[1]
+    resource.setrlimit(resource.RLIMIT_NOFILE, (min(hard_limit, 8192), hard_limit))
+    watchers = [Client() for _ in range(1000)]
+    for i, watcher in enumerate(watchers):
+        watcher.send(f"watch n={3 * i}..{3 * i + 2}")
+    services = [Client() for _ in range(3000)]
+    for i, service in enumerate(services):
+        service.send(f'register {{"n":{i}}}')
+    registered = [int(service.line().split()[1]) for service in services]
+    for watcher in watchers:
+        assert watcher.line().startswith("watching ")
+    for service in services:
+        service.close()
+    for i, watcher in enumerate(watchers):
+        notices = [line for line in (watcher.line() for _ in range(7)) if "synced" not in line]
+        expected = sorted(registered[3 * i : 3 * i + 3])
+        assert numbers(notices[:3], "appeared") == numbers(notices[3:], "disappeared") == expected
+        watcher.close()
+
+
+def a_watcher_that_falls_too_far_behind_is_told_so():
+    slow, quick = Client(), Client()
+    slow.ask('register {"slow":true}')
+    slow.watch("")
+    quick.watch("where slow")
+    bulk = in_batches([largest_registration(i) for i in range(4000)])  # This fills its socket.
+    for _ in range(100):
+        in_batches(["register {}"] * 256)[0].close()
+    assert quick.line() == "disappeared 2 1"
+
+    # What it did get has no gaps.
+    notices = slow.until("error too_slow ")
+    assert numbers(notices, "appeared") == list(range(2, len(notices) + 2))
+    assert slow.file.read() == ""
+    for service in bulk:
+        service.close()
+
+
+for check in [
+    a_killed_service_disappears,
+    a_half_closed_client_is_answered_and_then_dropped,
+    a_crash_is_noticed_when_both_directions_are_backed_up,
+    a_full_registry_of_the_largest_descriptors,
+    thousands_of_connections_come_and_go,
+    a_watcher_that_falls_too_far_behind_is_told_so,
+]:
+    started = time.monotonic()
+    with server():
+        check()
+    print(f"{check.__name__}: {time.monotonic() - started:.1f} s", flush=True)
