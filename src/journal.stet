@@ -53,6 +53,7 @@ pub fn Journal.advance(self, edit feed: Feed) -> Step? {
   if feed.present.pop() is some(registration) { return feed.judge(:appeared(registration)) }
   if not feed.is_synced {
     feed.is_synced = true
+    feed.present = []  // Popping emptied it, but kept its memory.
     return :synced
   }
 
