@@ -17,13 +17,19 @@ pub type Query {
 pub data BadQuery { reason: Text }
 
 pub fn Query.matches(self, offer: Descriptor) -> Bool {
+  claim result == (offer.passes(@condition) and every range in @ranges { range.matches(offer) })
+
   @ranges.all(range => range.matches(offer)) and offer.passes(@condition)
 }
 
 pub fn Range.matches(self, offer: Descriptor) -> Bool {
+  claim result == (offer.number(@name) is some(n) and is_at_most(@low, n) and is_at_most(n, @high))
+
   value = offer.number(@name) else return false
   @low.compare(value) <= 0 and value.compare(@high) <= 0
 }
+
+spec fn is_at_most(a: Number, b: Number) -> Bool { a.compare(b) != 1 }
 
 pub fn parse(text: Str) -> Query fails BadQuery {
   if text.size > max_query_size { fail BadQuery { reason: "it's over {max_query_size} bytes" } }

@@ -1,7 +1,7 @@
 // Who is connected, and what each has registered and is watching.
 import idmap { Groups, Id, IdMap }
 import ./descriptor { Descriptor }
-import ./journal { Feed, Journal, Registration, Step }
+import ./journal { Change, Feed, Journal, Registration, Step, times }
 import ./query { Query }
 
 // Registrations and watchers each have these quotas.
@@ -25,6 +25,72 @@ pub type Registry {
   journal: Journal = Journal.new(),
   last_watcher: Int = 0,
 }
+  // Every registration and watcher belongs to a connected client, and no stored id dangles.
+  claim @registered_by.joins(@clients, @registrations) and @opened_by.joins(@clients, @watchers)
+  claim every id: Id<Registration> {
+    if @registrations.has(id) { @registered_by.owner_of(id) is not none }
+  }
+  claim every id: Id<Watcher> {
+    if @watchers.has(id) { @opened_by.owner_of(id) is not none }
+  }
+
+  // A new registration can't be taken for one that's there.
+  claim every r: Registration {
+    copies(@registrations.values, r) <= Int(r.number <= @journal.last_number)
+  }
+
+  // What each watcher has read and will read is a true account of the registry.
+  claim every watcher in @watchers.values {
+    @journal.holds(watcher.feed)
+      and is_true_account(@journal.story(watcher.feed), @registrations.values, @journal.last_number)
+  }
+
+  // Only a disconnection removes a registration, and none ever changes or passes to another client.
+  claim every method except [disconnect, withdraw] {
+    every id: Id<Registration> {
+      if (old @registrations).has(id) { @registrations.has(id) }
+    }
+  }
+  claim every method {
+    every id: Id<Registration> {
+      if (old @registrations).has(id) and @registrations.has(id) {
+        identical(@registrations.at(id), (old @registrations).at(id))
+          and @registered_by.owner_of(id) == (old @registered_by).owner_of(id)
+      }
+    }
+  }
+
+  // A change that a watcher is due stays due until it's read.
+  claim every method { keeps_stories(old self, self) }
+
+spec fn keeps_stories(before: Registry, after: Registry) -> Bool {
+  every id: Id<Watcher> {
+    if before.watchers.get(id) is some(was) and after.watchers.get(id) is some(now) {
+      every change: Change {
+        times(after.journal.story(now.feed), change)
+          >= times(before.journal.story(was.feed), change)
+      }
+    }
+  }
+}
+
+spec fn copies(live: [Registration], r: Registration) -> Int {
+  live.count(each => identical(each, r))
+}
+
+// Each registration appears at most once. It disappears after that, once, unless it's still live.
+spec fn is_true_account(story: [Change], live: [Registration], last_number: Int) -> Bool {
+  is_in_order(story) and every r: Registration {
+    times(story, :appeared(r)) <= Int(r.number <= last_number)
+      and times(story, :appeared(r)) - times(story, :disappeared(r)) == copies(live, r)
+  }
+}
+
+spec fn is_in_order(story: [Change]) -> Bool {
+  every at in 0..story.size {
+    if story[at] is :disappeared(r) { times(story[..at], :appeared(r)) > 0 }
+  }
+}
 
 pub fn Registry.new() -> Registry { Registry {} }
 
@@ -39,6 +105,19 @@ fn check_quota(client_has: Size, server_has: Size) fails OverQuota {
 pub fn Registry.register(edit self, client: Id<Client>, take descriptor: Descriptor) -> Int
     fails OverQuota {
   require @clients.has(client)
+  claim fails
+    == ((old @registered_by).members_of(client).size >= max_per_client
+      or (old @registrations).size() >= max_per_server)
+  claim if fails { identical(self, old self) }
+  claim if succeeds {
+    any id: Id<Registration> {
+      not (old @registrations).has(id)
+        and @registered_by.owner_of(id) == client
+        and @registrations.get(id) is some(r)
+        and r.number == result
+        and identical(r.descriptor, old descriptor)
+    }
+  }
 
   check_quota(@registered_by.members_of(client).size, @registrations.size())
   registration = @journal.add(@clients.at(client).address, descriptor)
@@ -63,22 +142,85 @@ pub fn Registry.watch(edit self, client: Id<Client>, take query: Query) -> Int f
 pub fn Registry.advance(edit self, watcher: Id<Watcher>) -> Step? {
   require @watchers.has(watcher)
 
+  claim journal.is_step((old @watchers).at(watcher).feed, @watchers.at(watcher).feed, result)
+
+  // No notice is given twice, and a disappearance follows its appearance and is true.
+  claim if result is some(:notice(change)) { times(@passed_by(watcher), change) == 1 }
+  claim if result is some(:notice(:disappeared(r))) {
+    times(@passed_by(watcher), :appeared(r)) == 1 and copies(@registrations.values, r) == 0
+  }
+
+  // A watcher that has caught up knows exactly which registrations are live.
+  claim if result is none {
+    every r: Registration {
+      times(@passed_by(watcher), :appeared(r)) - times(@passed_by(watcher), :disappeared(r))
+        == copies(@registrations.values, r)
+    }
+  }
+
   @journal.advance(edit @watchers.at(watcher).feed)
+}
+
+spec fn Registry.passed_by(self, watcher: Id<Watcher>) -> [Change] {
+  @watchers.get(watcher)?.feed.passed else []
 }
 
 // Forgets a client, along with all that it registered and was watching.
 pub fn Registry.disconnect(edit self, client: Id<Client>) {
+  claim not @clients.has(client)
+  claim every id: Id<Registration> {
+    @registrations.has(id)
+      == ((old @registrations).has(id) and (old @registered_by).owner_of(id) != client)
+  }
+
+  claim every id: Id<Watcher> {
+    @watchers.has(id) == ((old @watchers).has(id) and (old @opened_by).owner_of(id) != client)
+  }
+
   while @opened_by.members_of(client).last() is some(id) {
+    invariant only_drops_from(client, old @opened_by, @opened_by)
+
     _ = @opened_by.remove_member(id)
     _ = @watchers.remove(id)
   }
 
   while @registered_by.members_of(client).last() is some(id) {
-    _ = @registered_by.remove_member(id)
-    if @registrations.remove(id) is some(registration) { @journal.remove(registration) }
+    invariant only_drops_from(client, old @registered_by, @registered_by)
+
+    @withdraw(id)
   }
 
   _ = @clients.remove(client)
+}
+
+spec fn only_drops_from<T>(
+  client: Id<Client>,
+  before: Groups<Client, T>,
+  after: Groups<Client, T>,
+) -> Bool {
+  every id: Id<T> {
+    after.owner_of(id) == before.owner_of(id)
+      or (after.owner_of(id) is none and before.owner_of(id) == client)
+  }
+}
+
+fn Registry.withdraw(edit self, id: Id<Registration>) {
+  require @registrations.has(id)
+
+  spec before = @registrations.values
+  spec at = @registrations.position_of(id)
+  prove identical(before[at], @registrations.at(id))
+  @journal.remove(@registrations.at(id))
+  _ = @registered_by.remove_member(id)
+  _ = @registrations.remove(id)
+  spec swapped = before.with_item_at(at, before[before.size - 1])
+  prove identical(@registrations.values, swapped[..before.size - 1])
+  prove identical(swapped, @registrations.values + [before[before.size - 1]])
+  prove every r: Registration {
+    copies(@registrations.values, r) == copies(before, r) - Int(identical(before[at], r))
+  } by {
+    count_with(before, at, before[before.size - 1], each => identical(each, r))
+  }
 }
 
 // Returns the clients that have a watcher with more than `max_lag` changes left to read.
