@@ -258,6 +258,10 @@ pub fn Registry.watcher_ids(self) -> List<Id<Watcher>> {
   @watchers.ids().sorted_by(id => @watchers.at(id).number)
 }
 
+pub fn Registry.is_service(self, client: Id<Client>) -> Bool {
+  not @registered_by.members_of(client).is_empty()
+}
+
 pub fn Registry.watchers_of(self, client: Id<Client>) -> [Id<Watcher>] {
   @opened_by.members_of(client)
 }

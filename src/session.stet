@@ -9,6 +9,10 @@ import ./registry { Client, OverQuota, Registry, Watcher }
 const max_line_size = 4096
 const turn_length = 1ms
 
+// A service whose input has ended may have crashed, so its answers can't keep it registered for
+// longer than this.
+const closing_time = 1s
+
 // A session stops working when it has this much output, and the server stops reading for one that
 // has this much input.
 pub const buffer_size = 64 << 10
@@ -19,7 +23,7 @@ type ListingLine = registration(Id<Registration>) | watcher(Id<Watcher>) | end
 pub type Session {
   client: Id<Client>,
   input: List<u8> = [],
-  has_input_ended: Bool = false,
+  input_ended_at: MonotonicTime? = none,
   listing: Deque<ListingLine> = Deque(),
   pub output: Text = "",
 }
@@ -31,14 +35,19 @@ pub fn Session.new(client: Id<Client>) -> Session { Session { client } }
 
 pub fn Session.receive(edit self, bytes: [u8]) { @input.extend(bytes) }
 
-pub fn Session.end_input(edit self) { @has_input_ended = true }
+pub fn Session.end_input(edit self) { @input_ended_at = Clock.monotonic() }
 
 pub fn Session.has_room_for_input(self) -> Bool { @input.size < buffer_size }
 
 // Writes what the client is still owed, and then runs at most one command, so that a client that
 // sends many at once doesn't hold up the others.
 pub fn Session.take_turn(edit self, edit registry: Registry) -> Progress {
-  turn_end = Clock.monotonic() + turn_length
+  now = Clock.monotonic()
+  if @input_ended_at is some(at) and now > at + closing_time and registry.is_service(@client) {
+    return @end_with("too_slow a service has {closing_time} to finish once it stops sending")
+  }
+
+  turn_end = now + turn_length
   while @listing.pop_front() is some(line) {
     @write_listing_line(registry, line)
     if @must_yield(turn_end) { return :busy }
@@ -76,7 +85,7 @@ fn Session.run_next_command(edit self, edit registry: Registry) -> Progress {
     return @run_command(edit registry, line)
   }
 
-  if not @has_input_ended { return :idle }
+  if @input_ended_at is none { return :idle }
 
   // The sender may have crashed partway through this line, so it isn't run.
   if @input.is_empty() { :ended } else { @end_with("bad_command the last line has no newline") }

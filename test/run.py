@@ -10,6 +10,7 @@ import sys
 import time
 
 PORT = int(os.environ["PORT"])
+COSTLY_QUERY = "where " + " or ".join([f"text like '%{'a' * 200}b'"] * 4)
 
 
 class Client:
@@ -125,6 +126,19 @@ def a_crash_is_noticed_when_both_directions_are_backed_up():
     assert watcher.line() == "disappeared 1 1"
 
 
+def a_crash_is_noticed_while_the_service_has_a_costly_query():
+    bulk = in_batches([largest_registration(i) for i in range(9999)])
+    watcher, service = Client(), Client()
+    service.ask('register {"doomed":true}')
+    assert len(watcher.watch("where doomed")) == 1
+    assert service.ask("watch " + COSTLY_QUERY) == ["watching 2"]
+    service.close()
+    watcher.socket.settimeout(5)
+    assert watcher.line() == "disappeared 1 10000"
+    for service in bulk:
+        service.close()
+
+
 def a_full_registry_of_the_largest_descriptors():
     everything = list(range(1, 10_001))
     early = Client()
@@ -140,8 +154,7 @@ def a_full_registry_of_the_largest_descriptors():
 
     # This query takes far longer to answer than the next is allowed to wait.
     costly = Client()
-    slow_condition = " or ".join([f"text like '%{'a' * 200}b'"] * 4)
-    assert costly.ask("watch where " + slow_condition) == ["watching 3"]
+    assert costly.ask("watch " + COSTLY_QUERY) == ["watching 3"]
     started = time.monotonic()
     assert len(Client().watch("n=5..5")) == 1
     assert time.monotonic() - started < 5
@@ -195,6 +208,7 @@ for check in [
     a_killed_service_disappears,
     a_half_closed_client_is_answered_and_then_dropped,
     a_crash_is_noticed_when_both_directions_are_backed_up,
+    a_crash_is_noticed_while_the_service_has_a_costly_query,
     a_full_registry_of_the_largest_descriptors,
     thousands_of_connections_come_and_go,
     a_watcher_that_falls_too_far_behind_is_told_so,
