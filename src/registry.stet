@@ -60,7 +60,12 @@ pub type Registry {
     }
   }
 
-  // A change that a watcher is due stays due until it's read.
+  // Only a disconnection removes a watcher, and it never loses a change that it's due.
+  claim every method except [disconnect] {
+    every id: Id<Watcher> {
+      if (old @watchers).has(id) { @watchers.has(id) }
+    }
+  }
   claim every method { keeps_stories(old self, self) }
 
 spec fn keeps_stories(before: Registry, after: Registry) -> Bool {
@@ -129,6 +134,20 @@ pub fn Registry.register(edit self, client: Id<Client>, take descriptor: Descrip
 // Returns the new watcher's number.
 pub fn Registry.watch(edit self, client: Id<Client>, take query: Query) -> Int fails OverQuota {
   require @clients.has(client)
+  claim fails
+    == ((old @opened_by).members_of(client).size >= max_per_client
+      or (old @watchers).size() >= max_per_server)
+  claim if fails { identical(self, old self) }
+  claim if succeeds {
+    any id: Id<Watcher> {
+      not (old @watchers).has(id)
+        and @opened_by.owner_of(id) == client
+        and @watchers.get(id) is some(opened)
+        and opened.number == result
+        and identical(opened.feed.query, old query)
+        and opened.feed.passed.size == 0
+    }
+  }
 
   check_quota(@opened_by.members_of(client).size, @watchers.size())
   @last_watcher += 1
@@ -207,6 +226,7 @@ spec fn only_drops_from<T>(
 fn Registry.withdraw(edit self, id: Id<Registration>) {
   require @registrations.has(id)
 
+  // A removal moves the last value into the gap, so only the removed one is counted less often.
   spec before = @registrations.values
   spec at = @registrations.position_of(id)
   prove identical(before[at], @registrations.at(id))

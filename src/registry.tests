@@ -36,6 +36,16 @@ fn read_step(edit registry: Registry, watcher: Id<Watcher>, edit told: List<Text
 fn offer(level: Int) -> Descriptor { descriptor.parse("\{\"level\":{level}}") }
 
 test "watchers that read at any pace are told what a plain model says" (actions: List<Action>) {
+  compare_with_model(actions)
+}
+
+test "the model also holds at a client's quotas" {
+  watches = List.filled(257, Action.watch(0, 0, 1))
+  registrations = List.filled(257, Action.register(1, 1))
+  compare_with_model(registrations + [:leave(1)] + watches + [:register(1, 0), :leave(1)])
+}
+
+fn compare_with_model(actions: [Action]) {
   var registry = Registry.new(), clients = List.filled_by(3, _ => registry.connect("here"))
   var services = List<Service>(), listeners = Map<Id<Watcher>, Listener>(), count = 0
   for action in actions {
