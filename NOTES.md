@@ -17,3 +17,26 @@
 5. A number matches my range exactly when it lies between the two ends, both included, and I never
    hear of a service that doesn't match my query.
 6. A client that is slow or sends nonsense doesn't hold up mine, or make me miss a notice.
+
+## Other rules
+- A service whose machine or network vanishes, so that no close arrives, is dropped by TCP keepalive
+  after 100 to 200 seconds. Silence alone never ends a connection.
+- A service that half-closes has a second for its remaining answers, and then gets `too_slow`.
+- A last line with no newline isn't run, since its sender may have crashed partway through it.
+- A line may end in CR LF. A blank line is a `bad_command`.
+- Registrations and watchers are each numbered from 1, and again from 1 after a restart. Two equal
+  descriptors are two registrations, and two equal queries are two watchers.
+- Replies come in the order of their commands, and each watcher's notices in the order of the
+  changes. There's no order between two watchers' notices.
+- A watcher that's behind is still told of a service that came and went meanwhile.
+- A client whose connection ends should forget what it was told, and watch again. A shutdown closes
+  connections without sending disappearances.
+- A listing is oldest first. It has what was live both when it was asked for and when that line was
+  written.
+- A missing attribute counts as null, so `region != "eu"` matches a service with no region. A
+  comparison between kinds, such as a text with a number, has no answer: neither it nor its `not`
+  matches.
+- `=` on texts is exact. `contains`, `starts_with` and `like` ignore the case of ASCII letters.
+- A query is refused if a range's low end is above its high end, or if it has a date, a dotted name
+  or a control character.
+- A number in a descriptor or a range has at most 1,000 digits on each side of its point.

@@ -1,6 +1,70 @@
 # Capability query registry
 
-Services on a private network register what they can do, for as long as they stay connected.
+Services on a private network connect and register what they can do. Clients open standing queries,
+and are told as matching services appear and disappear. A registration lasts as long as the
+connection that made it. There's no sign-in, and nothing is saved.
 
     stet build
     tmp/main --listen 127.0.0.1:7400
+
+## Protocol
+Commands and replies are lines of UTF-8 over TCP, so `nc 127.0.0.1 7400` is a client. Here `>` is
+sent and `<` is received, on three connections:
+
+    service  > register {"codec":"h264","width":1920,"region":"eu"}
+    service  < registered 1
+    client   > watch width=1280..1920 where codec = "h264"
+    client   < watching 1
+    client   < appeared 1 1 {"codec":"h264","width":1920,"region":"eu"}
+    client   < synced 1
+    operator > list
+    operator < registration 1 127.0.0.1:50412 {"codec":"h264","width":1920,"region":"eu"}
+    operator < watcher 1 127.0.0.1:50418 width=1280..1920 where codec = "h264"
+    operator < end
+               (the service closes its connection, or crashes)
+    client   < disappeared 1 1
+
+| Command | Reply |
+|-|-|
+| `register DESCRIPTOR` | `registered R` |
+| `watch QUERY` | `watching W`, then `appeared W R DESCRIPTOR` for each match that's there, then `synced W`. From then on, `appeared W R DESCRIPTOR` and `disappeared W R` |
+| `list` | `registration R ADDRESS DESCRIPTOR` for each, `watcher W ADDRESS QUERY` for each, then `end` |
+
+One connection may use any of these, many times. To end a registration or a query, close it.
+
+A **descriptor** is a flat JSON object of texts, numbers and booleans. Its names are ASCII letters,
+digits and `_`, and don't begin with a digit.
+
+A **query** is any number of ranges, and then optionally `where` and a condition. All of them have to
+hold, so a bare `watch` matches everything.
+- A range, such as `fps=29.97..60`, includes both ends. Numbers are compared exactly.
+- A condition has `=`, `!=`, `<`, `<=`, `>`, `>=`, `in ("eu", "us")`, `contains`, `starts_with` and
+  `like`, joined by `and`, `or`, `not` and parentheses. `region = null` means that it's missing.
+
+A refusal is `error CODE REASON`. After `bad_descriptor`, `bad_query` or `full`, the connection stays
+open. After `bad_command`, `too_long` or `too_slow`, it's closed.
+
+| Limit | |
+|-|-|
+| Line, query | 4,096 bytes, 1,024 bytes |
+| Attributes in a descriptor | 64 |
+| Registrations, and likewise watchers | 256 on a connection, 10,000 in all |
+| Connections | 4,096, and any more wait |
+| A slow client is disconnected | after 60 s without reading its output, or once it's 50,000 changes behind |
+
+## What's proved, and what's tested
+Proved of the registry's state (src/registry.stet and src/journal.stet), for any order of calls:
+- Within the quotas, registering and watching succeed. Every registration and watcher belongs to a
+  connected client. Disconnecting a client removes all of its own, and nothing else removes any.
+- A watcher is never given a notice twice. It's told of a disappearance only after the appearance,
+  and only once the registration has gone.
+- A watcher loses no change, and is given one exactly when its query matches. Once it has caught up,
+  it knows just the matching registrations that are live, including those from before it opened.
+- A query matches exactly when its condition and all of its ranges do, and a range matches exactly
+  when the attribute is a number between its ends, both included (src/query.stet).
+
+Only tested: parsing, looking up attributes, evaluating conditions and comparing two numbers; that a
+closed socket leads to a disconnection; that watchers do catch up, and their notices are written
+out; listings; and the handling of slow clients. The tests compare the registry with a plain model,
+run the server on a simulated network, and run the built program through crashes, 4,000 connections
+and a full registry.
