@@ -33,10 +33,13 @@
   connections without sending disappearances.
 - A listing is oldest first. It has what was live both when it was asked for and when that line was
   written.
-- A missing attribute counts as null, so `region != "eu"` matches a service with no region. A
-  comparison between kinds, such as a text with a number, has no answer: neither it nor its `not`
-  matches.
-- `=` on texts is exact. `contains`, `starts_with` and `like` ignore the case of ASCII letters.
+- A comparison with a missing attribute is false, and `a != b` means `not a = b`. So `region != "eu"`
+  matches a service with no region.
+- A comparison between kinds, such as a text with a number, has no answer: neither it nor its `not`
+  matches. A true part still decides an `or`, and a false part an `and`. `a in (b, c)` means
+  `a = b or a = c`, and a name by itself means `name = true`.
+- `=` and `<` on texts go by their bytes, and false is less than true. `contains`, `starts_with` and
+  `like` only have an answer for texts, and ignore the case of ASCII letters.
 - A query is refused if a range's low end is above its high end, or if it has a date, a dotted name
   or a control character.
 - A number in a descriptor or a range has at most 1,000 digits on each side of its point.
