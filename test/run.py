@@ -42,6 +42,9 @@ class Client:
         assert self.ask("watch " + query)[0].startswith("watching ")
         return self.until("synced ")
 
+    def address(self):
+        return "%s:%d" % self.socket.getsockname()
+
     def close(self):
         self.file.close()
         self.socket.close()
@@ -94,7 +97,20 @@ time.sleep(60)"""
         finally:
             service.kill()
     assert watcher.line() == "disappeared 1 1"
-    assert watcher.ask("list") == ["watcher 1 127.0.0.1:%d" % watcher.socket.getsockname()[1]]
+    assert watcher.ask("list") == [f"watcher 1 {watcher.address()}"]
+
+
+def a_listing_has_the_address_of_each_owner():
+    first, second, operator = Client(), Client(), Client()
+    second.ask('register {"n":1}')
+    first.ask('register {"n":2}')
+    second.watch("n=3..4")
+    operator.send("list")
+    assert operator.until("end") == [
+        f'registration 1 {second.address()} {{"n":1}}',
+        f'registration 2 {first.address()} {{"n":2}}',
+        f"watcher 1 {second.address()} n=3..4",
+    ]
 
 
 def a_half_closed_client_is_answered_and_then_dropped():
@@ -206,6 +222,7 @@ def a_watcher_that_falls_too_far_behind_is_told_so():
 
 for check in [
     a_killed_service_disappears,
+    a_listing_has_the_address_of_each_owner,
     a_half_closed_client_is_answered_and_then_dropped,
     a_crash_is_noticed_when_both_directions_are_backed_up,
     a_crash_is_noticed_while_the_service_has_a_costly_query,

@@ -1,0 +1,245 @@
+// Drives several sessions through their own lines, and compares what each client reads with a plain
+// model. Like a client, the model knows registrations and watchers only by their numbers.
+
+type Seat = Int where 0 <= it < 3
+type Level = Int where 0 <= it < 3
+type Command = register(Level) | watch(low: Level, span: Level) | list | bad_query
+
+// A seat holds one client at a time, and `leave` puts a new one there. A short turn has room for
+// one line, so that other things happen partway through a reply.
+type Action = send(Seat, Command) | ask(Seat, Command) | short_turn(Seat) | turn(Seat) | leave(Seat)
+
+// Each `at` is how many actions had begun.
+data Sent { command: Command, at: Int }
+data Notice { line: Text, at: Int }
+
+data Service { seat: Seat, number: Int, level: Level, listed: Text }
+data Listener { seat: Seat, number: Int, low: Int, high: Int, listed: Text, due: List<Notice> = [] }
+data Peer { session: Session, address: Text, sent: List<Sent> = [], replies: List<Text> = [] }
+
+data World {
+  registry: Registry = Registry.new(),
+  peers: List<Peer> = [],
+  services: List<Service> = [],
+  listeners: List<Listener> = [],
+  last_service: Int = 0,
+  last_listener: Int = 0,
+  last_port: Int = 0,
+  now: Int = 0,
+}
+
+fn offer(level: Level) -> Text { "\{\"level\":{level}}" }
+
+fn Command.line(self) -> Text {
+  match self {
+    :register(level) => "register {offer(level)}"
+    :watch(low, span) => "watch level={low}..{low + span}"
+    :list => "list"
+    :bad_query => "watch where"
+  }
+}
+
+fn Listener.hear(edit self, service: Service, has_appeared: Bool, at: Int) {
+  if service.level < @low or service.level > @high { return }
+  line = if has_appeared {
+    "appeared {@number} {service.number} {offer(service.level)}"
+  } else {
+    "disappeared {@number} {service.number}"
+  }
+
+  @due.push(Notice { line, at })
+}
+
+fn World.new() -> World {
+  var world = World {}
+  for _ in 0..3 {
+    peer = world.connect()
+    world.peers.push(peer)
+  }
+
+  world
+}
+
+fn World.connect(edit self) -> Peer {
+  @last_port += 1
+  address = "10.0.0.1:{@last_port}"
+  Peer { session: Session.new(@registry.connect(address)), address }
+}
+
+fn World.act(edit self, action: Action) {
+  @now += 1
+  match action {
+    :send(seat, command) => {
+      @peers[seat].session.receive("{command.line()}\n")
+      @peers[seat].sent.push(Sent { command, at: @now })
+    }
+    :ask(seat, command) => {
+      @act(:send(seat, command))
+      while not @peers[seat].sent.is_empty() { _ = @give_turn(seat, buffer_size) }
+    }
+    :short_turn(seat) => _ = @give_turn(seat, 1)
+    :turn(seat) => _ = @give_turn(seat, buffer_size)
+    :leave(seat) => @leave(seat)
+  }
+
+  @registry.trim()
+}
+
+fn World.leave(edit self, seat: Seat) {
+  @registry.disconnect(@peers[seat].session.client)
+  @peers[seat] = @connect()
+
+  gone_services = @services.filter(service => service.seat == seat)
+  gone_listeners = @listeners.filter(listener => listener.seat == seat)
+  @services.retain(service => service.seat != seat)
+  @listeners.retain(listener => listener.seat != seat)
+  for service in reverse gone_services {
+    for edit listener in @listeners { listener.hear(service, false, @now) }
+  }
+
+  // A listing that's being written leaves them out.
+  unlisted = gone_services.map(gone => gone.listed) + gone_listeners.map(gone => gone.listed)
+  for edit peer in @peers { peer.replies.retain(line => not unlisted.has(line)) }
+}
+
+// Gives a session a turn in which it has `room` bytes to fill, and checks each line that it writes.
+fn World.give_turn(edit self, seat: Seat, room: Size) -> Progress {
+  @peers[seat].session.output = " ".repeat(buffer_size - room)
+  progress = @peers[seat].session.take_turn(edit @registry)
+  var lines = @peers[seat].session.output[buffer_size - room..].lines().map(line => copy line)
+  while lines.first() is some(line) and @is_due(seat, line) { _ = lines.remove(0) }
+
+  // Whatever is left has to be the reply to a command that it has just run.
+  if @peers[seat].session.input.count(byte => byte == '\n') < @peers[seat].sent.size {
+    sent = @peers[seat].sent.remove(0)
+    expect @owes_nothing_from_before(seat, sent.at)
+    expect lines == @run(seat, sent.command)
+  } else {
+    expect lines == []
+  }
+
+  progress
+}
+
+// Crosses a line off if it's the next of a listing, or the next for one of this client's watchers.
+fn World.is_due(edit self, seat: Seat, line: Str) -> Bool {
+  if not @peers[seat].replies.is_empty() { return @peers[seat].replies.remove(0) == line }
+  for edit listener in @listeners {
+    if listener.seat == seat and listener.due.first()?.line == line {
+      _ = listener.due.remove(0)
+      return true
+    }
+  }
+
+  false
+}
+
+// A reply follows all of the earlier replies, and the notices of what happened before it was asked.
+fn World.owes_nothing_from_before(self, seat: Seat, at: Int) -> Bool {
+  @peers[seat].replies.is_empty() and @listeners.all(listener => {
+    listener.seat != seat
+      or listener.due.all(notice => notice.at > at and not notice.line.starts_with("synced"))
+  })
+}
+
+// Runs a command in the model, and returns the lines that it's answered with at once.
+fn World.run(edit self, seat: Seat, command: Command) -> List<Text> {
+  address = @peers[seat].address
+  match command {
+    :register(_) if @services.count(service => service.seat == seat) == 256 => [
+      "error full this connection has too many registrations",
+    ]
+    :watch(_, _) if @listeners.count(listener => listener.seat == seat) == 256 => [
+      "error full this connection has too many watchers",
+    ]
+    :register(level) => {
+      @last_service += 1
+      listed = "registration {@last_service} {address} {offer(level)}"
+      service = Service { seat, number: @last_service, level, listed }
+      for edit listener in @listeners { listener.hear(service, true, @now) }
+
+      @services.push(service)
+      ["registered {@last_service}"]
+    }
+    :watch(low, span) => {
+      @last_listener += 1
+      listed = "watcher {@last_listener} {address} level={low}..{low + span}"
+      var listener = Listener { seat, number: @last_listener, low, high: low + span, listed }
+      for service in @services { listener.hear(service, true, @now) }
+
+      listener.due.push(Notice { line: "synced {@last_listener}", at: @now })
+      @listeners.push(listener)
+      ["watching {@last_listener}"]
+    }
+    :list => {
+      @peers[seat].replies = @services.map(service => service.listed)
+        + @listeners.map(listener => listener.listed)
+        + ["end"]
+      []
+    }
+    :bad_query => ["error bad_query where needs a condition"]
+  }
+}
+
+fn compare_with_model(actions: [Action]) {
+  var world = World.new()
+  for action in actions { world.act(action) }
+
+  // The second pass tells each client what the later ones did in the first.
+  for seat in [0, 1, 2, 0, 1, 2] {
+    while world.give_turn(seat, buffer_size) is :busy {}
+  }
+
+  expect world.peers.all(peer => peer.sent.is_empty() and peer.replies.is_empty())
+  expect world.listeners.all(listener => listener.due.is_empty())
+}
+
+// Two clients have each registered and are watching, and the third is new.
+fn busy_start() -> List<Action> {
+  [
+    :ask(0, :register(0)),
+    :ask(1, :register(1)),
+    :ask(0, :watch(0, 2)),
+    :ask(1, :watch(1, 1)),
+    :ask(0, :register(2)),
+  ]
+}
+
+test "clients read just the lines that a plain model says" (actions: List<Action>) {
+  compare_with_model(actions)
+  compare_with_model(busy_start() + actions)
+}
+
+test "a refused command takes no number" {
+  command = each(Command.register(0), Command.watch(0, 0))
+  compare_with_model(List.filled(257, Action.ask(0, command)) + [:ask(1, command)])
+}
+
+test "a client may leave or register at any point of a listing or a snapshot" {
+  command = each(Command.list, Command.watch(0, 2))
+  turns = List.filled(each(0..7), Action.short_turn(2))
+  meanwhile = each(Action.leave(0), Action.leave(1), Action.ask(1, :register(0)))
+
+  // The last two take the places of any entries that went, and mustn't be listed in their stead.
+  compare_with_model(
+    busy_start() + [:ask(2, command)] + turns + [meanwhile, :ask(0, :register(1)), :ask(1, command)]
+  )
+}
+
+test "a listing leaves out what goes while it's being written, and what comes" {
+  var registry = Registry.new()
+  var service = Session.new(registry.connect("10.0.0.1:1"))
+  var operator = Session.new(registry.connect("10.0.0.2:2"))
+  service.receive("register \{}\nregister \{}\nwatch\n")
+  while service.take_turn(edit registry) is :busy {}
+
+  operator.output = " ".repeat(buffer_size - 1)
+  operator.receive("list\n")
+  for _ in 0..2 { _ = operator.take_turn(edit registry) }
+
+  registry.disconnect(service.client)
+  _ = registry.register(registry.connect("10.0.0.3:3"), descriptor.parse("\{}"))
+  while operator.take_turn(edit registry) is :busy {}
+
+  expect operator.output.trim_start() == "registration 1 10.0.0.1:1 \{}\nend\n"
+}
