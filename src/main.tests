@@ -1,4 +1,5 @@
 // These tests run the real main on a simulated network and clock.
+import net
 import tasks
 import server/scenarios { checkpoint, close, send_sigterm, wait, write_bytes }
 
@@ -146,6 +147,26 @@ test "a client that crashes while it's behind is dropped at once" {
     register_bulk("bulk")
     close("stuck")
     expect receive("client") == ["disappeared 2 1"]
+  })
+}
+
+test "a service that half-closes and doesn't read is dropped after a second" {
+  with_server(() => {
+    _ = ask("client", "watch n=1..1")
+    register_bulk("bulk")
+    service = net.connect("127.0.0.1", 8090)
+    service.add(`register {"n":1}` + "\nlist\n")
+    wait(5s)
+    expect receive("client") == [`appeared 1 101 {"n":1}`]
+
+    Net.shutdown(service)
+    expect write_bytes("client", "", 900ms).bytes().is_empty()
+    expect write_bytes("client", "", 200ms).bytes() == "disappeared 1 101\n"
+
+    var read = List<u8>()
+    while service.next() is some(bytes) { read.extend(bytes) }
+
+    expect read.ends_with("}\nerror too_slow a service has 1s to finish once it stops sending\n")
   })
 }
 

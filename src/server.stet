@@ -30,13 +30,12 @@ type Server {
 
 // Serves the clients that connect to `listener`, until this task is canceled.
 pub fn run(take listener: net.Conn) {
-  var server = Server {}, is_busy = false
+  var server = Server {}, patience: Duration = forever
   while not tasks.is_canceled() {
-    patience = if is_busy { 0s } else { forever }
     tasks.limit_waits(patience, () => server.sockets.wait_and_accept([listener.id()]))
     while server.sockets.next() is some(event) { server.handle(event) }
 
-    is_busy = server.give_turns()
+    patience = server.give_turns()
   }
 
   Net.close(listener)
@@ -61,13 +60,13 @@ fn Server.accept(edit self, take socket: net.Conn) {
   if not @sockets.add(client, socket) { @end_session(client) }
 }
 
-// Returns whether there may be more to do without waiting.
-fn Server.give_turns(edit self) -> Bool {
-  var is_busy = false, ended = List<Id<Client>>()
+// Returns how long the next round may wait for the sockets.
+fn Server.give_turns(edit self) -> Duration {
+  var patience: Duration = forever, ended = List<Id<Client>>()
   for client, edit open in @sessions {
     match give_turn(edit open, client, edit @sockets, edit @registry) {
-      :idle => {}
-      :busy => is_busy = true
+      :idle => patience = min(patience, open.time_left(@registry))
+      :busy => patience = 0s
       :ended => ended.push(client)
     }
   }
@@ -82,7 +81,7 @@ fn Server.give_turns(edit self) -> Bool {
   for client in ended { @end_session(client) }
 
   @registry.trim()
-  is_busy or not ended.is_empty()
+  if ended.is_empty() { patience } else { 0s }
 }
 
 // A session does no work until its socket has taken what it last wrote.
@@ -92,6 +91,7 @@ fn give_turn(
   edit all: Conns<Id<Client>>,
   edit registry: Registry,
 ) -> Progress {
+  if open.time_left(registry) == 0s { return open.time_out() }
   all.pause(client, not open.has_room_for_input())
   if flush(edit open, client, edit all) is some(stalled) { return stalled }
   progress = open.take_turn(edit registry)

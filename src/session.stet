@@ -39,15 +39,22 @@ pub fn Session.end_input(edit self) { @input_ended_at = Clock.monotonic() }
 
 pub fn Session.has_room_for_input(self) -> Bool { @input.size < buffer_size }
 
+// How much longer the connection may stay open, whether or not its client is reading.
+pub fn Session.time_left(self, registry: Registry) -> Duration {
+  ended_at = @input_ended_at else return forever
+  if not registry.is_service(@client) { return forever }
+  max(ended_at + closing_time - Clock.monotonic(), 0s)
+}
+
+// Ends a session that has no time left.
+pub fn Session.time_out(edit self) -> Progress {
+  @end_with("too_slow a service has {closing_time} to finish once it stops sending")
+}
+
 // Writes what the client is still owed, and then runs at most one command, so that a client that
 // sends many at once doesn't hold up the others.
 pub fn Session.take_turn(edit self, edit registry: Registry) -> Progress {
-  now = Clock.monotonic()
-  if @input_ended_at is some(at) and now > at + closing_time and registry.is_service(@client) {
-    return @end_with("too_slow a service has {closing_time} to finish once it stops sending")
-  }
-
-  turn_end = now + turn_length
+  turn_end = Clock.monotonic() + turn_length
   while @listing.pop_front() is some(line) {
     @write_listing_line(registry, line)
     if @must_yield(turn_end) { return :busy }
