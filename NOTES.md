@@ -28,6 +28,9 @@
   descriptors are two registrations, and two equal queries are two watchers.
 - Replies come in the order of their commands, and each watcher's notices in the order of the
   changes. There's no order between two watchers' notices.
+- A reply comes after the notices of all that happened before its command, and after any earlier
+  `synced`. There's one exception. A service with over 64 KB of commands waiting, which has been sent
+  nothing for 0.4 s, has the next one run at once, since only a write would show that it has crashed.
 - A watcher that's behind is still told of a service that came and went meanwhile.
 - A client whose connection ends should forget what it was told, and watch again. A shutdown closes
   connections without sending disappearances.

@@ -13,6 +13,10 @@ const turn_length = 1ms
 // longer than this.
 const closing_time = 1s
 
+// The server can't see a connection close behind input that it isn't reading, unless it writes. So
+// it leaves no service both unread and unwritten to for longer than this.
+const probe_interval = 400ms
+
 // A session stops working when it has this much output, and the server stops reading for one that
 // has this much input.
 pub const buffer_size = 64 << 10
@@ -24,6 +28,7 @@ pub type Session {
   client: Id<Client>,
   input: List<u8> = [],
   input_ended_at: MonotonicTime? = none,
+  out_of_touch_since: MonotonicTime? = none,
   listing: Deque<ListingLine> = Deque(),
   pub output: Text = "",
 }
@@ -64,7 +69,10 @@ pub fn Session.take_turn(edit self, edit registry: Registry) -> Progress {
     number = registry.watcher(watcher)?.number else panic("a client's watchers are all live")
     while registry.advance(watcher) is some(step) {
       @write_step(number, step)
-      if @must_yield(turn_end) { return :busy }
+      if @must_yield(turn_end) {
+        // Every command has a reply, so one that's run early serves as a probe.
+        return if @needs_probe(registry) { @run_next_command(edit registry) } else { :busy }
+      }
     }
   }
 
@@ -78,6 +86,17 @@ pub fn Session.say_too_slow(edit self) {
 
 fn Session.must_yield(self, turn_end: MonotonicTime) -> Bool {
   @output.size >= buffer_size or Clock.monotonic() >= turn_end
+}
+
+fn Session.needs_probe(edit self, registry: Registry) -> Bool {
+  if @has_room_for_input() or not @output.is_empty() or not registry.is_service(@client) {
+    return false
+  }
+
+  now = Clock.monotonic()
+  since = @out_of_touch_since else now
+  @out_of_touch_since = since
+  now - since >= probe_interval
 }
 
 fn Session.run_next_command(edit self, edit registry: Registry) -> Progress {
@@ -173,4 +192,5 @@ fn Session.end_with(edit self, error: Str) -> Progress {
 fn Session.say(edit self, line: Str) {
   @output.add(line)
   @output.push('\n')
+  @out_of_touch_since = none
 }

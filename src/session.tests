@@ -1,5 +1,6 @@
 // Drives several sessions through their own lines, and compares what each client reads with a plain
 // model. Like a client, the model knows registrations and watchers only by their numbers.
+import clock { FakeClock }
 
 type Seat = Int where 0 <= it < 3
 type Level = Int where 0 <= it < 3
@@ -242,4 +243,37 @@ test "a listing leaves out what goes while it's being written, and what comes" {
   while operator.take_turn(edit registry) is :busy {}
 
   expect operator.output.trim_start() == "registration 1 10.0.0.1:1 \{}\nend\n"
+}
+
+// Each reading of this clock uses up a turn, as a costly query would.
+test "only a service that can't be read from has a command run ahead of its `synced`"
+    with Clock = FakeClock { step: 10 } {
+  is_service = each(true, false)
+  backlog = each(1, 7000)
+  var registry = Registry.new(), session = Session.new(registry.connect("here"))
+  other = registry.connect("there")
+  for _ in 0..200 { _ = registry.register(other, descriptor.parse("\{}")) }
+
+  if is_service {
+    _ = registry.register(session.client, descriptor.parse("\{}"))
+  }
+
+  session.receive("watch n=1..1\n" + "watch bad\n".repeat(backlog))
+
+  var lines = List<Text>(), last_written = Clock.ms, longest_silence = 0
+  while not lines.has("synced 1") {
+    _ = session.take_turn(edit registry)
+    longest_silence = max(longest_silence, Clock.ms - last_written)
+    for line in session.output.lines() { lines.push(line) }
+
+    if not session.output.is_empty() { last_written = Clock.ms }
+    session.output = ""
+  }
+
+  if is_service and backlog == 7000 {
+    expect 400 <= longest_silence <= 500
+    expect lines[1..lines.size - 1].all(line => line.starts_with("error bad_query "))
+  } else {
+    expect lines == ["watching 1", "synced 1"]
+  }
 }

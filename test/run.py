@@ -155,6 +155,26 @@ def a_crash_is_noticed_while_the_service_has_a_costly_query():
         service.close()
 
 
+def a_crash_is_noticed_while_the_server_neither_reads_nor_writes():
+    bulk = in_batches([largest_registration(i) for i in range(9999)])
+    watcher = Client()
+    watcher.watch("where doomed")
+    watcher.socket.settimeout(5)
+
+    # With the first backlog, the close reaches the server's machine. With the second, it can't.
+    for number, backlog in [(10_000, 150_000), (10_001, 100_000_000)]:
+        service = Client()
+        service.ask('register {"doomed":true}', "watch " + COSTLY_QUERY)
+        assert watcher.line().startswith(f"appeared 1 {number} ")
+        service.socket.settimeout(0.2)
+        with contextlib.suppress(TimeoutError):
+            service.socket.sendall(b"watch bad\n" * (backlog // 10))
+        service.close()
+        assert watcher.line() == f"disappeared 1 {number}"
+    for service in bulk:
+        service.close()
+
+
 def a_full_registry_of_the_largest_descriptors():
     everything = list(range(1, 10_001))
     early = Client()
@@ -226,6 +246,7 @@ for check in [
     a_half_closed_client_is_answered_and_then_dropped,
     a_crash_is_noticed_when_both_directions_are_backed_up,
     a_crash_is_noticed_while_the_service_has_a_costly_query,
+    a_crash_is_noticed_while_the_server_neither_reads_nor_writes,
     a_full_registry_of_the_largest_descriptors,
     thousands_of_connections_come_and_go,
     a_watcher_that_falls_too_far_behind_is_told_so,
