@@ -19,8 +19,9 @@
 6. A client that is slow or sends nonsense doesn't hold up mine, or make me miss a notice.
 
 ## Other rules
-- A service whose machine or network vanishes, so that no close arrives, is dropped by TCP keepalive
-  after 100 to 200 seconds. Silence alone never ends a connection.
+- A service whose machine or network vanishes, so that no close arrives, is dropped about 100 to 200
+  seconds after its machine last answered, which an idle one is asked to do every 20 seconds. A
+  client's silence alone never ends a connection.
 - A service that half-closes has a second for its remaining answers, and then gets `too_slow`.
 - A last line with no newline isn't run, since its sender may have crashed partway through it.
 - A line may end in CR LF. A blank line is a `bad_command`.

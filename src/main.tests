@@ -1,7 +1,8 @@
 // These tests run the real main on a simulated network and clock.
 import net
+import sockets
 import tasks
-import server/scenarios { checkpoint, close, send_sigterm, wait, write_bytes }
+import server/scenarios { checkpoint, close, host, partition, send_sigterm, wait, write_bytes }
 
 with scenarios
 
@@ -167,6 +168,34 @@ test "a service that half-closes and doesn't read is dropped after a second" {
     while service.next() is some(bytes) { read.extend(bytes) }
 
     expect read.ends_with("}\nerror too_slow a service has 1s to finish once it stops sending\n")
+  })
+}
+
+// The simulated network ignores these options, so slow/vanish.py shows what they do.
+test "each connection is set to give up on a silent machine after 100 s" {
+  with_server(() => {
+    _ = ask("first", "list")
+    earlier = Sockets.set_option.calls.size
+    _ = ask("second", "list")
+    expect Sockets.set_option.calls[earlier..].any(call => {
+      call.args.what == :user_timeout and call.args.value == :time(100s) and call.result == :done
+    })
+  })
+}
+
+test "a service that's cut off stays until the network gives up on it, and then disappears" {
+  with_server(() => {
+    _ = ask("client", "watch")
+    service = host("far").run_function(() => net.connect("10.0.0.1", 8090))
+    service.add("register \{}\n")
+    expect receive("client") == ["appeared 1 1 \{}"]
+
+    partition([host("far")])
+    wait(90s)
+    expect receive("client") == []
+    wait(15m)  // The simulated network always takes this long.
+    expect receive("client") == ["disappeared 1 1"]
+    Net.close(service)
   })
 }
 

@@ -20,6 +20,16 @@ const limits = conns.Limits {
   write_timeout: 60s,
 }
 
+// A machine that has vanished is dropped once it has answered nothing for 100 s. Keepalive only
+// probes a connection that has nothing in flight, so the user timeout covers one that has. If a
+// notice is sent just before keepalive would give up, the two add up to 200 s.
+const liveness_options: List<(sockets.SocketOption, sockets.OptionValue)> = [
+  (:keepalive_idle, :time(20s)),
+  (:keepalive_interval, :time(10s)),
+  (:keepalive_probes, :number(8)),
+  (:user_timeout, :time(100s)),
+]
+
 // A client has a session for just as long as the registry knows it. Its socket may last a little
 // longer, while the last of its output is sent.
 type Server {
@@ -55,6 +65,12 @@ fn Server.handle(edit self, take event: conns.Event<Id<Client>>) {
 fn Server.accept(edit self, take socket: net.Conn) {
   // A socket has no peer if it has already been reset.
   address = Sockets.peer_address(socket) else return
+  for (option, value) in liveness_options {
+    if Sockets.set_option(socket, option, value) is :failed(e) {
+      Log.line("couldn't set {option} on a connection: {e}")
+    }
+  }
+
   client = @registry.connect("{address}")
   @sessions[client] = Session.new(client)
   if not @sockets.add(client, socket) { @end_session(client) }

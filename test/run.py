@@ -10,6 +10,7 @@ import sys
 import time
 
 PORT = int(os.environ["PORT"])
+KEEPALIVE_TIMER = 2  # as /proc/net/tcp shows it
 COSTLY_QUERY = "where " + " or ".join([f"text like '%{'a' * 200}b'"] * 4)
 
 
@@ -175,6 +176,23 @@ def a_crash_is_noticed_while_the_server_neither_reads_nor_writes():
         service.close()
 
 
+def an_idle_connection_is_probed_by_keepalive():
+    if sys.platform != "linux":
+        return
+    service = Client()
+    service.ask("register {}")
+    ports = [PORT, service.socket.getsockname()[1]]
+    for _ in range(50):  # Another timer is shown until the reply has been acknowledged.
+        with open("/proc/net/tcp") as table:
+            rows = [line.split() for line in table][1:]
+        [row] = [row for row in rows if [int(end[-4:], 16) for end in row[1:3]] == ports]
+        timer, ticks = (int(part, 16) for part in row[5].split(":"))
+        if timer == KEEPALIVE_TIMER:
+            break
+        time.sleep(0.1)
+    assert timer == KEEPALIVE_TIMER and ticks / os.sysconf("SC_CLK_TCK") <= 20
+
+
 def a_full_registry_of_the_largest_descriptors():
     everything = list(range(1, 10_001))
     early = Client()
@@ -247,6 +265,7 @@ for check in [
     a_crash_is_noticed_when_both_directions_are_backed_up,
     a_crash_is_noticed_while_the_service_has_a_costly_query,
     a_crash_is_noticed_while_the_server_neither_reads_nor_writes,
+    an_idle_connection_is_probed_by_keepalive,
     a_full_registry_of_the_largest_descriptors,
     thousands_of_connections_come_and_go,
     a_watcher_that_falls_too_far_behind_is_told_so,
