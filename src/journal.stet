@@ -23,7 +23,7 @@ pub type Journal {
 pub type Feed {
   pub readonly query: Query,
   present: List<Change>,
-  is_synced: Bool = false,
+  pub readonly is_synced: Bool = false,
   pub readonly position: Size,
   // all it has read, matching or not
   pub readonly passed: ProofOnly<List<Change>> = proof_only([]),

@@ -256,6 +256,17 @@ pub fn Registry.lagging_clients(self, max_lag: Int) -> List<Id<Client>> {
   lagging
 }
 
+// How many appearances and disappearances there have ever been.
+pub fn Registry.change_count(self) -> Size { @journal.end() }
+
+// Whether each of a client's watchers has read its `synced`, and the first `count` changes.
+pub fn Registry.has_read(self, client: Id<Client>, count: Int) -> Bool {
+  @opened_by.members_of(client).all(id => {
+    feed = @watchers.at(id).feed
+    feed.is_synced and feed.position >= count
+  })
+}
+
 // Frees the changes that every watcher has read.
 pub fn Registry.trim(edit self) {
   var oldest = @journal.end()

@@ -8,6 +8,7 @@ import ./registry { Client, OverQuota, Registry, Watcher }
 
 const max_line_size = 4096
 const turn_length = 1ms
+const batch_size = 64  // how many steps a watcher takes before its client's next one does
 
 // A service whose input has ended may have crashed, so its answers can't keep it registered for
 // longer than this.
@@ -30,6 +31,8 @@ pub type Session {
   input_ended_at: MonotonicTime? = none,
   out_of_touch_since: MonotonicTime? = none,
   listing: Deque<ListingLine> = Deque(),
+  next_watcher: Size = 0,         // where the last turn left off among this client's watchers
+  command_follows: Size? = none,  // how many changes came before the next command
   pub output: Text = "",
 }
 
@@ -65,18 +68,45 @@ pub fn Session.take_turn(edit self, edit registry: Registry) -> Progress {
     if @must_yield(turn_end) { return :busy }
   }
 
-  for watcher in copy registry.watchers_of(@client) {
+  has_caught_up = @write_notices(edit registry, turn_end)
+
+  // Every command has a reply, so one that's run early serves as a probe.
+  if has_caught_up or @is_command_due(registry) or @needs_probe(registry) {
+    @run_next_command(edit registry)
+  } else {
+    :busy
+  }
+}
+
+// Returns whether all of the watchers caught up. They go in rotation, so that none is left behind
+// by the others.
+fn Session.write_notices(edit self, edit registry: Registry, turn_end: MonotonicTime) -> Bool {
+  watchers = copy registry.watchers_of(@client)
+  var caught_up_in_a_row = 0
+  while caught_up_in_a_row < watchers.size {
+    watcher = watchers[@next_watcher]
+    @next_watcher = (@next_watcher + 1) % watchers.size
     number = registry.watcher(watcher)?.number else panic("a client's watchers are all live")
-    while registry.advance(watcher) is some(step) {
+    var steps = 0
+    while steps < batch_size and registry.advance(watcher) is some(step) {
+      steps += 1
       @write_step(number, step)
-      if @must_yield(turn_end) {
-        // Every command has a reply, so one that's run early serves as a probe.
-        return if @needs_probe(registry) { @run_next_command(edit registry) } else { :busy }
-      }
+      if @must_yield(turn_end) { return false }
     }
+
+    caught_up_in_a_row = if steps < batch_size { caught_up_in_a_row + 1 } else { 0 }
   }
 
-  @run_next_command(edit registry)
+  @next_watcher = 0
+  true
+}
+
+// A command only waits for the changes that came before it, since later ones may never stop.
+fn Session.is_command_due(edit self, registry: Registry) -> Bool {
+  if not @input.has('\n') { return false }
+  changes = @command_follows else registry.change_count()
+  @command_follows = changes
+  registry.has_read(@client, changes)
 }
 
 // Tells the client why it's about to be disconnected.
@@ -108,6 +138,7 @@ fn Session.run_next_command(edit self, edit registry: Registry) -> Progress {
 
   if line_end < @input.size {
     @input.remove_range(0, line_end + 1)
+    @command_follows = none
     return @run_command(edit registry, line)
   }
 

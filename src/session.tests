@@ -227,6 +227,26 @@ test "a client may leave or register at any point of a listing or a snapshot" {
   )
 }
 
+test "while changes keep coming, all of a client's watchers move on and its commands are run" {
+  var world = World.new()
+  for _ in 0..3 { world.act(:ask(0, :watch(0, 2))) }
+
+  for round in 0..40 {
+    if round == 3 { world.act(:send(0, :list)) }
+    for _ in 0..2 { world.act(:ask(1, :register(0))) }
+
+    world.act(:short_turn(0))
+  }
+
+  expect world.peers[0].sent.is_empty()
+  expect world.listeners.all(listener => listener.due.size < 80)
+}
+
+test "watchers that are several batches behind are told everything" {
+  registrations = List.filled(each(63, 64, 65, 200), Action.ask(2, :register(1)))
+  compare_with_model(busy_start() + [:ask(0, :watch(1, 0))] + registrations + [:ask(0, :list)])
+}
+
 test "a listing leaves out what goes while it's being written, and what comes" {
   var registry = Registry.new()
   var service = Session.new(registry.connect("10.0.0.1:1"))
@@ -270,10 +290,11 @@ test "only a service that can't be read from has a command run ahead of its `syn
     session.output = ""
   }
 
+  before_synced = lines[..lines.find("synced 1") else panic("the loop ended on it")]
   if is_service and backlog == 7000 {
     expect 400 <= longest_silence <= 500
-    expect lines[1..lines.size - 1].all(line => line.starts_with("error bad_query "))
+    expect before_synced[1..].all(line => line.starts_with("error bad_query "))
   } else {
-    expect lines == ["watching 1", "synced 1"]
+    expect before_synced == ["watching 1"]
   }
 }
