@@ -6,6 +6,10 @@
   clients' queries and addresses.
 - **Is a half-closed connection open?** TCP can't tell one from a process that has crashed, so it
   counts as closing: what it asked for is answered, and then it ends.
+- **Who gives way under overload?** With bounded memory, rules 1 and 6 can't both hold when changes
+  come faster than one client can be told of them. So a client that's slow itself is disconnected,
+  and for any other, new registrations wait a little (see below). Thousands of connections that each
+  register once a second could still outrun a client that has hundreds of queries.
 
 ## Rules that must always hold
 1. My registration lasts exactly as long as my connection. It goes when I close or crash, and
@@ -23,6 +27,9 @@
   seconds after its machine last answered, which an idle one is asked to do every 20 seconds. A
   client's silence alone never ends a connection.
 - A service that half-closes has a second for its remaining answers, and then gets `too_slow`.
+- While a client is over 25,000 changes behind through no fault of its own, each `register` may wait
+  up to a second for it. Nobody waits for a client whose socket is full, or whose queries average
+  over 10 µs a descriptor. Any client is disconnected once it's over 50,000 changes behind.
 - A last line with no newline isn't run, since its sender may have crashed partway through it.
 - A line may end in CR LF. A blank line is a `bad_command`.
 - Registrations and watchers are each numbered from 1, and again from 1 after a restart. Two equal

@@ -243,6 +243,11 @@ fn Registry.withdraw(edit self, id: Id<Registration>) {
   }
 }
 
+// Whether this client has a watcher with more than `max_lag` changes left to read.
+pub fn Registry.is_lagging(self, client: Id<Client>, max_lag: Int) -> Bool {
+  @opened_by.members_of(client).any(id => @journal.end() - @watchers.at(id).feed.position > max_lag)
+}
+
 // Returns the clients that have a watcher with more than `max_lag` changes left to read.
 pub fn Registry.lagging_clients(self, max_lag: Int) -> List<Id<Client>> {
   var lagging = List<Id<Client>>()

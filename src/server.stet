@@ -9,9 +9,10 @@ import ./session { Progress, Session }
 
 const drain_timeout = 2s
 
-// How many changes a watcher may leave unread, which bounds the journal's memory. It allows for a
-// full registry to empty and fill again, twice over.
-const max_lag = 50_000
+// A client can fall behind through no fault of its own, when others make changes faster than its
+// turns can deliver them. So once it's halfway to `max_lag`, new registrations wait for it, though
+// never for longer than this. The other half is room for the disappearances, which can't wait.
+const max_hold = 1s
 
 const limits = conns.Limits {
   max_unsent_bytes: session.buffer_size,
@@ -36,6 +37,10 @@ type Server {
   sockets: Conns<Id<Client>> = Conns.new(limits),
   sessions: Map<Id<Client>, Session> = Map(),
   registry: Registry = Registry.new(),
+  // How many changes a watcher may leave unread, which bounds the journal's memory. It allows for a
+  // full registry to empty and fill again, twice over.
+  max_lag: Size = 50_000,
+  held_since: MonotonicTime? = none,  // when new registrations began to wait
 }
 
 // Serves the clients that connect to `listener`, until this task is canceled.
@@ -78,18 +83,26 @@ fn Server.accept(edit self, take socket: net.Conn) {
 
 // Returns how long the next round may wait for the sockets.
 fn Server.give_turns(edit self) -> Duration {
-  var patience: Duration = forever, ended = List<Id<Client>>()
+  may_register = if @held_since is some(at) { Clock.monotonic() - at >= max_hold } else { true }
+  var patience: Duration = forever, ended = List<Id<Client>>(), must_hold = false
   for client, edit open in @sessions {
-    match give_turn(edit open, client, edit @sockets, edit @registry) {
+    match give_turn(edit open, client, edit @sockets, edit @registry, may_register) {
       :idle => patience = min(patience, open.time_left(@registry))
-      :busy => patience = 0s
+      :busy => {
+        patience = 0s
+
+        // Nobody waits for a costly query, or for a client whose socket is full, which is `idle`.
+        if not open.is_costly and @registry.is_lagging(client, @max_lag / 2) { must_hold = true }
+      }
       :ended => ended.push(client)
     }
   }
 
+  if not must_hold { @held_since = none } else if may_register { @held_since = Clock.monotonic() }
+
   // A client that's this far behind is disconnected, since it mustn't miss a notice unawares.
-  for client in @registry.lagging_clients(max_lag) {
-    Log.line("disconnecting a client that is over {max_lag} changes behind")
+  for client in @registry.lagging_clients(@max_lag) {
+    Log.line("disconnecting a client that is over {@max_lag} changes behind")
     if edit @sessions.get(client) is some(open) { open.say_too_slow() }
     ended.push(client)
   }
@@ -106,11 +119,12 @@ fn give_turn(
   client: Id<Client>,
   edit all: Conns<Id<Client>>,
   edit registry: Registry,
+  may_register: Bool,
 ) -> Progress {
   if open.time_left(registry) == 0s { return open.time_out() }
   all.pause(client, not open.has_room_for_input())
   if flush(edit open, client, edit all) is some(stalled) { return stalled }
-  progress = open.take_turn(edit registry)
+  progress = open.take_turn(edit registry, may_register)
   if progress is :ended { :ended } else { flush(edit open, client, edit all) else progress }
 }
 

@@ -10,6 +10,10 @@ const max_line_size = 4096
 const turn_length = 1ms
 const batch_size = 64  // how many steps a watcher takes before its client's next one does
 
+// A client's queries are costly if a whole turn goes on fewer steps than this. That's 10 µs a step,
+// where a range takes about 0.1 µs.
+const min_steps_per_turn = 100
+
 // A service whose input has ended may have crashed, so its answers can't keep it registered for
 // longer than this.
 const closing_time = 1s
@@ -31,8 +35,9 @@ pub type Session {
   input_ended_at: MonotonicTime? = none,
   out_of_touch_since: MonotonicTime? = none,
   listing: Deque<ListingLine> = Deque(),
-  next_watcher: Size = 0,         // where the last turn left off among this client's watchers
+  next_watcher: Size = 0,  // where the last turn left off among this client's watchers
   command_follows: Size? = none,  // how many changes came before the next command
+  pub readonly is_costly: Bool = false,  // as its last turn found
   pub output: Text = "",
 }
 
@@ -60,8 +65,14 @@ pub fn Session.time_out(edit self) -> Progress {
 }
 
 // Writes what the client is still owed, and then runs at most one command, so that a client that
-// sends many at once doesn't hold up the others.
-pub fn Session.take_turn(edit self, edit registry: Registry) -> Progress {
+// sends many at once doesn't hold up the others. Without `may_register`, a `register` is left for a
+// later turn.
+pub fn Session.take_turn(
+  edit self,
+  edit registry: Registry,
+  may_register: Bool = true,
+) -> Progress {
+  @is_costly = false
   turn_end = Clock.monotonic() + turn_length
   while @listing.pop_front() is some(line) {
     @write_listing_line(registry, line)
@@ -72,7 +83,7 @@ pub fn Session.take_turn(edit self, edit registry: Registry) -> Progress {
 
   // Every command has a reply, so one that's run early serves as a probe.
   if has_caught_up or @is_command_due(registry) or @needs_probe(registry) {
-    @run_next_command(edit registry)
+    @run_next_command(edit registry, may_register)
   } else {
     :busy
   }
@@ -82,7 +93,7 @@ pub fn Session.take_turn(edit self, edit registry: Registry) -> Progress {
 // by the others.
 fn Session.write_notices(edit self, edit registry: Registry, turn_end: MonotonicTime) -> Bool {
   watchers = copy registry.watchers_of(@client)
-  var caught_up_in_a_row = 0
+  var caught_up_in_a_row = 0, steps_in_turn = 0
   while caught_up_in_a_row < watchers.size {
     watcher = watchers[@next_watcher]
     @next_watcher = (@next_watcher + 1) % watchers.size
@@ -91,9 +102,13 @@ fn Session.write_notices(edit self, edit registry: Registry, turn_end: Monotonic
     while steps < batch_size and registry.advance(watcher) is some(step) {
       steps += 1
       @write_step(number, step)
-      if @must_yield(turn_end) { return false }
+      if @must_yield(turn_end) {
+        @is_costly = steps_in_turn + steps < min_steps_per_turn and @output.size < buffer_size
+        return false
+      }
     }
 
+    steps_in_turn += steps
     caught_up_in_a_row = if steps < batch_size { caught_up_in_a_row + 1 } else { 0 }
   }
 
@@ -129,7 +144,7 @@ fn Session.needs_probe(edit self, registry: Registry) -> Bool {
   now - since >= probe_interval
 }
 
-fn Session.run_next_command(edit self, edit registry: Registry) -> Progress {
+fn Session.run_next_command(edit self, edit registry: Registry, may_register: Bool) -> Progress {
   line_end = @input.find_or_end('\n')
   line = copy (@input[..line_end].strip_suffix("\r") else @input[..line_end])
   if line.size > max_line_size {
@@ -137,6 +152,7 @@ fn Session.run_next_command(edit self, edit registry: Registry) -> Progress {
   }
 
   if line_end < @input.size {
+    if not may_register and line.starts_with("register ") { return :busy }
     @input.remove_range(0, line_end + 1)
     @command_follows = none
     return @run_command(edit registry, line)

@@ -1,5 +1,6 @@
 #!/usr/bin/env python3
 """Tries the built server for what a simulation can't show: real crashes, sizes and time."""
+import concurrent.futures
 import contextlib
 import json
 import os
@@ -240,6 +241,40 @@ def thousands_of_connections_come_and_go():
         watcher.close()
 
 
+def a_prompt_client_with_many_queries_outlasts_bulk_churn():
+    prompt = Client()
+    prompt.ask('register {"prompt":true}')
+    for _ in range(256):
+        prompt.watch("n=0..0")
+
+    def read_notices():
+        notices = {}
+        for _ in range(256 * 16):
+            kind, watcher, number = prompt.line().split()[:3]
+            notices.setdefault(watcher, []).append((kind, int(number)))
+        return notices
+
+    # These make 128,000 changes, and one registration in each wave matches. They connect first, so
+    # that the client can't catch up while they do.
+    waves = [[Client() for _ in range(100)] for _ in range(8)]
+    expected = []
+    with concurrent.futures.ThreadPoolExecutor() as pool:
+        reading = pool.submit(read_notices)
+        for services in waves:
+            for i, service in enumerate(services):
+                service.send(f'register {{"n":{i}}}', *['register {"n":1}'] * 79)
+            replies = [[service.line() for _ in range(80)] for service in services]
+            number = int(replies[0][0].removeprefix("registered "))
+            expected += [("appeared", number), ("disappeared", number)]
+            for service in services:
+                service.socket.shutdown(socket.SHUT_WR)
+            for service in services:
+                assert service.file.read() == ""
+                service.close()
+        assert reading.result() == {str(watcher): expected for watcher in range(1, 257)}
+    assert prompt.ask("list") == [f'registration 1 {prompt.address()} {{"prompt":true}}']
+
+
 def a_watcher_that_falls_too_far_behind_is_told_so():
     slow, quick = Client(), Client()
     slow.ask('register {"slow":true}')
@@ -268,6 +303,7 @@ for check in [
     an_idle_connection_is_probed_by_keepalive,
     a_full_registry_of_the_largest_descriptors,
     thousands_of_connections_come_and_go,
+    a_prompt_client_with_many_queries_outlasts_bulk_churn,
     a_watcher_that_falls_too_far_behind_is_told_so,
 ]:
     started = time.monotonic()

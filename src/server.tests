@@ -1,0 +1,100 @@
+// Runs the server's rounds by hand, on a clock that lets work take time, and with a small
+// `max_lag`.
+import fake_net
+import ./descriptor
+
+// Each reading takes `step`, and a session reads the clock once for each step of a watcher.
+shared type WorkClock { step: Duration, elapsed: Duration = 0s }
+
+WorkClock is Clock {
+  fn monotonic(edit self) -> MonotonicTime {
+    @elapsed += @step
+    MonotonicTime.distant_past() + @elapsed
+  }
+
+  forward now, monotonic_micros
+}
+
+// The far ends of the sockets are only kept open. No test writes enough to fill one.
+type Bench { server: Server = Server { max_lag: 200 }, far_ends: List<net.Conn> = [] }
+
+fn Bench.connect(edit self, commands: Str) -> Id<Client> {
+  :ok(near, far) = Sockets.pair() else panic("a fake pair can't fail")
+  client = @server.registry.connect("here")
+  @server.sessions[client] = Session.new(client)
+  expect @server.sockets.add(client, near)
+  @far_ends.push(far)
+  @server.handle(:data(client, copy commands.bytes))
+  client
+}
+
+fn Bench.settle(edit self) {
+  while @server.give_turns() == 0s {}
+}
+
+// Connects a service that has 100 queries, which match nothing.
+fn Bench.connect_watcher(edit self) -> Id<Client> {
+  client = @connect("register \{}\n" + "watch n=1..1\n".repeat(100))
+  @settle()
+  client
+}
+
+// Ten services each register five times and leave. Returns how many rounds that took.
+fn Bench.churn(edit self) -> Int {
+  services = List.filled_by(10, _ => @connect("register \{}\n".repeat(5)))
+  for service in services { @server.handle(:read_closed(service)) }
+
+  var rounds = 0
+  while services.any(service => @server.sessions.has(service)) {
+    _ = @server.give_turns()
+    rounds += 1
+  }
+
+  rounds
+}
+
+test "registrations wait for a client whose queries are cheap, so it isn't disconnected"
+    with fake_net, Clock = WorkClock { step: 5us } {
+  var bench = Bench {}
+  watcher = bench.connect_watcher()
+  for _ in 0..5 { _ = bench.churn() }
+
+  bench.settle()
+  expect bench.server.registry.is_service(watcher)
+  expect bench.server.registry.change_count() == 501
+  expect bench.server.registry.has_read(watcher, 501)
+}
+
+test "a client whose queries are costly holds up nobody, and is disconnected"
+    with fake_net, Clock = WorkClock { step: 20us } {
+  var bench = Bench {}
+  watcher = bench.connect_watcher()
+  for _ in 0..5 { expect bench.churn() == 6 }
+
+  expect not bench.server.registry.is_service(watcher)
+}
+
+test "only registrations wait, and for a second at most"
+    with fake_net, Clock = WorkClock { step: 9us } {
+  var bench = Bench { server: Server { max_lag: 10_000 } }
+  watcher = bench.connect_watcher()
+  for _ in 0..30 {
+    bulk = bench.server.registry.connect("bulk")
+    for _ in 0..256 {
+      _ = bench.server.registry.register(bulk, descriptor.parse("\{}"))
+    }
+  }
+
+  _ = bench.server.give_turns()
+  started = Clock.elapsed
+  service = bench.connect("register \{}\n")
+  other = bench.connect("watch\n")
+  _ = bench.server.give_turns()
+  expect bench.server.registry.watchers_of(other).size == 1
+  bench.server.end_session(other)
+
+  while not bench.server.registry.is_service(service) { _ = bench.server.give_turns() }
+
+  expect 990ms <= Clock.elapsed - started <= 1010ms
+  expect bench.server.registry.is_lagging(watcher, 5000)
+}
