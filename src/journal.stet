@@ -128,10 +128,14 @@ pub spec fn Journal.holds(self, feed: Feed) -> Bool {
   @start <= feed.position <= @start + @changes.size
 }
 
+// The changes since a feed was opened that it has yet to read.
+pub spec fn Journal.unread(self, feed: Feed) -> [Change] {
+  if @holds(feed) { @changes[feed.position - @start..] } else { [] }
+}
+
 // All that a feed has read, and then all that it has yet to read.
 pub spec fn Journal.story(self, feed: Feed) -> [Change] {
-  unread = if @holds(feed) { @changes[feed.position - @start..] } else { [] }
-  feed.passed + feed.present.reversed() + unread
+  feed.passed + feed.present.reversed() + @unread(feed)
 }
 
 pub spec fn times(changes: [Change], change: Change) -> Int {

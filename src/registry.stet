@@ -245,13 +245,29 @@ fn Registry.withdraw(edit self, id: Id<Registration>) {
 
 // Whether this client has a watcher with more than `max_lag` changes left to read.
 pub fn Registry.is_lagging(self, client: Id<Client>, max_lag: Int) -> Bool {
+  claim result == @has_watcher_behind(client, max_lag)
+
   @opened_by.members_of(client).any(id => @journal.end() - @watchers.at(id).feed.position > max_lag)
 }
 
 // Returns the clients that have a watcher with more than `max_lag` changes left to read.
 pub fn Registry.lagging_clients(self, max_lag: Int) -> List<Id<Client>> {
+  claim every client: Id<Client> { result.has(client) == @has_watcher_behind(client, max_lag) }
+
+  // Naming a client ends its registrations. That never happens to one that only registers, or to
+  // one that has been told everything.
+  claim every client in result { @clients.has(client) and not @watchers_of(client).is_empty() }
+  claim every client in result { max_lag < 0 or not @has_read(client, @change_count()) }
+
   var lagging = List<Id<Client>>()
   for at, watcher in @watchers.values {
+    invariant every client in lagging { @has_watcher_behind(client, max_lag) }
+    invariant every id: Id<Watcher> {
+      if @opened_by.owner_of(id) is some(client) and @watchers.position_of(id) < at {
+        lagging.has(client) or @journal.unread(@watchers.at(id).feed).size <= max_lag
+      }
+    }
+
     if @journal.end() - watcher.feed.position <= max_lag { continue }
     lagging.push_unique(
       @opened_by.owner_of(@watchers.id_at(at)) else panic("a watcher has a client")
@@ -261,11 +277,25 @@ pub fn Registry.lagging_clients(self, max_lag: Int) -> List<Id<Client>> {
   lagging
 }
 
+spec fn Registry.has_watcher_behind(self, client: Id<Client>, max_lag: Int) -> Bool {
+  any id: Id<Watcher> {
+    @opened_by.owner_of(id) == client
+      and @watchers.get(id) is some(watcher)
+      and @journal.unread(watcher.feed).size > max_lag
+  }
+}
+
 // How many appearances and disappearances there have ever been.
 pub fn Registry.change_count(self) -> Size { @journal.end() }
 
 // Whether each of a client's watchers has read its `synced`, and the first `count` changes.
 pub fn Registry.has_read(self, client: Id<Client>, count: Int) -> Bool {
+  claim result == every id: Id<Watcher> {
+    if @opened_by.owner_of(id) == client and @watchers.get(id) is some(watcher) {
+      watcher.feed.is_synced and watcher.feed.position >= count
+    }
+  }
+
   @opened_by.members_of(client).all(id => {
     feed = @watchers.at(id).feed
     feed.is_synced and feed.position >= count

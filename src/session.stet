@@ -72,6 +72,9 @@ pub fn Session.take_turn(
   edit registry: Registry,
   may_register: Bool = true,
 ) -> Progress {
+  // Nothing that a client sends removes a registration or a watcher.
+  claim Registry.disconnect never called
+
   @is_costly = false
   turn_end = Clock.monotonic() + turn_length
   while @listing.pop_front() is some(line) {
