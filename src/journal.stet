@@ -27,7 +27,15 @@ pub type Feed {
   pub readonly position: Size,
   // all it has read, matching or not
   pub readonly passed: ProofOnly<List<Change>> = proof_only([]),
+  // what was there when it was opened
+  pub readonly snapshot: ProofOnly<List<Change>>,
 }
+  // Until `synced`, it reads nothing but its snapshot.
+  claim if @is_synced {
+    @present.is_empty()
+  } else {
+    identical(@passed + @present.reversed(), @snapshot)
+  }
 
 // `synced` comes once, after the registrations that were there when the feed was opened.
 pub type Step = notice(Change) | no_match | synced
@@ -65,6 +73,7 @@ pub fn Journal.remove(edit self, registration: Registration) {
 // `live` is every registration that has been added and not removed.
 pub fn Journal.open_feed(self, take query: Query, live: [Registration]) -> Feed {
   claim @holds(result) and result.passed.size == 0
+  claim not result.is_synced and identical(result.snapshot, @story(result))
   claim every r: Registration {
     times(@story(result), :appeared(r)) == live.count(each => identical(each, r))
   }
@@ -73,7 +82,7 @@ pub fn Journal.open_feed(self, take query: Query, live: [Registration]) -> Feed 
 
   newest_first = live.sorted_by(registration => -registration.number)
   present = newest_first.map(registration => Change.appeared(registration))
-  Feed { query, present, position: @end() }
+  Feed { query, present, position: @end(), snapshot: proof_only(present.reversed()) }
 }
 
 // Moves a feed on by one step, or returns none if it has caught up.
@@ -81,9 +90,14 @@ pub fn Journal.advance(self, edit feed: Feed) -> Step? {
   proved require @holds(feed)
   claim @holds(feed) and identical(@story(feed), @story(old feed))
   claim is_step(old feed, feed, result)
+  claim syncs_once(old feed, feed, result)
   claim if result is none { identical(feed.passed, @story(feed)) }
 
-  if feed.present.pop() is some(change) { return feed.pass(change) }
+  if feed.present.pop() is some(change) {
+    feed.passed = proof_only(feed.passed + [change])
+    return verdict(feed.query, change)
+  }
+
   if not feed.is_synced {
     feed.is_synced = true
     feed.present = []  // Popping emptied it, but kept its memory.
@@ -93,7 +107,8 @@ pub fn Journal.advance(self, edit feed: Feed) -> Step? {
   if feed.position == @end() { return none }
   change = @changes[feed.position - @start]
   feed.position += 1
-  feed.pass(change)
+  feed.passed = proof_only(feed.passed + [change])
+  verdict(feed.query, change)
 }
 
 // Drops the changes that only a feed before `position` would need.
@@ -110,9 +125,8 @@ pub fn Journal.forget_before(edit self, position: Size) {
 }
 
 // Neither a descriptor nor a query ever changes, so a registration's two changes get one verdict.
-fn Feed.pass(edit self, change: Change) -> Step {
-  @passed = proof_only(@passed + [change])
-  if @query.matches(change.registration().descriptor) { :notice(change) } else { :no_match }
+fn verdict(query: Query, change: Change) -> Step {
+  if query.matches(change.registration().descriptor) { :notice(change) } else { :no_match }
 }
 
 fn Change.registration(self) -> read Registration {
@@ -152,4 +166,14 @@ pub spec fn is_step(before: Feed, after: Feed, step: Step?) -> Bool {
       and not after.query.matches(change.registration().descriptor)
     some(:synced) | none => identical(after.passed, before.passed)
   }
+}
+
+// A feed gives `synced` exactly when it hasn't yet and has read all of its snapshot, and it doesn't
+// catch up without giving it.
+pub spec fn syncs_once(before: Feed, after: Feed, step: Step?) -> Bool {
+  identical(after.snapshot, before.snapshot)
+    and (step is some(:synced))
+      == (not before.is_synced and identical(before.passed, before.snapshot))
+    and after.is_synced == (before.is_synced or step is some(:synced))
+    and (step is not none or before.is_synced)
 }

@@ -68,6 +68,32 @@ pub type Registry {
   }
   claim every method { keeps_stories(old self, self) }
 
+  // A watcher only moves on when it's advanced, and never passes to another client.
+  claim every method except [advance] {
+    every id: Id<Watcher> {
+      if (old @watchers).has(id) and @watchers.has(id) {
+        identical(@watchers.at(id), (old @watchers).at(id))
+      }
+    }
+  }
+  claim every method {
+    every id: Id<Watcher> {
+      if (old @watchers).has(id) and @watchers.has(id) {
+        @opened_by.owner_of(id) == (old @opened_by).owner_of(id)
+          and @watchers.at(id).number == (old @watchers).at(id).number
+      }
+    }
+  }
+
+  // No two watchers share a number, and no number is given out again.
+  claim every watcher in @watchers.values { watcher.number <= @last_watcher }
+  claim every a: Id<Watcher>, b: Id<Watcher> {
+    if a != b and @watchers.has(a) and @watchers.has(b) {
+      @watchers.at(a).number != @watchers.at(b).number
+    }
+  }
+  claim every method { @last_watcher >= old @last_watcher }
+
 spec fn keeps_stories(before: Registry, after: Registry) -> Bool {
   every id: Id<Watcher> {
     if before.watchers.get(id) is some(was) and after.watchers.get(id) is some(now) {
@@ -89,6 +115,11 @@ spec fn is_true_account(story: [Change], live: [Registration], last_number: Int)
     times(story, :appeared(r)) <= Int(r.number <= last_number)
       and times(story, :appeared(r)) - times(story, :disappeared(r)) == copies(live, r)
   }
+}
+
+spec fn is_snapshot_of(changes: [Change], live: [Registration]) -> Bool {
+  changes.all(change => change is :appeared(_))
+    and every r: Registration { times(changes, :appeared(r)) == copies(live, r) }
 }
 
 spec fn is_in_order(story: [Change]) -> Bool {
@@ -146,8 +177,12 @@ pub fn Registry.watch(edit self, client: Id<Client>, take query: Query) -> Int f
         and opened.number == result
         and identical(opened.feed.query, old query)
         and opened.feed.passed.size == 0
+        and not opened.feed.is_synced
+        and is_snapshot_of(opened.feed.snapshot, @registrations.values)
     }
   }
+
+  claim if succeeds { result == @last_watcher and result == old @last_watcher + 1 }
 
   check_quota(@opened_by.members_of(client).size, @watchers.size())
   @last_watcher += 1
@@ -162,6 +197,10 @@ pub fn Registry.advance(edit self, watcher: Id<Watcher>) -> Step? {
   require @watchers.has(watcher)
 
   claim journal.is_step((old @watchers).at(watcher).feed, @watchers.at(watcher).feed, result)
+  claim journal.syncs_once((old @watchers).at(watcher).feed, @watchers.at(watcher).feed, result)
+  claim every other: Id<Watcher> {
+    if other != watcher { identical(@watchers.get(other), (old @watchers).get(other)) }
+  }
 
   // No notice is given twice, and a disappearance follows its appearance and is true.
   claim if result is some(:notice(change)) { times(@passed_by(watcher), change) == 1 }
