@@ -39,6 +39,16 @@ pub type Registry {
     copies(@registrations.values, r) <= Int(r.number <= @journal.last_number)
   }
 
+  // Clients know a registration only by its number. No two live ones share one, nor do any two that
+  // a watcher hears of, and no number is given out again.
+  claim every a: Id<Registration>, b: Id<Registration> {
+    if a != b and @registrations.has(a) and @registrations.has(b) {
+      @registrations.at(a).number != @registrations.at(b).number
+    }
+  }
+  claim every watcher in @watchers.values { has_distinct_numbers(@journal.story(watcher.feed)) }
+  claim every method { @journal.last_number >= old @journal.last_number }
+
   // What each watcher has read and will read is a true account of the registry.
   claim every watcher in @watchers.values {
     @journal.holds(watcher.feed)
@@ -117,6 +127,14 @@ spec fn is_true_account(story: [Change], live: [Registration], last_number: Int)
   }
 }
 
+spec fn has_distinct_numbers(story: [Change]) -> Bool {
+  every a: Registration, b: Registration {
+    if times(story, :appeared(a)) > 0 and times(story, :appeared(b)) > 0 and a.number == b.number {
+      identical(a, b)
+    }
+  }
+}
+
 spec fn is_snapshot_of(changes: [Change], live: [Registration]) -> Bool {
   changes.all(change => change is :appeared(_))
     and every r: Registration { times(changes, :appeared(r)) == copies(live, r) }
@@ -130,7 +148,11 @@ spec fn is_in_order(story: [Change]) -> Bool {
 
 pub fn Registry.new() -> Registry { Registry {} }
 
-pub fn Registry.connect(edit self, address: Str) -> Id<Client> { @clients.add(Client { address }) }
+pub fn Registry.connect(edit self, address: Str) -> Id<Client> {
+  claim not (old @clients).has(result) and @clients.get(result)?.address == address
+
+  @clients.add(Client { address })
+}
 
 fn check_quota(client_has: Size, server_has: Size) fails OverQuota {
   if client_has >= max_per_client { fail :client }
@@ -151,8 +173,13 @@ pub fn Registry.register(edit self, client: Id<Client>, take descriptor: Descrip
         and @registered_by.owner_of(id) == client
         and @registrations.get(id) is some(r)
         and r.number == result
+        and r.address == @clients.at(client).address
         and identical(r.descriptor, old descriptor)
     }
+  }
+
+  claim if succeeds {
+    result == @journal.last_number and result == old @journal.last_number + 1
   }
 
   check_quota(@registered_by.members_of(client).size, @registrations.size())
@@ -175,6 +202,7 @@ pub fn Registry.watch(edit self, client: Id<Client>, take query: Query) -> Int f
         and @opened_by.owner_of(id) == client
         and @watchers.get(id) is some(opened)
         and opened.number == result
+        and opened.address == @clients.at(client).address
         and identical(opened.feed.query, old query)
         and opened.feed.passed.size == 0
         and not opened.feed.is_synced
@@ -187,6 +215,16 @@ pub fn Registry.watch(edit self, client: Id<Client>, take query: Query) -> Int f
   check_quota(@opened_by.members_of(client).size, @watchers.size())
   @last_watcher += 1
   feed = @journal.open_feed(query, @registrations.values)
+  prove has_distinct_numbers(@journal.story(feed)) by {
+    prove every i in 0..@registrations.values.size {
+      identical(@registrations.values[i], @registrations.at(@registrations.id_at(i)))
+    }
+
+    prove every a in @registrations.values {
+      every b in @registrations.values { a.number != b.number or identical(a, b) }
+    }
+  }
+
   watcher = Watcher { number: @last_watcher, address: @clients.at(client).address, feed }
   @opened_by.put(client, @watchers.add(watcher))
   @last_watcher
@@ -351,6 +389,11 @@ pub fn Registry.trim(edit self) {
 
 // Returns the live registrations, oldest first.
 pub fn Registry.registration_ids(self) -> List<Id<Registration>> {
+  claim every id: Id<Registration> { result.has(id) == @registrations.has(id) }
+  claim every at in 1..result.size {
+    @registrations.at(result[at - 1]).number < @registrations.at(result[at]).number
+  }
+
   @registrations.ids().sorted_by(id => @registrations.at(id).number)
 }
 
@@ -360,6 +403,11 @@ pub fn Registry.registration(self, id: Id<Registration>) -> read Registration? {
 
 // Returns the live watchers, oldest first.
 pub fn Registry.watcher_ids(self) -> List<Id<Watcher>> {
+  claim every id: Id<Watcher> { result.has(id) == @watchers.has(id) }
+  claim every at in 1..result.size {
+    @watchers.at(result[at - 1]).number < @watchers.at(result[at]).number
+  }
+
   @watchers.ids().sorted_by(id => @watchers.at(id).number)
 }
 
