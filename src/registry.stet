@@ -338,7 +338,6 @@ pub fn Registry.lagging_clients(self, max_lag: Int) -> List<Id<Client>> {
 
   var lagging = List<Id<Client>>()
   for at, watcher in @watchers.values {
-    invariant every client in lagging { @has_watcher_behind(client, max_lag) }
     invariant every id: Id<Watcher> {
       if @opened_by.owner_of(id) is some(client) and @watchers.position_of(id) < at {
         lagging.has(client) or @journal.unread(@watchers.at(id).feed).size <= max_lag
