@@ -51,20 +51,37 @@ open. After `bad_command`, `too_long` or `too_slow`, it's closed.
 | Registrations, and likewise watchers | 256 on a connection, 10,000 in all |
 | Connections | 4,096, and any more wait |
 | A slow client is disconnected | after 60 s without reading its output, or once it's 50,000 changes behind |
+| A `register` waits | up to 1 s, while a client that isn't slow is 25,000 changes behind |
 
 ## What's proved, and what's tested
 Proved of the registry's state (src/registry.stet and src/journal.stet), for any order of calls:
 - Within the quotas, registering and watching succeed. Every registration and watcher belongs to a
-  connected client. Disconnecting a client removes all of its own, and nothing else removes any.
+  connected client, and is given that client's address. Disconnecting a client removes all of its
+  own, and nothing else removes any.
+- No number is given to two registrations, or to two watchers.
 - A watcher is never given a notice twice. It's told of a disappearance only after the appearance,
   and only once the registration has gone.
 - A watcher loses no change, and is given one exactly when its query matches. Once it has caught up,
   it knows just the matching registrations that are live, including those from before it opened.
+- A watcher is given `synced` once, after all that was there when it opened and before any later
+  change.
+- A client is picked out as too far behind exactly when one of its watchers has more unread changes
+  than the limit. So that never happens to one that only registers, or that has caught up.
+- A listing starts from just the live registrations and watchers, each once, oldest first.
 - A query matches exactly when its condition and all of its ranges do, and a range matches exactly
   when the attribute is a number between its ends, both included (src/query.stet).
 
-Only tested: parsing, looking up attributes, evaluating conditions and comparing two numbers; that a
-closed socket leads to a disconnection; that watchers do catch up, and their notices are written
-out; listings; and the handling of slow clients. The tests compare the registry with a plain model,
-run the server on a simulated network, and run the built program through crashes, 4,000 connections
-and a full registry.
+The proofs stop at the registry's calls, and take the answer of a condition and the order of two
+numbers as given. The rest is only tested:
+
+| What | How |
+|-|-|
+| Parsing, looking up attributes, evaluating conditions and comparing numbers | Examples, and drawn queries and descriptors against a plain model (src/conditions.tests, src/query.tests) |
+| That watchers do catch up, and that replies, notices and listings are written out whole and in order | Drawn histories against a model that sees only the lines (src/session.tests) |
+| That a close, a half-close or a crash leads to a disconnection, even while the server isn't reading | The server on a simulated network (src/main.tests), and the built program (test/run.py) |
+| That a prompt client is kept while others come and go in bulk, and a slow one holds up nobody | Rounds on a simulated clock (src/server.tests), and the built program |
+| That a machine which vanishes is dropped | The gate checks that keepalive and the user timeout are set. slow/vanish.py waits for them to act, and is run by hand |
+| 4,000 connections, and a full registry of the largest descriptors | The built program |
+
+It isn't proved that the server never panics. Indexes, sums and the registry's `require` lines are
+checked at run time wherever the compiler couldn't prove them.
