@@ -72,7 +72,7 @@ pub fn Session.take_turn(
   edit registry: Registry,
   may_register: Bool = true,
 ) -> Progress {
-  // Nothing that a client sends removes a registration or a watcher.
+  // A turn can ask for its own connection to end, but only the server disconnects a client.
   claim Registry.disconnect never called
 
   @is_costly = false

@@ -280,6 +280,7 @@ test "only a service that can't be read from has a command run ahead of its `syn
 
   session.receive("watch n=1..1\n" + "watch bad\n".repeat(backlog))
 
+  started = Clock.ms
   var lines = List<Text>(), last_written = Clock.ms, longest_silence = 0
   while not lines.has("synced 1") {
     _ = session.take_turn(edit registry)
@@ -293,8 +294,26 @@ test "only a service that can't be read from has a command run ahead of its `syn
   before_synced = lines[..lines.find("synced 1") else panic("the loop ended on it")]
   if is_service and backlog == 7000 {
     expect 400 <= longest_silence <= 500
+    expect before_synced[1..].size <= (Clock.ms - started) / 400
     expect before_synced[1..].all(line => line.starts_with("error bad_query "))
   } else {
     expect before_synced == ["watching 1"]
   }
+}
+
+test "a turn is costly if it runs out of time, and not if it fills the output or catches up"
+    with Clock = FakeClock { step: 10 } {
+  var world = World.new()
+  for action in busy_start() { world.act(action) }
+
+  world.act(:short_turn(0))
+  expect not world.peers[0].session.is_costly
+
+  for _ in 0..2 { world.act(:ask(2, :register(0))) }
+
+  world.act(:turn(0))
+  expect world.peers[0].session.is_costly
+  while world.give_turn(0, buffer_size) is :busy {}
+
+  expect not world.peers[0].session.is_costly
 }
