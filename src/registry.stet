@@ -274,6 +274,11 @@ pub fn Registry.disconnect(edit self, client: Id<Client>) {
   }
 
   while @opened_by.members_of(client).last() is some(id) {
+    // Stating this spares the prover a long search.
+    invariant every watcher in @watchers.values {
+      has_distinct_numbers(@journal.story(watcher.feed))
+    }
+
     invariant only_drops_from(client, old @opened_by, @opened_by)
 
     _ = @opened_by.remove_member(id)
