@@ -129,6 +129,23 @@ test "a watcher that pauses holds up nobody, and misses nothing" {
   })
 }
 
+test "a watcher hears at once of a registration whose reply finds its socket full" {
+  with_server(() => {
+    _ = ask("client", "watch n=1..1")
+    padding = "x".repeat(4000)
+    for _ in 0..10 { _ = ask("bulk", "register \{\"padding\":\"{padding}\"}") }
+
+    // It reads nothing, so one of these listings is the last that fits.
+    service = net.connect("127.0.0.1", 8090)
+    service.add("list\nregister \{\"n\":1}\n".repeat(10))
+    wait(1s)
+    told = receive("client")
+    registered = listing().count(line => line.ends_with(`{"n":1}`))
+    expect 0 < registered < 10 and told.size == registered
+    Net.close(service)
+  })
+}
+
 test "a client that stops reading is dropped after a minute, along with its registration" {
   with_server(() => {
     _ = ask("stuck", `register {"n":1}` + "\nwatch")
