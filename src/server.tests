@@ -98,3 +98,44 @@ test "only registrations wait, and for a second at most"
   expect 990ms <= Clock.elapsed - started <= 1010ms
   expect bench.server.registry.is_lagging(watcher, 5000)
 }
+
+type Seat = Int where 0 <= it < 3
+
+table Command | line: Str {
+  register    | "register \{}\n"
+  watch       | "watch\n"
+  list        | "list\n"
+  nonsense    | "nonsense\n"
+}
+
+// A seat holds one client at a time. The socket of one that's stuck takes no more output.
+type Action = send(Seat, Command) | stick(Seat) | unstick(Seat) | half_close(Seat) | reset(Seat)
+
+fn Bench.act(edit self, clients: [Id<Client>], action: Action) {
+  match action {
+    :send(seat, command) => @server.handle(:data(clients[seat], copy command.line.bytes))
+    :stick(seat) => @server.sockets.set_max_unsent(clients[seat], 1)
+    :unstick(seat) => @server.sockets.set_max_unsent(clients[seat], Size.max_items())
+    :half_close(seat) => @server.handle(:read_closed(clients[seat]))
+    :reset(seat) => @server.handle(:closed(clients[seat], :reset))
+  }
+}
+
+test "the server never sleeps while it owes a client that has room" (actions: List<Action>)
+    with fake_net {
+  var bench = Bench {}, clients = List.filled_by(3, _ => bench.connect("watch\n"))
+  bench.settle()
+  for action in actions {
+    bench.act(clients, action)
+    bench.settle()
+    for edit client in clients {
+      if edit bench.server.sessions.get(client) is some(open) {
+        if not open.output.is_empty() { continue }
+        expect open.take_turn(edit bench.server.registry) is :idle and open.output.is_empty()
+      } else {
+        client = bench.connect("watch\n")
+        bench.settle()
+      }
+    }
+  }
+}
