@@ -84,6 +84,7 @@ fn Server.accept(edit self, take socket: net.Conn) {
 // Returns how long the next round may wait for the sockets.
 fn Server.give_turns(edit self) -> Duration {
   may_register = if @held_since is some(at) { Clock.monotonic() - at >= max_hold } else { true }
+  changes_before = @registry.change_count()
   var patience: Duration = forever, ended = List<Id<Client>>(), must_hold = false
   for client, edit open in @sessions {
     match give_turn(edit open, client, edit @sockets, edit @registry, may_register) {
@@ -110,7 +111,9 @@ fn Server.give_turns(edit self) -> Duration {
   for client in ended { @end_session(client) }
 
   @registry.trim()
-  if ended.is_empty() { patience } else { 0s }
+
+  // A session that has had its turn hasn't seen the changes that came after it.
+  if @registry.change_count() == changes_before { patience } else { 0s }
 }
 
 // A session does no work until its socket has taken what it last wrote.
