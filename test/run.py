@@ -177,6 +177,29 @@ def a_crash_is_noticed_while_the_server_neither_reads_nor_writes():
         service.close()
 
 
+def a_closed_client_that_only_watches_is_dropped_despite_its_costly_query():
+    bulk = in_batches([largest_registration(i) for i in range(9999)])
+    operator = Client()
+
+    # The server has read all of the first one's input, and has stopped reading the second's.
+    for backlog in [0, 15_000]:
+        client = Client()
+        assert client.ask("watch " + COSTLY_QUERY)[0].startswith("watching ")
+        client.send(*["watch bad"] * backlog, "register {}")
+        client.close()
+        deadline = time.monotonic() + 5
+        while True:
+            operator.send("list")
+            if len(operator.until("end")) == 9999:
+                break
+            assert time.monotonic() < deadline, "its watcher is still listed"
+
+    # What they left waiting was never registered.
+    assert operator.ask("register {}") == ["registered 10000"]
+    for service in bulk:
+        service.close()
+
+
 def an_idle_connection_is_probed_by_keepalive():
     if sys.platform != "linux":
         return
@@ -300,6 +323,7 @@ for check in [
     a_crash_is_noticed_when_both_directions_are_backed_up,
     a_crash_is_noticed_while_the_service_has_a_costly_query,
     a_crash_is_noticed_while_the_server_neither_reads_nor_writes,
+    a_closed_client_that_only_watches_is_dropped_despite_its_costly_query,
     an_idle_connection_is_probed_by_keepalive,
     a_full_registry_of_the_largest_descriptors,
     thousands_of_connections_come_and_go,
