@@ -301,6 +301,29 @@ test "only a service that can't be read from has a command run ahead of its `syn
   }
 }
 
+// Only a write would show that such a client has crashed.
+test "a client that isn't being read from is written to or dropped, whatever it has asked for"
+    with Clock = FakeClock { step: 10 } {
+  first = each("", "register \{}\n", "list\n")
+  last = each("", "register \{}\n", "list\n", "watch n=2..2\n", "regis")
+  is_half_closed = each(true, false)
+  var registry = Registry.new(), session = Session.new(registry.connect("here"))
+  other = registry.connect("there")
+  for _ in 0..100 { _ = registry.register(other, descriptor.parse("\{}")) }
+
+  session.receive(first + "watch n=1..1\n" + last)
+  if is_half_closed { session.end_input() } else { session.receive("watch bad\n".repeat(7000)) }
+
+  var progress = Progress.busy, last_written = Clock.ms
+  while progress is :busy and (is_half_closed or not session.has_room_for_input()) {
+    if session.time_left(registry) == 0s { break }
+    progress = session.take_turn(edit registry)
+    expect Clock.ms - last_written <= 1200
+    if not session.output.is_empty() { last_written = Clock.ms }
+    session.output = ""
+  }
+}
+
 test "a turn is costly if it runs out of time, and not if it fills the output or catches up"
     with Clock = FakeClock { step: 10 } {
   var world = World.new()
