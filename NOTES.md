@@ -5,7 +5,7 @@
   network is private and any client can watch everything, so anyone may list. That shows them other
   clients' queries and addresses.
 - **Is a half-closed connection open?** TCP can't tell one from a process that has crashed, so it
-  counts as closing: what it asked for is answered, and then it ends.
+  counts as closing: what it asked for is answered, within the limits below, and then it ends.
 - **Who gives way under overload?** With bounded memory, rules 1 and 6 can't both hold when changes
   come faster than one client can be told of them. So a client that's slow itself is disconnected,
   and for any other, new registrations wait a little (see below). Thousands of connections that each
@@ -26,7 +26,8 @@
 - A service whose machine or network vanishes, so that no close arrives, is dropped about 100 to 200
   seconds after its machine last answered, which an idle one is asked to do every 20 seconds. A
   client's silence alone never ends a connection.
-- A service that half-closes has a second for its remaining answers, and then gets `too_slow`.
+- A service that half-closes has a second for its remaining answers, and then gets `too_slow`. Any
+  other client that half-closes gets it once its queries have run for a second with nothing to send.
 - While a client is over 25,000 changes behind through no fault of its own, each `register` may wait
   up to a second for it. Nobody waits for a client whose socket is full, or whose queries average
   over 10 µs a descriptor. Any client is disconnected once it's over 50,000 changes behind.
@@ -37,7 +38,7 @@
 - Replies come in the order of their commands, and each watcher's notices in the order of the
   changes. There's no order between two watchers' notices.
 - A reply comes after the notices of all that happened before its command, and after any earlier
-  `synced`. There's one exception. A service with over 64 KB of commands waiting, which has been sent
+  `synced`. There's one exception. A client with over 64 KB of commands waiting, which has been sent
   nothing for 0.4 s, has the next one run at once, since only a write would show that it has crashed.
 - A watcher that's behind is still told of a service that came and went meanwhile.
 - A client whose connection ends should forget what it was told, and watch again. A shutdown closes

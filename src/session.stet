@@ -14,12 +14,12 @@ const batch_size = 64  // how many steps a watcher takes before its client's nex
 // where a range takes about 0.1 µs.
 const min_steps_per_turn = 100
 
-// A service whose input has ended may have crashed, so its answers can't keep it registered for
-// longer than this.
+// A client whose input has ended may have crashed, which only a write would show. So it isn't kept
+// for longer than this with nothing to write, and a service isn't kept for longer at all.
 const closing_time = 1s
 
 // The server can't see a connection close behind input that it isn't reading, unless it writes. So
-// it leaves no service both unread and unwritten to for longer than this.
+// it leaves no client both unread and unwritten to for longer than this.
 const probe_interval = 400ms
 
 // A session stops working when it has this much output, and the server stops reading for one that
@@ -84,9 +84,16 @@ pub fn Session.take_turn(
 
   has_caught_up = @write_notices(edit registry, turn_end)
 
+  if has_caught_up or @is_command_due(registry) {
+    return @run_next_command(edit registry, may_register)
+  }
+
   // Every command has a reply, so one that's run early serves as a probe.
-  if has_caught_up or @is_command_due(registry) or @needs_probe(registry) {
+  silence = @time_out_of_touch()
+  if silence >= probe_interval and not @has_room_for_input() {
     @run_next_command(edit registry, may_register)
+  } else if silence >= closing_time {
+    @end_with("too_slow a query has {closing_time} to find a match once its client stops sending")
   } else {
     :busy
   }
@@ -136,15 +143,15 @@ fn Session.must_yield(self, turn_end: MonotonicTime) -> Bool {
   @output.size >= buffer_size or Clock.monotonic() >= turn_end
 }
 
-fn Session.needs_probe(edit self, registry: Registry) -> Bool {
-  if @has_room_for_input() or not @output.is_empty() or not registry.is_service(@client) {
-    return false
-  }
+// How long the server has been neither reading from this client nor writing to it.
+fn Session.time_out_of_touch(edit self) -> Duration {
+  is_being_read = @has_room_for_input() and @input_ended_at is none
+  if is_being_read or not @output.is_empty() { return 0s }
 
   now = Clock.monotonic()
   since = @out_of_touch_since else now
   @out_of_touch_since = since
-  now - since >= probe_interval
+  now - since
 }
 
 fn Session.run_next_command(edit self, edit registry: Registry, may_register: Bool) -> Progress {

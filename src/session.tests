@@ -266,7 +266,7 @@ test "a listing leaves out what goes while it's being written, and what comes" {
 }
 
 // Each reading of this clock uses up a turn, as a costly query would.
-test "only a service that can't be read from has a command run ahead of its `synced`"
+test "only a client that can't be read from has a command run ahead of its `synced`"
     with Clock = FakeClock { step: 10 } {
   is_service = each(true, false)
   backlog = each(1, 7000)
@@ -292,7 +292,7 @@ test "only a service that can't be read from has a command run ahead of its `syn
   }
 
   before_synced = lines[..lines.find("synced 1") else panic("the loop ended on it")]
-  if is_service and backlog == 7000 {
+  if backlog == 7000 {
     expect 400 <= longest_silence <= 500
     expect before_synced[1..].size <= (Clock.ms - started) / 400
     expect before_synced[1..].all(line => line.starts_with("error bad_query "))
@@ -322,6 +322,25 @@ test "a client that isn't being read from is written to or dropped, whatever it 
     if not session.output.is_empty() { last_written = Clock.ms }
     session.output = ""
   }
+}
+
+test "a half-closed client is answered in full for as long as its query finds matches"
+    with Clock = FakeClock { step: 10 } {
+  var registry = Registry.new(), session = Session.new(registry.connect("here"))
+  other = registry.connect("there")
+  for i in 0..200 {
+    _ = registry.register(other, descriptor.parse("\{\"n\":{i % 20}}"))
+  }
+
+  session.receive("watch n=1..1\n")
+  session.end_input()
+  started = Clock.ms
+  var output = ""
+  while session.take_turn(edit registry) is :busy { output += replace(edit session.output, "") }
+
+  expect Clock.ms - started > 4000
+  expect output.count("appeared ") == 10 and output.ends_with("synced 1\n")
+  expect session.output == ""
 }
 
 test "a turn is costly if it runs out of time, and not if it fills the output or catches up"
