@@ -243,6 +243,26 @@ def a_full_registry_of_the_largest_descriptors():
     assert numbers([early.line() for _ in everything], "disappeared") == everything
 
 
+def time_per_descriptor(condition):
+    """Times a query over four descriptors. Nobody else is served while it's tried on one."""
+    times = []
+    for _ in range(3):
+        client, started = Client(), time.monotonic()
+        if client.ask("watch where " + condition)[0].startswith("error bad_query "):
+            return 0
+        client.until("synced ")
+        times.append((time.monotonic() - started) / 4)
+        client.close()
+    return min(times)
+
+
+def no_query_takes_far_longer_than_the_longest_pattern():
+    service = Client()
+    service.ask(*["register " + json.dumps({"a": "a" * 2700, "b": f"%{'a' * 1340}b"})] * 4)
+    limit = 10 * time_per_descriptor(f"a like '%{'a' * 1000}b'")
+    assert time_per_descriptor(" or ".join(["a like b"] * 85)) <= limit
+
+
 def thousands_of_connections_come_and_go():
     hard_limit = resource.getrlimit(resource.RLIMIT_NOFILE)[1]
     resource.setrlimit(resource.RLIMIT_NOFILE, (min(hard_limit, 8192), hard_limit))
@@ -326,6 +346,7 @@ for check in [
     a_closed_client_that_only_watches_is_dropped_despite_its_costly_query,
     an_idle_connection_is_probed_by_keepalive,
     a_full_registry_of_the_largest_descriptors,
+    no_query_takes_far_longer_than_the_longest_pattern,
     thousands_of_connections_come_and_go,
     a_prompt_client_with_many_queries_outlasts_bulk_churn,
     a_watcher_that_falls_too_far_behind_is_told_so,
