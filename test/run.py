@@ -2,6 +2,7 @@
 """Tries the built server for what a simulation can't show: real crashes, sizes and time."""
 import concurrent.futures
 import contextlib
+import itertools
 import json
 import os
 import resource
@@ -244,7 +245,7 @@ def a_full_registry_of_the_largest_descriptors():
 
 
 def time_per_descriptor(condition):
-    """Times a query over four descriptors. Nobody else is served while it's tried on one."""
+    """Times a query over four descriptors. It's 0 if the query is refused."""
     times = []
     for _ in range(3):
         client, started = Client(), time.monotonic()
@@ -257,10 +258,41 @@ def time_per_descriptor(condition):
 
 
 def no_query_takes_far_longer_than_the_longest_pattern():
-    service = Client()
-    service.ask(*["register " + json.dumps({"a": "a" * 2700, "b": f"%{'a' * 1340}b"})] * 4)
+    """Nobody else is served while a query is tried on one descriptor."""
+
+    def register(attributes):
+        service = Client()
+        replies = service.ask(*["register " + json.dumps(attributes)] * 4)
+        assert all(reply.startswith("registered ") for reply in replies), replies
+        return service
+
+    def expect_quick(comparisons):
+        """Tries as many of these as fit. None is true, so each has to be worked out."""
+        condition = "false"
+        for comparison in itertools.cycle(comparisons):
+            if len(f"where {condition} or {comparison}") > 1024:
+                break
+            condition += f" or {comparison}"
+        assert time_per_descriptor(condition) <= limit, comparisons[0]
+
+    service = register({"a": "a" * 4060})
     limit = 10 * time_per_descriptor(f"a like '%{'a' * 1000}b'")
-    assert time_per_descriptor(" or ".join(["a like b"] * 85)) <= limit
+    service.close()
+
+    service = register({"a": "a" * 2700, "b": f"%{'a' * 1340}b"})
+    for operator in ["=", "<", "<=", "contains", "starts_with", "like"]:
+        for left in ["a", f"'{'a' * 400}'"]:
+            for right in ["b", f"'%{'a' * 200}b'", "'%b'"]:
+                expect_quick([f"{left} {operator} {right}"])
+    for comparison in ["not a not like b", "(a like b and true)", "`a` like b"]:
+        expect_quick([comparison])
+    service.close()
+
+    # This one makes no comparison twice, and has to be accepted.
+    texts, patterns = "abcdefghi", "jklmnopqr"
+    service = register(dict.fromkeys(texts, "a" * 290) | dict.fromkeys(patterns, f"%{'a' * 140}b"))
+    comparisons = [f"{text} like {pattern}" for text in texts for pattern in patterns]
+    assert 0 < time_per_descriptor(" or ".join(comparisons)) <= limit
 
 
 def thousands_of_connections_come_and_go():
