@@ -53,5 +53,6 @@
 - `=` and `<` on texts go by their bytes, and false is less than true. `contains`, `starts_with` and
   `like` only have an answer for texts, and ignore the case of ASCII letters.
 - A query is refused if a range's low end is above its high end, or if it has a date, a dotted name
-  or a control character.
+  or a control character. So is one that has `a like b` twice for the same two attributes, since
+  repeating that could hold up other clients.
 - A number in a descriptor or a range has at most 1,000 digits on each side of its point.

@@ -102,6 +102,16 @@ fn Offer.answer(self, condition: Condition) -> Answer {
   }
 }
 
+// Each `like` that has an attribute on both sides.
+fn likes(condition: Condition) -> List<(Name, Name)> {
+  match condition {
+    :compare(:attribute(left), :like, :attribute(right)) => [(left, right)]
+    :negated(inner) => likes(inner)
+    :both(first, second) | :either(first, second) => likes(first) + likes(second)
+    else => []
+  }
+}
+
 fn compare(left: Value?, operator: Operator, right: Value?) -> Answer {
   (some(a), some(b)) = (left, right) else return answer_of(operator == :unequal)
   order = order_of(a, b) else return :unknown
@@ -256,7 +266,9 @@ test "texts are compared as the model says" (word: Word, other: Word) {
 test "drawn queries agree with the model" (spans: Spans, condition: Condition, offers: [Offer; 4]) {
   ranges = spans.map(span => "{span.name.name}={number_text(span.low)}..{number_text(span.high)}")
   text = "{ranges.join(" ")} where {condition.written()}"
-  if text.size > 1024 or spans.any(span => span.low > span.high) {
+  pairs = likes(condition)
+  repeats_a_like = pairs.any(pair => pairs.count(other => other == pair) > 1)
+  if text.size > 1024 or spans.any(span => span.low > span.high) or repeats_a_like {
     expect query.parse(text) fails query.BadQuery { .. }
     return
   }

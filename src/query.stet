@@ -78,7 +78,23 @@ fn parse_condition(text: Str) -> Filter fails BadQuery {
     fail BadQuery { reason: "attributes are flat, and are only texts, numbers and booleans" }
   }
 
+  // A `like` can take the product of its sides' sizes, and nobody else is served meanwhile. The
+  // limits on a query and on a descriptor bound the total, unless a pair of attributes is repeated.
+  pairs = attributes_in_likes(condition)
+  if Set.of(pairs).size < pairs.size {
+    fail BadQuery { reason: "it repeats a like between the same two attributes" }
+  }
+
   split_mixed_lists(condition)
+}
+
+// Returns the names in each `like` that has an attribute on both sides.
+fn attributes_in_likes(filter: Filter) -> List<(Text, Text)> {
+  match filter {
+    :all_of(parts) | :any_of(parts) | :none_of(parts) => parts.flat_map(attributes_in_likes)
+    :compare(:field(subject), :like, :field(pattern)) => [(subject.text, pattern.text)]
+    :compare(_, _, _) | :one_of(_, _) | :is_null(_) | :exists(_, _) => []
+  }
 }
 
 // The library gives up on an `in` at the first value of another kind, so `n in ("a", 1)` would miss
