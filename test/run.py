@@ -295,6 +295,24 @@ def no_query_takes_far_longer_than_the_longest_pattern():
     assert 0 < time_per_descriptor(" or ".join(comparisons)) <= limit
 
 
+def a_costly_query_does_not_keep_a_crowd_waiting_to_connect():
+    bulk = in_batches([largest_registration(i) for i in range(5000)])
+    costly = [Client() for _ in range(3)]
+    for client in costly:
+        assert client.ask("watch " + COSTLY_QUERY)[0].startswith("watching ")
+
+    # This client registers once in each round, so the numbers show how many the others waited.
+    pacer = Client()
+    pacer.send(*["register {}"] * 100)
+    crowd = [Client() for _ in range(300)]
+    for service in crowd:
+        service.send("register {}")
+    last = max(int(service.line().removeprefix("registered ")) for service in crowd)
+    assert last < 5400, "the crowd waited for 100 rounds"
+    for service in bulk:
+        service.close()
+
+
 def thousands_of_connections_come_and_go():
     hard_limit = resource.getrlimit(resource.RLIMIT_NOFILE)[1]
     resource.setrlimit(resource.RLIMIT_NOFILE, (min(hard_limit, 8192), hard_limit))
@@ -379,6 +397,7 @@ for check in [
     an_idle_connection_is_probed_by_keepalive,
     a_full_registry_of_the_largest_descriptors,
     no_query_takes_far_longer_than_the_longest_pattern,
+    a_costly_query_does_not_keep_a_crowd_waiting_to_connect,
     thousands_of_connections_come_and_go,
     a_prompt_client_with_many_queries_outlasts_bulk_churn,
     a_watcher_that_falls_too_far_behind_is_told_so,
