@@ -45,22 +45,46 @@ type Server {
 
 // Serves the clients that connect to `listener`, until this task is canceled.
 pub fn run(take listener: net.Conn) {
-  var server = Server {}, patience: Duration = forever
+  var server = Server {}, patience: Duration = forever, turns_took = 0s
   while not tasks.is_canceled() {
-    tasks.limit_waits(patience, () => server.sockets.wait_and_accept([listener.id()]))
-    while server.sockets.next() is some(event) { server.handle(event) }
+    // A wait accepts just one connection. So that costly turns don't keep a crowd of them waiting,
+    // accepting goes on for up to as long as the last turns took. It doesn't while registrations
+    // are held, since each connection adds one to those that the hold has to let through.
+    var has_accepted = server.take_in(listener, patience)
+    accept_until = Clock.monotonic() + turns_took
+    while has_accepted and server.held_since is none and Clock.monotonic() < accept_until {
+      has_accepted = server.take_in(listener, 0s)
+    }
 
+    turns_began = Clock.monotonic()
     patience = server.give_turns()
+    turns_took = Clock.monotonic() - turns_began
   }
 
   Net.close(listener)
   tasks.uncanceled(drain_timeout, () => server.drain())
 }
 
+// Waits for the sockets, and handles what they have. Returns whether that included a new
+// connection.
+fn Server.take_in(edit self, listener: net.Conn, patience: Duration) -> Bool {
+  tasks.limit_waits(patience, () => @sockets.wait_and_accept([listener.id()]))
+  var has_accepted = false
+  while @sockets.next() is some(event) {
+    if event is :accepted(_, _) { has_accepted = true }
+    @handle(event)
+  }
+
+  has_accepted
+}
+
 fn Server.handle(edit self, take event: conns.Event<Id<Client>>) {
   match take event {
     :accepted(socket, _) => @accept(socket)
-    :data(client, bytes) => if edit @sessions.get(client) is some(open) { open.receive(bytes) }
+    :data(client, bytes) => if edit @sessions.get(client) is some(open) {
+      open.receive(bytes)
+      if not open.has_room_for_input() { @sockets.pause(client, true) }  // Its turn resumes it.
+    }
     :read_closed(client) => if edit @sessions.get(client) is some(open) { open.end_input() }
     :writable(_) => {}  // Its turn sends the rest.
     :closed(client, _) => @end_session(client)
