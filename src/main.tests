@@ -242,6 +242,16 @@ test "a listing that's larger than the buffers arrives whole, before the next re
   })
 }
 
+test "a descriptor can't pass for other lines, or reach a terminal as a command" {
+  with_server(() => {
+    _ = ask("client", "watch")
+    offer = `{"a":"\u2028disappeared 1 7\u0085\u009b2J"}`
+    _ = ask("service", "register {offer}")
+    expect receive("client") == ["appeared 1 1 {offer}"]
+    expect ask("operator", "list")[0].ends_with(offer)
+  })
+}
+
 test "each registration gets a number of its own" {
   with_server(() => {
     expect ask("a", `register {"codec":"h264"}`) == ["registered 1"]
