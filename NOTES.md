@@ -55,4 +55,7 @@
 - A query is refused if a range's low end is above its high end, or if it has a date, a dotted name
   or a control character. So is one that has `a like b` twice for the same two attributes, since
   repeating that could hold up other clients.
+- A descriptor is sent on with no spaces between its parts, and with its numbers as they were
+  written. Control characters, line separators and marks of direction are escaped, and half of a
+  surrogate pair becomes U+FFFD.
 - A number in a descriptor or a range has at most 1,000 digits on each side of its point.

@@ -11,7 +11,7 @@ pub type Number = decimal.Unbounded
 
 pub type Descriptor {
   attributes: filters.Record,
-  pub readonly json: Text,  // on one line, as clients are sent it
+  pub readonly json: Text,  // on one line and safe to print, as clients are sent it
 }
 
 pub data BadDescriptor { reason: Text }
@@ -48,7 +48,7 @@ pub fn parse(text: Str) -> Descriptor fails BadDescriptor {
   }
 
   members = document.root().as_object() else fail BadDescriptor { reason: "it isn't an object" }
-  var attributes = filters.Record()
+  var attributes = filters.Record(), written = json.object()
   for member in members {
     if not is_name(member.name) {
       fail BadDescriptor { reason: "a name is letters, digits and _, and can't begin with a digit" }
@@ -58,10 +58,30 @@ pub fn parse(text: Str) -> Descriptor fails BadDescriptor {
       fail BadDescriptor { reason: "it has more than {max_attributes} attributes" }
     }
 
-    attributes[member.name] = parse_value(member)
+    value = parse_value(member)
+    shown = if value is :text(content) { quote_safely(content) } else { member.value.json() }
+    written = written.raw(member.name, shown)
+    attributes[member.name] = value
   }
 
-  Descriptor { attributes, json: document.json() }
+  Descriptor { attributes, json: written.finish() }
+}
+
+// JSON allows some characters that could pass for a line's end, or that a terminal would obey.
+fn quote_safely(text: Str) -> Text {
+  var quoted = ""
+  for char in json.quote(text).chars {
+    if char.is_unsafe_to_print() { quoted.add(escape(char)) } else { quoted.push_char(char) }
+  }
+
+  quoted
+}
+
+fn escape(char: Char) -> Text {
+  code = Int(char)
+  if code < 0x1_0000 { return "\\u{code.hex(4)}" }
+  offset = code - 0x1_0000
+  "\\u{(0xd800 + offset / 0x400).hex(4)}\\u{(0xdc00 + offset % 0x400).hex(4)}"
 }
 
 fn parse_value(member: json.Member) -> filters.Value fails BadDescriptor {
