@@ -1,6 +1,7 @@
 // Drives several sessions through their own lines, and compares what each client reads with a plain
 // model. Like a client, the model knows registrations and watchers only by their numbers.
 import clock { FakeClock }
+import sim
 
 type Seat = Int where 0 <= it < 3
 type Level = Int where 0 <= it < 3
@@ -263,6 +264,21 @@ test "a listing leaves out what goes while it's being written, and what comes" {
   while operator.take_turn(edit registry) is :busy {}
 
   expect operator.output.trim_start() == "registration 1 10.0.0.1:1 \{}\nend\n"
+}
+
+// A test can't see what's freed, but memory that was kept wouldn't be asked for again.
+test "a session keeps no memory from a listing that it has finished" {
+  var registry = Registry.new(), session = Session.new(registry.connect("here"))
+  other = registry.connect("there")
+  for _ in 0..100 { _ = registry.register(other, descriptor.parse("\{}")) }
+
+  var sizes = List<Int>()
+  for _ in 0..2 {
+    sizes.push(sim.bytes_allocated(() => session.start_listing(registry)))
+    while session.take_turn(edit registry) is :busy {}
+  }
+
+  expect sizes[1] == sizes[0]
 }
 
 // Each reading of this clock uses up a turn, as a costly query would.
