@@ -228,7 +228,10 @@ fn Session.write_listing_line(edit self, registry: Registry, line: ListingLine) 
     :watcher(id) => if registry.watcher(id) is some(entry) {
       @say("watcher {entry.number} {entry.address} {entry.feed.query.text}".trim_end())
     }
-    :end => @say("end")
+    :end => {
+      @say("end")
+      @listing.shrink_to_fit()
+    }
   }
 }
 
