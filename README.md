@@ -58,6 +58,8 @@ Proved of the registry's state (src/registry.stet and src/journal.stet), for any
 - Within the quotas, registering and watching succeed. Every registration and watcher belongs to a
   connected client, and is given that client's address. Disconnecting a client removes all of its
   own, and nothing else removes any.
+- A client stays until it's disconnected. Only registering adds a registration and only watching
+  adds a watcher, and each adds just one.
 - No number is given to two registrations, or to two watchers.
 - A watcher is never given a notice twice. It's told of a disappearance only after the appearance,
   and only once the registration has gone.

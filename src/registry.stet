@@ -34,6 +34,21 @@ pub type Registry {
     if @watchers.has(id) { @opened_by.owner_of(id) is not none }
   }
 
+  // A client stays, with its address, until it's disconnected.
+  claim every method except [disconnect] { keeps_clients(old @clients, @clients, none) }
+
+  // Nothing is there that a client didn't ask for.
+  claim every method except [register] {
+    every id: Id<Registration> {
+      if @registrations.has(id) { (old @registrations).has(id) }
+    }
+  }
+  claim every method except [watch] {
+    every id: Id<Watcher> {
+      if @watchers.has(id) { (old @watchers).has(id) }
+    }
+  }
+
   // A new registration can't be taken for one that's there.
   claim every r: Registration {
     copies(@registrations.values, r) <= Int(r.number <= @journal.last_number)
@@ -103,6 +118,12 @@ pub type Registry {
     }
   }
   claim every method { @last_watcher >= old @last_watcher }
+
+spec fn keeps_clients(before: IdMap<Client>, after: IdMap<Client>, leaving: Id<Client>?) -> Bool {
+  every id: Id<Client> {
+    if before.has(id) and id != leaving { identical(after.get(id), before.get(id)) }
+  }
+}
 
 spec fn keeps_stories(before: Registry, after: Registry) -> Bool {
   every id: Id<Watcher> {
@@ -182,6 +203,8 @@ pub fn Registry.register(edit self, client: Id<Client>, take descriptor: Descrip
     result == @journal.last_number and result == old @journal.last_number + 1
   }
 
+  claim if succeeds { @registrations.size() == (old @registrations).size() + 1 }
+
   check_quota(@registered_by.members_of(client).size, @registrations.size())
   registration = @journal.add(@clients.at(client).address, descriptor)
   number = registration.number
@@ -211,6 +234,7 @@ pub fn Registry.watch(edit self, client: Id<Client>, take query: Query) -> Int f
   }
 
   claim if succeeds { result == @last_watcher and result == old @last_watcher + 1 }
+  claim if succeeds { @watchers.size() == (old @watchers).size() + 1 }
 
   check_quota(@opened_by.members_of(client).size, @watchers.size())
   @last_watcher += 1
@@ -263,7 +287,7 @@ spec fn Registry.passed_by(self, watcher: Id<Watcher>) -> [Change] {
 
 // Forgets a client, along with all that it registered and was watching.
 pub fn Registry.disconnect(edit self, client: Id<Client>) {
-  claim not @clients.has(client)
+  claim not @clients.has(client) and keeps_clients(old @clients, @clients, client)
   claim every id: Id<Registration> {
     @registrations.has(id)
       == ((old @registrations).has(id) and (old @registered_by).owner_of(id) != client)
