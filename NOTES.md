@@ -8,8 +8,16 @@
   counts as closing: what it asked for is answered, within the limits below, and then it ends.
 - **Who gives way under overload?** With bounded memory, rules 1 and 6 can't both hold when changes
   come faster than one client can be told of them. So a client that's slow itself is disconnected,
-  and for any other, new registrations wait a little (see below). Thousands of connections that each
-  register once a second could still outrun a client that has hundreds of queries.
+  and for any other, new registrations wait a little (see below). That isn't always enough. With
+  3,900 connections registering and leaving nonstop, a client that had 256 queries of 45 `like`s
+  each was disconnected in 14 s, though one with 256 ranges was kept. The alternative is to have
+  registrations wait for as long as such a client needs, which could be tens of seconds.
+- **May one machine use up what all share?** The limits are per connection and in all, with none per
+  address, since many services may be behind one. So 40 connections can fill the registry, and 4,096
+  silent ones shut everyone else out. Each client with the costliest queries adds 4 to 8 ms to every
+  other client's commands. 4,000 connections that list a full registry at once and don't read hold
+  everyone up for 6 s, and take 1.9 GB until they're dropped. The alternative is a quota per
+  address.
 
 ## Rules that must always hold
 1. My registration lasts exactly as long as my connection. It goes when I close or crash, and
@@ -28,6 +36,8 @@
   client's silence alone never ends a connection.
 - A service that half-closes has a second for its remaining answers, and then gets `too_slow`. Any
   other client that half-closes gets it once its queries have run for a second with nothing to send.
+- TCP only reports a client's reading in large steps, so one that reads a backlog at just a few KB a
+  second may count as not reading.
 - While a client is over 25,000 changes behind through no fault of its own, each `register` may wait
   up to a second for it. Nobody waits for a client whose socket is full, or whose queries average
   over 10 µs a descriptor. Any client is disconnected once it's over 50,000 changes behind.
@@ -39,14 +49,15 @@
   changes. There's no order between two watchers' notices.
 - A reply comes after the notices of all that happened before its command, and after any earlier
   `synced`. There's one exception. A client with over 64 KB of commands waiting, which has been sent
-  nothing for 0.4 s, has the next one run at once, since only a write would show that it has crashed.
+  nothing for 0.4 s, has the next one run at once, since only a write would show that it has
+  crashed.
 - A watcher that's behind is still told of a service that came and went meanwhile.
 - A client whose connection ends should forget what it was told, and watch again. A shutdown closes
   connections without sending disappearances.
 - A listing is oldest first. It has what was live both when it was asked for and when that line was
   written.
-- A comparison with a missing attribute is false, and `a != b` means `not a = b`. So `region != "eu"`
-  matches a service with no region.
+- A comparison with a missing attribute is false, and `a != b` means `not a = b`. So `region !=
+  "eu"` matches a service with no region.
 - A comparison between kinds, such as a text with a number, has no answer: neither it nor its `not`
   matches. A true part still decides an `or`, and a false part an `and`. `a in (b, c)` means
   `a = b or a = c`, and a name by itself means `name = true`.

@@ -81,7 +81,10 @@ numbers as given. The rest is only tested:
 | Parsing, looking up attributes, evaluating conditions and comparing numbers | Examples, and drawn queries and descriptors against a plain model (src/conditions.tests, src/query.tests) |
 | That watchers do catch up, and that replies, notices and listings are written out whole and in order | Drawn histories against a model that sees only the lines (src/session.tests) |
 | That a close, a half-close or a crash leads to a disconnection, even while the server isn't reading | The server on a simulated network (src/main.tests), and the built program (test/run.py) |
-| That a prompt client is kept while others come and go in bulk, and a slow one holds up nobody | Rounds on a simulated clock (src/server.tests), and the built program |
+| That the server never sleeps while it owes a client a line | Drawn histories with full sockets (src/server.tests) |
+| That descriptors are sent on safe to print | Drawn texts, and every unsafe character (src/descriptor.tests) |
+| That a query's time on one descriptor is bounded, and that costly queries don't keep new connections waiting | The built program |
+| That a prompt client is kept while others come and go in bulk, and nobody waits for a slow one, within the bounds at the top of NOTES.md | Rounds on a simulated clock (src/server.tests), and the built program |
 | That a machine which vanishes is dropped | The gate checks that keepalive and the user timeout are set. slow/vanish.py waits for them to act, and is run by hand |
 | 4,000 connections, and a full registry of the largest descriptors | The built program |
 
