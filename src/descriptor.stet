@@ -4,7 +4,8 @@ import filters
 import json
 
 const max_attributes = 64
-const max_digits = 1000  // on each side of a number's point, once its exponent is applied
+const max_changed_size = 4096  // in bytes, as it's sent on
+const max_digits = 1000        // on each side of a number's point, once its exponent is applied
 
 // Numbers are exact, so that rounding never moves one across the end of a range.
 pub type Number = decimal.Unbounded
@@ -43,17 +44,50 @@ pub fn parse_number(text: Str) -> Number? {
 }
 
 pub fn parse(text: Str) -> Descriptor fails BadDescriptor {
-  document = json.parse(text) catch _ {
-    fail BadDescriptor { reason: "it isn't JSON, or it repeats a name" }
+  document = parse_json(text)
+  from_members(members_of(document))
+}
+
+// `changes` is written like a descriptor, in which null removes an attribute. The attributes that
+// stay keep their places, and new ones go at the end.
+pub fn Descriptor.with_changes(self, changes: Str) -> Descriptor fails BadDescriptor {
+  current = parse_json(@json)
+  requested = parse_json(changes)
+  var members = Map<Text, json.Member>()
+  for member in members_of(current) + members_of(requested) {
+    check_name(member.name)
+    members[member.name] = member
   }
 
+  changed = from_members(members.values().filter(member => member.value.value() is not :null))
+  if changed.json.size > max_changed_size {
+    fail BadDescriptor { reason: "it would be over {max_changed_size} bytes" }
+  }
+
+  changed
+}
+
+fn parse_json(text: Str) -> json.Doc fails BadDescriptor {
+  json.parse(text) catch _ {
+    fail BadDescriptor { reason: "it isn't JSON, or it repeats a name" }
+  }
+}
+
+fn members_of(document: json.Doc) -> List<json.Member> fails BadDescriptor {
   members = document.root().as_object() else fail BadDescriptor { reason: "it isn't an object" }
+  members.list()
+}
+
+fn check_name(name: Str) fails BadDescriptor {
+  if not is_name(name) {
+    fail BadDescriptor { reason: "a name is letters, digits and _, and can't begin with a digit" }
+  }
+}
+
+fn from_members(members: [json.Member]) -> Descriptor fails BadDescriptor {
   var attributes = filters.Record(), written = json.object()
   for member in members {
-    if not is_name(member.name) {
-      fail BadDescriptor { reason: "a name is letters, digits and _, and can't begin with a digit" }
-    }
-
+    check_name(member.name)
     if attributes.size == max_attributes {
       fail BadDescriptor { reason: "it has more than {max_attributes} attributes" }
     }
