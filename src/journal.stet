@@ -8,8 +8,21 @@ import ./query { Query }
 // `number` is what clients know it by, and is never used again.
 pub data Entry { number: Int, address: Text, descriptor: Descriptor }
 
+// A registration as it was at one time. An update makes a new one, with the same number.
 pub type Registration = Frozen<Entry>
-pub type Change = appeared(Registration) | disappeared(Registration)
+
+pub type Change =
+  | appeared(Registration)
+  | updated(before: Registration, after: Registration)
+  | disappeared(Registration)
+
+// What a watcher is told of a change. One that no longer matches is only named by its number.
+pub type Notice =
+  | appeared(Registration)
+  | changed(Registration)
+  | resumed(Registration)
+  | suspended(Int)
+  | disappeared(Int)
 
 // A position counts every change that there has been. Those before `start` have been forgotten.
 pub type Journal {
@@ -22,9 +35,11 @@ pub type Journal {
 // `position` on.
 pub type Feed {
   pub readonly query: Query,
-  present: List<Change>,
+  present: List<Registration>,
   pub readonly is_synced: Bool = false,
   pub readonly position: Size,
+  // the numbers of the registrations that it was told of, and that no longer match
+  pub readonly suspended: Set<Int> = Set(),
   // all it has read, matching or not
   pub readonly passed: ProofOnly<List<Change>> = proof_only([]),
   // what was there when it was opened
@@ -34,11 +49,11 @@ pub type Feed {
   claim if @is_synced {
     @present.is_empty()
   } else {
-    identical(@passed + @present.reversed(), @snapshot)
+    identical(@passed + appearances(@present), @snapshot)
   }
 
 // `synced` comes once, after the registrations that were there when the feed was opened.
-pub type Step = notice(Change) | no_match | synced
+pub type Step = notice(Notice) | no_match | synced
 
 pub fn Journal.new() -> Journal { Journal {} }
 
@@ -57,6 +72,23 @@ pub fn Journal.add(edit self, address: Str, take descriptor: Descriptor) -> Regi
   registration = Frozen.of(Entry { number: @last_number, address, descriptor })
   @changes.push(:appeared(registration))
   registration
+}
+
+// Returns the registration with its new descriptor, and records the change.
+pub fn Journal.update(
+  edit self,
+  before: Registration,
+  take descriptor: Descriptor,
+) -> Registration {
+  claim every feed: Feed {
+    if (old self).holds(feed) {
+      @holds(feed) and identical(@story(feed), (old self).story(feed) + [:updated(before, result)])
+    }
+  }
+
+  after = Frozen.of(Entry { number: before.number, address: before.address, descriptor })
+  @changes.push(:updated(before, after))
+  after
 }
 
 pub fn Journal.remove(edit self, registration: Registration) {
@@ -80,9 +112,8 @@ pub fn Journal.open_feed(self, take query: Query, live: [Registration]) -> Feed 
 
   claim every change in @story(result) { change is :appeared(_) }
 
-  newest_first = live.sorted_by(registration => -registration.number)
-  present = newest_first.map(registration => Change.appeared(registration))
-  Feed { query, present, position: @end(), snapshot: proof_only(present.reversed()) }
+  present = live.sorted_by(registration => -registration.number)
+  Feed { query, present, position: @end(), snapshot: proof_only(appearances(present)) }
 }
 
 // Moves a feed on by one step, or returns none if it has caught up.
@@ -93,9 +124,10 @@ pub fn Journal.advance(self, edit feed: Feed) -> Step? {
   claim syncs_once(old feed, feed, result)
   claim if result is none { identical(feed.passed, @story(feed)) }
 
-  if feed.present.pop() is some(change) {
+  if feed.present.pop() is some(registration) {
+    change = Change.appeared(registration)
     feed.passed = proof_only(feed.passed + [change])
-    return verdict(feed.query, change)
+    return verdict(feed.query, edit feed.suspended, change)
   }
 
   if not feed.is_synced {
@@ -108,7 +140,7 @@ pub fn Journal.advance(self, edit feed: Feed) -> Step? {
   change = @changes[feed.position - @start]
   feed.position += 1
   feed.passed = proof_only(feed.passed + [change])
-  verdict(feed.query, change)
+  verdict(feed.query, edit feed.suspended, change)
 }
 
 // Drops the changes that only a feed before `position` would need.
@@ -124,15 +156,34 @@ pub fn Journal.forget_before(edit self, position: Size) {
   @start = position
 }
 
-// Neither a descriptor nor a query ever changes, so a registration's two changes get one verdict.
-fn verdict(query: Query, change: Change) -> Step {
-  if query.matches(change.registration().descriptor) { :notice(change) } else { :no_match }
+// A watcher has been told of a registration just when that matches or is suspended. So only the
+// suspended ones have to be remembered, and only until they go.
+fn verdict(query: Query, edit suspended: Set<Int>, change: Change) -> Step {
+  match change {
+    :appeared(r) => if query.matches(r.descriptor) { :notice(:appeared(r)) } else { :no_match }
+    :updated(before, r) => match (query.matches(before.descriptor), query.matches(r.descriptor)) {
+      (false, true) =>
+        :notice(if release(edit suspended, r.number) { :resumed(r) } else { :appeared(r) })
+      (true, true) => :notice(:changed(r))
+      (true, false) => {
+        suspended.add(r.number)
+        :notice(:suspended(r.number))
+      }
+      (false, false) => :no_match
+    }
+    :disappeared(r) => if release(edit suspended, r.number) or query.matches(r.descriptor) {
+      :notice(:disappeared(r.number))
+    } else {
+      :no_match
+    }
+  }
 }
 
-fn Change.registration(self) -> read Registration {
-  match self {
-    :appeared(registration) | :disappeared(registration) => registration
-  }
+// Takes a number out of the suspended ones, and returns whether it was there.
+fn release(edit suspended: Set<Int>, number: Int) -> Bool {
+  if not suspended.swap_remove(number) { return false }
+  if suspended.is_empty() { suspended.shrink_to_fit() }
+  true
 }
 
 // ## Terms for claims
@@ -149,22 +200,37 @@ pub spec fn Journal.unread(self, feed: Feed) -> [Change] {
 
 // All that a feed has read, and then all that it has yet to read.
 pub spec fn Journal.story(self, feed: Feed) -> [Change] {
-  feed.passed + feed.present.reversed() + @unread(feed)
+  feed.passed + appearances(feed.present) + @unread(feed)
+}
+
+spec fn appearances(present: [Registration]) -> [Change] {
+  present.reversed().map(registration => Change.appeared(registration))
 }
 
 pub spec fn times(changes: [Change], change: Change) -> Int {
   changes.count(each => identical(each, change))
 }
 
-// A step passes at most one change, and is a notice of it exactly when the query matches.
+// A step passes at most one change, and gives the notice that's due for it, if any.
 pub spec fn is_step(before: Feed, after: Feed, step: Step?) -> Bool {
   identical(after.query, before.query) and match step {
-    some(:notice(change)) => identical(after.passed, before.passed + [change])
-      and after.query.matches(change.registration().descriptor)
-    some(:no_match) => after.passed.last() is some(change)
+    some(:notice(_) | :no_match) => after.passed.last() is some(change)
       and identical(after.passed, before.passed + [change])
-      and not after.query.matches(change.registration().descriptor)
+      and identical(step, step_due(before, change))
     some(:synced) | none => identical(after.passed, before.passed)
+  }
+}
+
+spec fn step_due(feed: Feed, change: Change) -> Step {
+  match change {
+    :appeared(r) if feed.query.matches(r.descriptor) => :notice(:appeared(r))
+    :updated(before, r) if feed.query.matches(before.descriptor) =>
+      :notice(if feed.query.matches(r.descriptor) { :changed(r) } else { :suspended(r.number) })
+    :updated(_, r) if feed.query.matches(r.descriptor) =>
+      :notice(if feed.suspended.has(r.number) { :resumed(r) } else { :appeared(r) })
+    :disappeared(r) if feed.query.matches(r.descriptor) or feed.suspended.has(r.number) =>
+      :notice(:disappeared(r.number))
+    else => :no_match
   }
 }
 

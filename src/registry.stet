@@ -1,6 +1,6 @@
 // Who is connected, and what each has registered and is watching.
 import idmap { Groups, Id, IdMap }
-import ./descriptor { Descriptor }
+import ./descriptor { BadDescriptor, Descriptor }
 import ./journal { Change, Feed, Journal, Registration, Step, times }
 import ./query { Query }
 
@@ -15,6 +15,7 @@ pub data Client { address: Text }
 pub type Watcher { pub readonly number: Int, pub readonly address: Text, pub readonly feed: Feed }
 
 pub type OverQuota = client | server
+pub data NotYours {}
 
 pub type Registry {
   clients: IdMap<Client> = IdMap.new(),
@@ -70,16 +71,25 @@ pub type Registry {
       and is_true_account(@journal.story(watcher.feed), @registrations.values, @journal.last_number)
   }
 
-  // Only a disconnection removes a registration, and none ever changes or passes to another client.
+  // Only a disconnection removes a registration, and only an update changes one. It keeps its
+  // number and address, and never passes to another client.
   claim every method except [disconnect, withdraw] {
     every id: Id<Registration> {
       if (old @registrations).has(id) { @registrations.has(id) }
     }
   }
-  claim every method {
+  claim every method except [update] {
     every id: Id<Registration> {
       if (old @registrations).has(id) and @registrations.has(id) {
         identical(@registrations.at(id), (old @registrations).at(id))
+      }
+    }
+  }
+  claim every method {
+    every id: Id<Registration> {
+      if (old @registrations).has(id) and @registrations.has(id) {
+        @registrations.at(id).number == (old @registrations).at(id).number
+          and @registrations.at(id).address == (old @registrations).at(id).address
           and @registered_by.owner_of(id) == (old @registered_by).owner_of(id)
       }
     }
@@ -212,6 +222,19 @@ pub fn Registry.register(edit self, client: Id<Client>, take descriptor: Descrip
   number
 }
 
+// Changes one of this client's registrations. If it would be sent on as it is, nobody is told.
+pub fn Registry.update(edit self, client: Id<Client>, number: Int, changes: Str)
+    fails NotYours | BadDescriptor {
+  claim if fails { identical(self, old self) }
+
+  id = @registered_by.members_of(client).first_where(id => @registrations.at(id).number == number)
+    else fail NotYours {}
+  before = @registrations.at(id)
+  changed = before.descriptor.with_changes(changes)
+  if changed.json == before.descriptor.json { return }
+  @registrations.at(id) = @journal.update(before, changed)
+}
+
 // Returns the new watcher's number.
 pub fn Registry.watch(edit self, client: Id<Client>, take query: Query) -> Int fails OverQuota {
   require @clients.has(client)
@@ -264,10 +287,9 @@ pub fn Registry.advance(edit self, watcher: Id<Watcher>) -> Step? {
     if other != watcher { identical(@watchers.get(other), (old @watchers).get(other)) }
   }
 
-  // No notice is given twice, and a disappearance follows its appearance and is true.
-  claim if result is some(:notice(change)) { times(@passed_by(watcher), change) == 1 }
-  claim if result is some(:notice(:disappeared(r))) {
-    times(@passed_by(watcher), :appeared(r)) == 1 and copies(@registrations.values, r) == 0
+  // A disappearance is true.
+  claim if result is some(:notice(:disappeared(number))) {
+    every r in @registrations.values { r.number != number }
   }
 
   // A watcher that has caught up knows exactly which registrations are live.
@@ -390,7 +412,7 @@ spec fn Registry.has_watcher_behind(self, client: Id<Client>, max_lag: Int) -> B
   }
 }
 
-// How many appearances and disappearances there have ever been.
+// How many appearances, updates and disappearances there have ever been.
 pub fn Registry.change_count(self) -> Size { @journal.end() }
 
 // Whether each of a client's watchers has read its `synced`, and the first `count` changes.

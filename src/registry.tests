@@ -1,3 +1,4 @@
+import sim
 import ./descriptor
 import ./query
 
@@ -5,27 +6,58 @@ type Seat = Int where 0 <= it < 3
 type Level = Int where 0 <= it < 3
 type Count = Int where 0 <= it < 4
 
-// A seat holds one client at a time, and `leave` puts a new one there.
+// A seat holds one client at a time, and `leave` puts a new one there. An update is of the `back`th
+// newest number, whoever has it. With `change`, its owner sends it, if it's still there.
 type Action =
   | register(Seat, Level)
   | watch(Seat, low: Level, span: Level)
+  | update(Seat, back: Count, Level)
+  | change(back: Count, Level)
   | leave(Seat)
   | read(Seat, Count)
 
 // The model works out each notice at the moment of the change, straight from the spec.
 data Service { seat: Seat, number: Int, level: Level }
-data Listener { seat: Seat, low: Int, high: Int, due: List<Text>, told: List<Text> = [] }
 
-fn Listener.hear(edit self, what: Str, service: Service) {
-  if @low <= service.level <= @high { @due.push("{what} {service.number}") }
+data Listener {
+  seat: Seat,
+  low: Int,
+  high: Int,
+  due: List<Text>,
+  told: List<Text> = [],
+  ever_matched: Set<Int> = Set(),
+}
+
+fn Listener.hear(edit self, number: Int, before: Level?, after: Level) {
+  did_match = before is some(level) and @low <= level <= @high
+  if @low <= after <= @high {
+    what = if did_match {
+      "changed"
+    } else if @ever_matched.add(number) {
+      "appeared"
+    } else {
+      "resumed"
+    }
+
+    @due.push("{what} {number} {offer(after).json}")
+  } else if did_match {
+    @due.push("suspended {number}")
+  }
+}
+
+fn Listener.hear_gone(edit self, number: Int) {
+  if @ever_matched.has(number) { @due.push("disappeared {number}") }
 }
 
 // Returns false if the watcher had caught up.
 fn read_step(edit registry: Registry, watcher: Id<Watcher>, edit told: List<Text>) -> Bool {
   step = registry.advance(watcher) else return false
   match step {
-    :notice(:appeared(registration)) => told.push("appeared {registration.number}")
-    :notice(:disappeared(registration)) => told.push("disappeared {registration.number}")
+    :notice(:appeared(entry)) => told.push("appeared {entry.number} {entry.descriptor.json}")
+    :notice(:changed(entry)) => told.push("changed {entry.number} {entry.descriptor.json}")
+    :notice(:resumed(entry)) => told.push("resumed {entry.number} {entry.descriptor.json}")
+    :notice(:suspended(number)) => told.push("suspended {number}")
+    :notice(:disappeared(number)) => told.push("disappeared {number}")
     :synced => told.push("synced")
     :no_match => {}
   }
@@ -37,6 +69,7 @@ fn offer(level: Int) -> Descriptor { descriptor.parse("\{\"level\":{level}}") }
 
 test "watchers that read at any pace are told what a plain model says" (actions: List<Action>) {
   compare_with_model(actions)
+  compare_with_model([:register(0, 0), :watch(1, 0, 0), :watch(2, 1, 1), :register(1, 1)] + actions)
 }
 
 test "the model also holds at a client's quotas" {
@@ -58,7 +91,24 @@ fn compare_with_model(actions: [Action]) {
         expect registry.register(clients[seat], offer(level)) == count
         service = Service { seat, number: count, level }
         services.push(service)
-        for _, edit listener in listeners { listener.hear("appeared", service) }
+        for _, edit listener in listeners { listener.hear(count, none, level) }
+      }
+      :update(_, back, level) | :change(back, level) => {
+        number = count - back
+        at = services.find_where(service => service.number == number)
+        owner = at.map(found => services[found].seat)
+        seat = if action is :update(sender, _, _) { sender } else { owner else 0 }
+        changes_before = registry.change_count()
+        if owner == seat and at is some(found) {
+          registry.update(clients[seat], number, offer(level).json)
+          before = replace(edit services[found].level, level)
+          expect registry.change_count() == changes_before + Int(before != level)
+          if before != level {
+            for _, edit listener in listeners { listener.hear(number, before, level) }
+          }
+        } else {
+          expect registry.update(clients[seat], number, offer(level).json) fails NotYours {}
+        }
       }
       :watch(seat, _, _) if listeners.count((_, listener) => listener.seat == seat) == 256 => {
         expect registry.watch(clients[seat], query.parse("")) fails OverQuota.client
@@ -66,7 +116,7 @@ fn compare_with_model(actions: [Action]) {
       :watch(seat, low, span) => {
         _ = registry.watch(clients[seat], query.parse("level={low}..{low + span}"))
         var listener = Listener { seat, low, high: low + span, due: [] }
-        for service in services { listener.hear("appeared", service) }
+        for service in services { listener.hear(service.number, none, service.level) }
 
         listener.due.push("synced")
         listeners[registry.watchers_of(clients[seat]).last() else panic("no watcher")] = listener
@@ -76,7 +126,7 @@ fn compare_with_model(actions: [Action]) {
         clients[seat] = registry.connect("here")
         listeners.retain((_, listener) => listener.seat != seat)
         for service in services.filter(service => service.seat == seat).reversed() {
-          for _, edit listener in listeners { listener.hear("disappeared", service) }
+          for _, edit listener in listeners { listener.hear_gone(service.number) }
         }
 
         services.retain(service => service.seat != seat)
@@ -97,6 +147,15 @@ fn compare_with_model(actions: [Action]) {
     while read_step(edit registry, id, edit listener.told) {}
 
     expect listener.told == listener.due
+
+    // It remembers no more than the services that are there and have stopped matching.
+    suspended = services.filter(service => {
+      listener.ever_matched.has(service.number)
+        and not listener.low <= service.level <= listener.high
+    })
+
+    expect registry.watchers.at(id).feed.suspended
+      == Set.of(suspended.map(service => service.number))
   }
 }
 
@@ -113,11 +172,31 @@ test "changes are kept just until the slowest watcher has read them, or has left
   for _ in 0..2 { _ = read_step(edit registry, watcher, edit told) }
 
   registry.trim()
-  expect told == ["synced", "appeared 1"] and registry.journal.start == 1
+  expect told == ["synced", `appeared 1 {"level":0}`] and registry.journal.start == 1
 
   registry.disconnect(slow)
   registry.trim()
   expect registry.journal.start == 3
+}
+
+// A test can't see what's freed, but memory that was kept wouldn't be asked for again.
+test "a watcher keeps no memory for suspended services that have gone" {
+  var registry = Registry.new(), client = registry.connect("watcher"), sizes = List<Int>()
+  _ = registry.watch(client, query.parse("level=0..0"))
+  watcher = registry.watchers_of(client)[0]
+  for _ in 0..2 {
+    service = registry.connect("service")
+    for _ in 0..100 {
+      registry.update(service, registry.register(service, offer(0)), offer(1).json)
+    }
+
+    registry.disconnect(service)
+    sizes.push(sim.bytes_allocated(() => {
+      while registry.advance(watcher) is not none {}
+    }))
+  }
+
+  expect sizes[1] == sizes[0]
 }
 
 test "a full registry refuses more, until a client leaves" {
@@ -131,6 +210,10 @@ test "a full registry refuses more, until a client leaves" {
   expect registry.watch(clients[0], everything) fails OverQuota.client
   expect registry.register(clients[39], offer(0)) fails OverQuota.server
   expect registry.watch(clients[39], everything) fails OverQuota.server
+
+  // An update uses no quota.
+  registry.update(clients[0], 256, offer(1).json)
+  expect registry.change_count() == 10_001
 
   registry.disconnect(clients[0])
   expect registry.register(clients[39], offer(0)) == 10_001

@@ -205,7 +205,10 @@ fn Session.watch(edit self, edit registry: Registry, text: Str) {
 fn Session.write_step(edit self, watcher: Int, step: Step) {
   match step {
     :notice(:appeared(entry)) => @say("appeared {watcher} {entry.number} {entry.descriptor.json}")
-    :notice(:disappeared(entry)) => @say("disappeared {watcher} {entry.number}")
+    :notice(:changed(entry)) => @say("changed {watcher} {entry.number} {entry.descriptor.json}")
+    :notice(:resumed(entry)) => @say("resumed {watcher} {entry.number} {entry.descriptor.json}")
+    :notice(:suspended(number)) => @say("suspended {watcher} {number}")
+    :notice(:disappeared(number)) => @say("disappeared {watcher} {number}")
     :synced => @say("synced {watcher}")
     :no_match => {}
   }
