@@ -23,8 +23,8 @@ fn ask(connection: Str, line: Str) -> List<Text> {
 fn receive(connection: Str) -> List<Text> { send(connection, "").lines().map(line => copy line) }
 
 // Asks for a listing, and leaves out the addresses.
-fn listing() -> List<Text> {
-  ask("operator", "list").map(line => {
+fn listing(connection: Str = "operator") -> List<Text> {
+  ask(connection, "list").map(line => {
     var words = line.words().list()
     if words.size > 2 { _ = words.remove(2) }
     words.join(" ")
@@ -112,6 +112,167 @@ test "watchers that open while services come and go are each told once" {
 fn register_bulk(connection: Str) {
   padding = "x".repeat(4000)
   for _ in 0..100 { _ = ask(connection, "register \{\"padding\":\"{padding}\"}") }
+}
+
+// Sends an update that has to be accepted.
+fn update(connection: Str, number: Int, changes: Str) {
+  expect ask(connection, "update {number} {changes}") == ["updated {number}"]
+}
+
+fn expect_refusal(connection: Str, line: Str, code: Str) {
+  replies = ask(connection, line)
+  expect replies.size == 1 and replies[0].starts_with("error {code} ")
+}
+
+fn letters(count: Size) -> Text { "\"{"x".repeat(count)}\"" }
+
+test "services change their attributes, and each watcher is told by what it matched" {
+  with_server(() => {
+    expect ask("s", `register {"codec":"h264","slots":2,"region":"eu"}`) == ["registered 1"]
+    expect ask("a", "watch slots=1..8")
+      == ["watching 1", `appeared 1 1 {"codec":"h264","slots":2,"region":"eu"}`, "synced 1"]
+    update("s", 1, `{"gpu":true,"slots":1,"region":null}`)
+    expect receive("a") == [`changed 1 1 {"codec":"h264","slots":1,"gpu":true}`]
+
+    // Nobody hears of an update that alters nothing, or of one to a suspended service.
+    update("s", 1, `{}`)
+    update("s", 1, `{"slots":1,"zone":null}`)
+    expect receive("a") == []
+    update("s", 1, `{"slots":0}`)
+    expect receive("a") == ["suspended 1 1"]
+    update("s", 1, `{"codec":"av1"}`)
+    expect receive("a") == []
+    update("s", 1, `{"slots":8}`)
+    expect receive("a") == [`resumed 1 1 {"codec":"av1","slots":8,"gpu":true}`]
+    update("s", 1, `{"slots":8.0}`)
+    expect receive("a") == [`changed 1 1 {"codec":"av1","slots":8.0,"gpu":true}`]
+
+    // What matched before a query opened counts for nothing.
+    update("s", 1, `{"slots":9}`)
+    expect receive("a") == ["suspended 1 1"]
+    expect ask("b", "watch slots=1..8") == ["watching 2", "synced 2"]
+    update("s", 1, `{"slots":3}`)
+    expect receive("a") == [`resumed 1 1 {"codec":"av1","slots":3,"gpu":true}`]
+    expect receive("b") == [`appeared 2 1 {"codec":"av1","slots":3,"gpu":true}`]
+
+    // A refusal changes nothing.
+    expect ask("t", `register {"slots":0}`) == ["registered 2"]
+    for line in [`update 1 {"slots":0}`, `update 99 {}`, `update 02 {}`, "update x nonsense"] {
+      expect_refusal("t", line, "not_yours")
+    }
+
+    for line in [`update 1 {"slots":4,"tags":[1]}`, `update 1 {"9x":null}`, "update 1"] {
+      expect_refusal("s", line, "bad_descriptor")
+    }
+
+    expect listing("s") == [
+      `registration 1 {"codec":"av1","slots":3,"gpu":true}`,
+      `registration 2 {"slots":0}`,
+      "watcher 1 slots=1..8",
+      "watcher 2 slots=1..8",
+      "end",
+    ]
+
+    // The limits are on the result.
+    update("t", 2, "\{{List.filled_by(63, i => "\"a{i + 1}\":1").join(",")}}")
+    expect_refusal("t", `update 2 {"a64":1}`, "bad_descriptor")
+    update("t", 2, `{"a64":1,"a1":null}`)
+    expect ask("t", "register \{\"t\":{letters(4000)}}") == ["registered 3"]
+    expect_refusal("t", "update 3 \{\"u\":{letters(82)}}", "bad_descriptor")
+    update("t", 3, "\{\"u\":{letters(81)}}")
+
+    // An update's changes take effect together, and a suspended service still disappears.
+    expect ask("b", `watch where slots = 0 and codec = "av1"`) == ["watching 3", "synced 3"]
+    update("s", 1, `{"slots":0,"codec":"vp9"}`)
+    expect receive("a") == ["suspended 1 1"] and receive("b") == ["suspended 2 1"]
+    close("s")
+    expect receive("a") == ["disappeared 1 1"] and receive("b") == ["disappeared 2 1"]
+    close("t")
+    expect receive("a") == [] and receive("b") == []
+    close("b")
+
+    // A watcher that's behind is told of every step. test/run.py has 5,000 pairs of them.
+    expect ask("u", "register \{\"slots\":1,\"t\":{letters(3000)}}") == ["registered 4"]
+    expect receive("a") == ["appeared 1 4 \{\"slots\":1,\"t\":{letters(3000)}}"]
+    var expected = List<Text>()
+    for n in 1..=150 {
+      expect ask("u", "update 4 \{\"slots\":0}\nupdate 4 \{\"slots\":1,\"n\":{n}}")
+        == ["updated 4", "updated 4"]
+      expected += ["suspended 1 4", "resumed 1 4 \{\"slots\":1,\"t\":{letters(3000)},\"n\":{n}}"]
+    }
+
+    close("u")
+    expect receive("a") == expected + ["disappeared 1 4"]
+  })
+}
+
+test "an update names its registration just as this connection was given it" {
+  with_server(() => {
+    _ = ask("gone", "register \{}")
+    close("gone")
+    _ = ask("other", "register \{}")
+    _ = ask("a", "register \{}\nregister \{}")
+    for number in [
+      "",
+      "0",
+      "1",
+      "2",
+      "5",
+      "+3",
+      "-3",
+      "03",
+      "3.0",
+      "3e0",
+      "3\{}",
+      "18446744073709551619",
+    ] {
+      expect_refusal("a", "update {number} \{}", "not_yours")
+    }
+
+    expect_refusal("a", "update", "not_yours")
+    expect_refusal("a", "update 2 nonsense", "not_yours")
+    expect ask("a", "update 3  \{\"n\":1} \r") == ["updated 3"]
+    expect listing() == [`registration 2 {}`, `registration 3 {"n":1}`, `registration 4 {}`, "end"]
+  })
+}
+
+test "the refusal of an unknown command names each of them" {
+  with_server(() => {
+    expect ask("a", "updates") == ["error bad_command expected register, update, watch or list"]
+  })
+}
+
+// Follows a watcher's notices as README.md says to, and returns the services that it ends up with.
+fn usable_services(lines: [Text]) -> Map<Text, Text> {
+  var seen = Set<Text>(), gone = Set<Text>(), usable = Map<Text, Text>()
+  for line in lines {
+    words = line.words().list()
+    [kind, _, number, ..] = words else continue
+    expect seen.add(number) == (kind == "appeared") and not gone.has(number)
+    expect kind == "disappeared" or usable.has(number) == (kind == "changed" or kind == "suspended")
+    if kind == "disappeared" { gone.add(number) }
+    if words.get(3) is some(json) { usable[number] = json } else { usable.swap_remove(number) }
+  }
+
+  usable
+}
+
+test "watchers that open while services update end up with just those that match" {
+  with_server(() => {
+    for i in 1..=3 { _ = ask("client-{i}", `register {"slots":0}`) }
+
+    // One service ends up matching, one ends up suspended, and one is disconnected.
+    told = simulate(only: [], () => tasks.map_index(5, i => {
+      if i == 0 or i == 4 { return ask("client-{i}", "watch slots=1..8") }
+      updates = [1, 0, 2, 3, 0, 9 - i % 2].map(slots => "update {i} \{\"slots\":{slots}}")
+      _ = ask("client-{i}", updates.join("\n") + if i == 3 { "\nbye" } else { "" })
+      []
+    }))
+
+    for i in [0, 4] {
+      expect usable_services(told[i] + receive("client-{i}")).into_list() == [("1", `{"slots":8}`)]
+    }
+  })
 }
 
 test "a watcher that pauses holds up nobody, and misses nothing" {

@@ -103,6 +103,7 @@ type Seat = Int where 0 <= it < 3
 
 table Command | line: Str {
   register    | "register \{}\n"
+  update      | "update 1 \{\"n\":1}\nupdate 1 \{\"n\":2}\n"
   watch       | "watch\n"
   list        | "list\n"
   nonsense    | "nonsense\n"

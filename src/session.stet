@@ -4,7 +4,7 @@ import idmap { Id }
 import ./descriptor { BadDescriptor }
 import ./journal { Registration, Step }
 import ./query
-import ./registry { Client, OverQuota, Registry, Watcher }
+import ./registry { Client, NotYours, OverQuota, Registry, Watcher }
 
 const max_line_size = 4096
 const turn_length = 1ms
@@ -180,11 +180,12 @@ fn Session.run_command(edit self, edit registry: Registry, line: [u8]) -> Progre
   argument = (rest else "").trim()
   match command {
     "register" => @register(edit registry, argument)
+    "update" => @update(edit registry, argument)
     "watch" => @watch(edit registry, argument)
     "list" if argument.is_empty() => @start_listing(registry)
 
     // The client may be speaking another protocol, as a browser would, so no more of it is run.
-    else => return @end_with("bad_command expected register, watch or list")
+    else => return @end_with("bad_command expected register, update, watch or list")
   }
 
   :busy
@@ -194,6 +195,26 @@ fn Session.register(edit self, edit registry: Registry, text: Str) {
   parsed = descriptor.parse(text) catch e { return @say("error bad_descriptor {e.reason}") }
   number = registry.register(@client, parsed) catch e { return @refuse(e, "registrations") }
   @say("registered {number}")
+}
+
+fn Session.update(edit self, edit registry: Registry, text: Str) {
+  (word, changes) = text.cut(' ')
+  {
+    number = read_number(word) else fail NotYours {}
+    registry.update(@client, number, (changes else "").trim())
+    @say("updated {number}")
+  } catch e {
+    match e {
+      NotYours(_) => @say("error not_yours this connection has no registration with that number")
+      BadDescriptor(bad) => @say("error bad_descriptor {bad.reason}")
+    }
+  }
+}
+
+// A number has to be written as the server writes it, so `02` and `+2` aren't 2.
+fn read_number(word: Str) -> Int? {
+  number = try word.to_int()
+  if word == "{number}" { number } else { none }
 }
 
 fn Session.watch(edit self, edit registry: Registry, text: Str) {

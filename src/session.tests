@@ -5,7 +5,14 @@ import sim
 
 type Seat = Int where 0 <= it < 3
 type Level = Int where 0 <= it < 3
-type Command = register(Level) | watch(low: Level, span: Level) | list | bad_query
+type Number = Int where 1 <= it <= 4
+
+type Command =
+  | register(Level)
+  | update(Number, Level)
+  | watch(low: Level, span: Level)
+  | list
+  | bad_query
 
 // A seat holds one client at a time, and `leave` puts a new one there. A short turn has room for
 // one line, so that other things happen partway through a reply.
@@ -15,8 +22,18 @@ type Action = send(Seat, Command) | ask(Seat, Command) | short_turn(Seat) | turn
 data Sent { command: Command, at: Int }
 data Notice { line: Text, at: Int }
 
-data Service { seat: Seat, number: Int, level: Level, listed: Text }
-data Listener { seat: Seat, number: Int, low: Int, high: Int, listed: Text, due: List<Notice> = [] }
+data Service { seat: Seat, number: Int, level: Level, address: Text }
+
+data Listener {
+  seat: Seat,
+  number: Int,
+  low: Int,
+  high: Int,
+  listed: Text,
+  due: List<Notice> = [],
+  ever_matched: Set<Int> = Set(),
+}
+
 data Peer { session: Session, address: Text, sent: List<Sent> = [], replies: List<Text> = [] }
 
 data World {
@@ -35,21 +52,34 @@ fn offer(level: Level) -> Text { "\{\"level\":{level}}" }
 fn Command.line(self) -> Text {
   match self {
     :register(level) => "register {offer(level)}"
+    :update(number, level) => "update {number} {offer(level)}"
     :watch(low, span) => "watch level={low}..{low + span}"
     :list => "list"
     :bad_query => "watch where"
   }
 }
 
-fn Listener.hear(edit self, service: Service, has_appeared: Bool, at: Int) {
-  if service.level < @low or service.level > @high { return }
-  line = if has_appeared {
-    "appeared {@number} {service.number} {offer(service.level)}"
-  } else {
-    "disappeared {@number} {service.number}"
+fn Service.listed(self) -> Text { "registration {@number} {@address} {offer(@level)}" }
+
+// `before` is the service's last level, if it had one while this listener was there.
+fn Listener.hear(edit self, service: Service, before: Level?, at: Int) {
+  about = "{@number} {service.number}"
+  did_match = before is some(level) and @low <= level <= @high
+  line = match (did_match, @low <= service.level <= @high) {
+    (false, true) if @ever_matched.has(service.number) => "resumed {about} {offer(service.level)}"
+    (false, true) => "appeared {about} {offer(service.level)}"
+    (true, true) => "changed {about} {offer(service.level)}"
+    (true, false) => "suspended {about}"
+    (false, false) => return
   }
 
+  @ever_matched.add(service.number)
   @due.push(Notice { line, at })
+}
+
+fn Listener.hear_gone(edit self, service: Service, at: Int) {
+  if not @ever_matched.has(service.number) { return }
+  @due.push(Notice { line: "disappeared {@number} {service.number}", at })
 }
 
 fn World.new() -> World {
@@ -96,11 +126,11 @@ fn World.leave(edit self, seat: Seat) {
   @services.retain(service => service.seat != seat)
   @listeners.retain(listener => listener.seat != seat)
   for service in reverse gone_services {
-    for edit listener in @listeners { listener.hear(service, false, @now) }
+    for edit listener in @listeners { listener.hear_gone(service, @now) }
   }
 
   // A listing that's being written leaves them out.
-  unlisted = gone_services.map(gone => gone.listed) + gone_listeners.map(gone => gone.listed)
+  unlisted = gone_services.map(gone => gone.listed()) + gone_listeners.map(gone => gone.listed)
   for edit peer in @peers { peer.replies.retain(line => not unlisted.has(line)) }
 }
 
@@ -156,31 +186,49 @@ fn World.run(edit self, seat: Seat, command: Command) -> List<Text> {
     ]
     :register(level) => {
       @last_service += 1
-      listed = "registration {@last_service} {address} {offer(level)}"
-      service = Service { seat, number: @last_service, level, listed }
-      for edit listener in @listeners { listener.hear(service, true, @now) }
+      service = Service { seat, number: @last_service, level, address }
+      for edit listener in @listeners { listener.hear(service, none, @now) }
 
       @services.push(service)
       ["registered {@last_service}"]
     }
+    :update(number, level) => @update(seat, number, level)
     :watch(low, span) => {
       @last_listener += 1
       listed = "watcher {@last_listener} {address} level={low}..{low + span}"
       var listener = Listener { seat, number: @last_listener, low, high: low + span, listed }
-      for service in @services { listener.hear(service, true, @now) }
+      for service in @services { listener.hear(service, none, @now) }
 
       listener.due.push(Notice { line: "synced {@last_listener}", at: @now })
       @listeners.push(listener)
       ["watching {@last_listener}"]
     }
     :list => {
-      @peers[seat].replies = @services.map(service => service.listed)
+      @peers[seat].replies = @services.map(service => service.listed())
         + @listeners.map(listener => listener.listed)
         + ["end"]
       []
     }
     :bad_query => ["error bad_query where needs a condition"]
   }
+}
+
+fn World.update(edit self, seat: Seat, number: Number, level: Level) -> List<Text> {
+  at = @services.find_where(service => service.seat == seat and service.number == number)
+    else return ["error not_yours this connection has no registration with that number"]
+  before = @services[at]
+  after = Service { ..before, level }
+  @services[at] = after
+  if level != before.level {
+    for edit listener in @listeners { listener.hear(after, before.level, @now) }
+  }
+
+  // A listing that's being written has the new descriptor.
+  for edit peer in @peers {
+    if peer.replies.find(before.listed()) is some(line) { peer.replies[line] = after.listed() }
+  }
+
+  ["updated {number}"]
 }
 
 fn compare_with_model(actions: [Action]) {
@@ -217,10 +265,16 @@ test "a refused command takes no number" {
   compare_with_model(List.filled(257, Action.ask(0, command)) + [:ask(1, command)])
 }
 
-test "a client may leave or register at any point of a listing or a snapshot" {
+test "a client may leave, register or update at any point of a listing or a snapshot" {
   command = each(Command.list, Command.watch(0, 2))
   turns = List.filled(each(0..7), Action.short_turn(2))
-  meanwhile = each(Action.leave(0), Action.leave(1), Action.ask(1, :register(0)))
+  meanwhile = each(
+    Action.leave(0),
+    Action.leave(1),
+    Action.ask(1, :register(0)),
+    Action.ask(1, :update(2, 0)),
+    Action.ask(0, :update(3, 1)),
+  )
 
   // The last two take the places of any entries that went, and mustn't be listed in their stead.
   compare_with_model(
