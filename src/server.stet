@@ -10,8 +10,9 @@ import ./session { Progress, Session }
 const drain_timeout = 2s
 
 // A client can fall behind through no fault of its own, when others make changes faster than its
-// turns can deliver them. So once it's halfway to `max_lag`, new registrations wait for it, though
-// never for longer than this. The other half is room for the disappearances, which can't wait.
+// turns can deliver them. So once it's halfway to `max_lag`, registrations and updates wait for it,
+// though never for longer than this. The other half is room for the disappearances, which can't
+// wait.
 const max_hold = 1s
 
 const limits = conns.Limits {
@@ -40,7 +41,7 @@ type Server {
   // How many changes a watcher may leave unread, which bounds the journal's memory. It allows for a
   // full registry to empty and fill again, twice over.
   max_lag: Size = 50_000,
-  held_since: MonotonicTime? = none,  // when new registrations began to wait
+  held_since: MonotonicTime? = none,  // when registrations and updates began to wait
 }
 
 // Serves the clients that connect to `listener`, until this task is canceled.
@@ -48,8 +49,8 @@ pub fn run(take listener: net.Conn) {
   var server = Server {}, patience: Duration = forever, turns_took = 0s
   while not tasks.is_canceled() {
     // A wait accepts just one connection. So that costly turns don't keep a crowd of them waiting,
-    // accepting goes on for up to as long as the last turns took. It doesn't while registrations
-    // are held, since each connection adds one to those that the hold has to let through.
+    // accepting goes on for up to as long as the last turns took. It doesn't while changes are
+    // held, since each connection adds one to those that the hold has to let through.
     var has_accepted = server.take_in(listener, patience)
     accept_until = Clock.monotonic() + turns_took
     while has_accepted and server.held_since is none and Clock.monotonic() < accept_until {
@@ -107,11 +108,11 @@ fn Server.accept(edit self, take socket: net.Conn) {
 
 // Returns how long the next round may wait for the sockets.
 fn Server.give_turns(edit self) -> Duration {
-  may_register = if @held_since is some(at) { Clock.monotonic() - at >= max_hold } else { true }
+  may_change = if @held_since is some(at) { Clock.monotonic() - at >= max_hold } else { true }
   changes_before = @registry.change_count()
   var patience: Duration = forever, ended = List<Id<Client>>(), must_hold = false
   for client, edit open in @sessions {
-    match give_turn(edit open, client, edit @sockets, edit @registry, may_register) {
+    match give_turn(edit open, client, edit @sockets, edit @registry, may_change) {
       :idle => patience = min(patience, open.time_left(@registry))
       :busy => {
         patience = 0s
@@ -123,7 +124,7 @@ fn Server.give_turns(edit self) -> Duration {
     }
   }
 
-  if not must_hold { @held_since = none } else if may_register { @held_since = Clock.monotonic() }
+  if not must_hold { @held_since = none } else if may_change { @held_since = Clock.monotonic() }
 
   // A client that's this far behind is disconnected, since it mustn't miss a notice unawares.
   for client in @registry.lagging_clients(@max_lag) {
@@ -146,12 +147,12 @@ fn give_turn(
   client: Id<Client>,
   edit all: Conns<Id<Client>>,
   edit registry: Registry,
-  may_register: Bool,
+  may_change: Bool,
 ) -> Progress {
   if open.time_left(registry) == 0s { return open.time_out() }
   all.pause(client, not open.has_room_for_input())
   if flush(edit open, client, edit all) is some(stalled) { return stalled }
-  progress = open.take_turn(edit registry, may_register)
+  progress = open.take_turn(edit registry, may_change)
   if progress is :ended { :ended } else { flush(edit open, client, edit all) else progress }
 }
 

@@ -74,9 +74,48 @@ test "a client whose queries are costly holds up nobody, and is disconnected"
   expect not bench.server.registry.is_service(watcher)
 }
 
-test "only registrations wait, and for a second at most"
+// Ten services each update fifty times, and stay. Returns how many rounds that took.
+fn Bench.update_in_bulk(edit self) -> Int {
+  goal = @server.registry.change_count() + 510
+  for _ in 0..10 {
+    service = @connect("")
+    number = @server.registry.register(service, descriptor.parse("\{}"))
+    lines = List.filled_by(50, i => "update {number} \{\"load\":{i}}\n")
+    @server.handle(:data(service, lines.join("").into_bytes()))
+  }
+
+  var rounds = 0
+  while @server.registry.change_count() < goal {
+    _ = @server.give_turns()
+    rounds += 1
+  }
+
+  rounds
+}
+
+test "updates wait for a client whose queries are cheap, so it isn't disconnected"
+    with fake_net, Clock = WorkClock { step: 5us } {
+  var bench = Bench {}
+  watcher = bench.connect_watcher()
+  _ = bench.update_in_bulk()
+  bench.settle()
+  expect bench.server.registry.is_service(watcher)
+  expect bench.server.registry.has_read(watcher, 511)
+}
+
+test "updates don't wait for a client whose queries are costly, and it's disconnected"
+    with fake_net, Clock = WorkClock { step: 20us } {
+  var bench = Bench {}
+  watcher = bench.connect_watcher()
+  expect bench.update_in_bulk() == 50
+  expect not bench.server.registry.is_service(watcher)
+}
+
+test "only registrations and updates wait, and for a second at most"
     with fake_net, Clock = WorkClock { step: 9us } {
+  command = each("register \{}\n", "update 1 \{\"a\":1}\n")
   var bench = Bench { server: Server { max_lag: 10_000 } }
+  service = bench.connect("register \{}\n")
   watcher = bench.connect_watcher()
   for _ in 0..30 {
     bulk = bench.server.registry.connect("bulk")
@@ -87,13 +126,14 @@ test "only registrations wait, and for a second at most"
 
   _ = bench.server.give_turns()
   started = Clock.elapsed
-  service = bench.connect("register \{}\n")
+  changes_before = bench.server.registry.change_count()
+  bench.server.handle(:data(service, copy command.bytes))
   other = bench.connect("watch\n")
   _ = bench.server.give_turns()
   expect bench.server.registry.watchers_of(other).size == 1
   bench.server.end_session(other)
 
-  while not bench.server.registry.is_service(service) { _ = bench.server.give_turns() }
+  while bench.server.registry.change_count() == changes_before { _ = bench.server.give_turns() }
 
   expect 990ms <= Clock.elapsed - started <= 1010ms
   expect bench.server.registry.is_lagging(watcher, 5000)

@@ -65,13 +65,9 @@ pub fn Session.time_out(edit self) -> Progress {
 }
 
 // Writes what the client is still owed, and then runs at most one command, so that a client that
-// sends many at once doesn't hold up the others. Without `may_register`, a `register` is left for a
-// later turn.
-pub fn Session.take_turn(
-  edit self,
-  edit registry: Registry,
-  may_register: Bool = true,
-) -> Progress {
+// sends many at once doesn't hold up the others. Without `may_change`, a `register` or an `update`
+// is left for a later turn.
+pub fn Session.take_turn(edit self, edit registry: Registry, may_change: Bool = true) -> Progress {
   // A turn can ask for its own connection to end, but only the server disconnects a client.
   claim Registry.disconnect never called
 
@@ -85,13 +81,13 @@ pub fn Session.take_turn(
   has_caught_up = @write_notices(edit registry, turn_end)
 
   if has_caught_up or @is_command_due(registry) {
-    return @run_next_command(edit registry, may_register)
+    return @run_next_command(edit registry, may_change)
   }
 
   // Every command has a reply, so one that's run early serves as a probe.
   silence = @time_out_of_touch()
   if silence >= probe_interval and not @has_room_for_input() {
-    @run_next_command(edit registry, may_register)
+    @run_next_command(edit registry, may_change)
   } else if silence >= closing_time {
     @end_with("too_slow a query has {closing_time} to find a match once its client stops sending")
   } else {
@@ -154,7 +150,7 @@ fn Session.time_out_of_touch(edit self) -> Duration {
   now - since
 }
 
-fn Session.run_next_command(edit self, edit registry: Registry, may_register: Bool) -> Progress {
+fn Session.run_next_command(edit self, edit registry: Registry, may_change: Bool) -> Progress {
   line_end = @input.find_or_end('\n')
   line = copy (@input[..line_end].strip_suffix("\r") else @input[..line_end])
   if line.size > max_line_size {
@@ -162,7 +158,10 @@ fn Session.run_next_command(edit self, edit registry: Registry, may_register: Bo
   }
 
   if line_end < @input.size {
-    if not may_register and line.starts_with("register ") { return :busy }
+    if not may_change and (line.starts_with("register ") or line.starts_with("update ")) {
+      return :busy
+    }
+
     @input.remove_range(0, line_end + 1)
     @command_follows = none
     return @run_command(edit registry, line)
