@@ -313,9 +313,13 @@ def a_costly_query_does_not_keep_a_crowd_waiting_to_connect():
         service.close()
 
 
-def thousands_of_connections_come_and_go():
+def allow_many_connections():
     hard_limit = resource.getrlimit(resource.RLIMIT_NOFILE)[1]
     resource.setrlimit(resource.RLIMIT_NOFILE, (min(hard_limit, 8192), hard_limit))
+
+
+def thousands_of_connections_come_and_go():
+    allow_many_connections()
     watchers = [Client() for _ in range(1000)]
     for i, watcher in enumerate(watchers):
         watcher.send(f"watch n={3 * i}..{3 * i + 2}")
@@ -386,6 +390,87 @@ def a_watcher_that_falls_too_far_behind_is_told_so():
         service.close()
 
 
+def a_watcher_that_stops_reading_is_told_of_every_update():
+    watcher, service, text = Client(), Client(), "x" * 3000
+    watcher.watch("slots=1..8")
+    service.ask(f'register {{"slots":1,"t":"{text}"}}')
+    assert watcher.line() == f'appeared 1 1 {{"slots":1,"t":"{text}"}}'
+    for n in range(1, 5001):
+        replies = service.ask('update 1 {"slots":0}', f'update 1 {{"slots":1,"n":{n}}}')
+        assert replies == ["updated 1"] * 2
+    service.close()
+    for n in range(1, 5001):
+        assert watcher.line() == "suspended 1 1"
+        assert watcher.line() == f'resumed 1 1 {{"slots":1,"t":"{text}","n":{n}}}'
+    assert watcher.line() == "disappeared 1 1"
+
+
+def only_updates_that_alter_something_put_a_watcher_behind():
+    slow, quick, service = Client(), Client(), Client()
+    slow.ask('register {"slow":true}')
+    service.ask('register {"n":0}')
+    slow.watch("")
+    quick.watch("where slow")
+    bulk = in_batches([largest_registration(i) for i in range(4000)])  # This fills its socket.
+
+    def update(values):
+        for start in range(0, len(values), 1000):
+            lines = [f'update 2 {{"n":{n}}}' for n in values[start : start + 1000]]
+            assert service.ask(*lines) == ["updated 2"] * 1000
+
+    update([0] * 51_000)
+    update(range(1, 45_001))
+    assert quick.ask("watch n=-1..-1") == ["watching 3"] and quick.line() == "synced 3"
+    update(range(6000))
+    assert quick.line() == "disappeared 2 1"
+    for service in bulk:
+        service.close()
+
+
+def a_full_registry_of_the_largest_descriptors_is_updated():
+    services = in_batches([largest_registration(i) for i in range(10_000)])
+    watcher = Client()
+    assert watcher.watch("n=-10000..-1") == []
+
+    # Each line is about as long as it may be, and sets every attribute.
+    for i, service in enumerate(services):
+        owned = range(256 * i + 1, min(256 * i + 256, 10_000) + 1)
+        changes = [largest_registration(-n).removeprefix("register ") for n in owned]
+        lines = [f"update {n} {each}".replace(": ", ":", 4) for n, each in zip(owned, changes)]
+        assert service.ask(*lines) == [f"updated {n}" for n in owned]
+        for n, each in zip(owned, changes):
+            assert watcher.line() == f"appeared 1 {n} {each.replace(' ', '')}"
+
+
+def a_thousand_services_update_each_second_beside_300_watchers():
+    allow_many_connections()
+    services = [Client() for _ in range(1000)]
+    for number, service in enumerate(services, 1):
+        assert service.ask('register {"slots":1}') == [f"registered {number}"]
+    watchers = [Client() for _ in range(300)]
+    for watcher in watchers:
+        assert len(watcher.watch("slots=1..8")) == 1000
+
+    # Every watcher hears of every update. It takes about a sixth of the time that's allowed.
+    notices = {
+        2: 'changed W {} {{"slots":2}}',
+        0: "suspended W {}",
+        3: 'resumed W {} {{"slots":3}}',
+    }
+    rounds, started = [2, 0, 3] * 3, time.monotonic()
+    for slots in rounds:
+        for number, service in enumerate(services, 1):
+            service.send(f'update {number} {{"slots":{slots}}}')
+        for number, service in enumerate(services, 1):
+            assert service.line() == f"updated {number}"
+        expected = {notices[slots].format(number) for number in range(1, 1001)}
+        size = sum(len(line) for line in expected)
+        for number, watcher in enumerate(watchers, 1):
+            told = watcher.file.read(size + 1000 * len(str(number)))
+            assert set(told.replace(f"ed {number} ", "ed W ").splitlines()) == expected
+    assert time.monotonic() - started < len(rounds)
+
+
 for check in [
     a_killed_service_disappears,
     a_listing_has_the_address_of_each_owner,
@@ -401,6 +486,10 @@ for check in [
     thousands_of_connections_come_and_go,
     a_prompt_client_with_many_queries_outlasts_bulk_churn,
     a_watcher_that_falls_too_far_behind_is_told_so,
+    a_watcher_that_stops_reading_is_told_of_every_update,
+    only_updates_that_alter_something_put_a_watcher_behind,
+    a_full_registry_of_the_largest_descriptors_is_updated,
+    a_thousand_services_update_each_second_beside_300_watchers,
 ]:
     started = time.monotonic()
     with server():
