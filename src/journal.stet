@@ -2,11 +2,13 @@
 //
 // A change is stored once, however many watchers there are, and each reads it when its client is
 // ready. So a slow client holds no copies, and a costly query only delays its own client.
+import bitset { BitSet }
 import ./descriptor { Descriptor }
 import ./query { Query }
 
-// `number` is what clients know it by, and is never used again.
-pub data Entry { number: Int, address: Text, descriptor: Descriptor }
+// `number` is what clients know it by, and is never used again. `slot` is the least number that no
+// other live registration had when it was made, so that a set of slots stays small.
+pub data Entry { number: Int, slot: Size, address: Text, descriptor: Descriptor }
 
 // A registration as it was at one time. An update makes a new one, with the same number.
 pub type Registration = Frozen<Entry>
@@ -29,6 +31,8 @@ pub type Journal {
   changes: List<Change> = [],
   pub readonly start: Size = 0,
   pub readonly last_number: Size = 0,
+  slot_count: Size = 0,
+  free_slots: BitSet = BitSet.new(),
 }
 
 // What one watcher has yet to read: `present`, from its last item back, and then the journal from
@@ -38,8 +42,8 @@ pub type Feed {
   present: List<Registration>,
   pub readonly is_synced: Bool = false,
   pub readonly position: Size,
-  // the numbers of the registrations that it was told of, and that no longer match
-  pub readonly suspended: Set<Int> = Set(),
+  // the slots of the registrations that it was told of, and that no longer match
+  pub readonly suspended: BitSet = BitSet.new(),
   // all it has read, matching or not
   pub readonly passed: ProofOnly<List<Change>> = proof_only([]),
   // what was there when it was opened
@@ -69,7 +73,9 @@ pub fn Journal.add(edit self, address: Str, take descriptor: Descriptor) -> Regi
   }
 
   @last_number += 1
-  registration = Frozen.of(Entry { number: @last_number, address, descriptor })
+  slot = @free_slots.first_from(0) else @slot_count
+  if not @free_slots.remove(slot) { @slot_count += 1 }
+  registration = Frozen.of(Entry { number: @last_number, slot, address, descriptor })
   @changes.push(:appeared(registration))
   registration
 }
@@ -86,7 +92,13 @@ pub fn Journal.update(
     }
   }
 
-  after = Frozen.of(Entry { number: before.number, address: before.address, descriptor })
+  after = Frozen.of(Entry {
+    number: before.number,
+    slot: before.slot,
+    address: before.address,
+    descriptor,
+  })
+
   @changes.push(:updated(before, after))
   after
 }
@@ -99,6 +111,7 @@ pub fn Journal.remove(edit self, registration: Registration) {
     }
   }
 
+  @free_slots.add(registration.slot)
   @changes.push(:disappeared(registration))
 }
 
@@ -157,33 +170,26 @@ pub fn Journal.forget_before(edit self, position: Size) {
 }
 
 // A watcher has been told of a registration just when that matches or is suspended. So only the
-// suspended ones have to be remembered, and only until they go.
-fn verdict(query: Query, edit suspended: Set<Int>, change: Change) -> Step {
+// suspended ones have to be remembered, and only until they go. A feed reads of that before it
+// reads of the next one in the same slot.
+fn verdict(query: Query, edit suspended: BitSet, change: Change) -> Step {
   match change {
     :appeared(r) => if query.matches(r.descriptor) { :notice(:appeared(r)) } else { :no_match }
     :updated(before, r) => match (query.matches(before.descriptor), query.matches(r.descriptor)) {
-      (false, true) =>
-        :notice(if release(edit suspended, r.number) { :resumed(r) } else { :appeared(r) })
+      (false, true) => :notice(if suspended.remove(r.slot) { :resumed(r) } else { :appeared(r) })
       (true, true) => :notice(:changed(r))
       (true, false) => {
-        suspended.add(r.number)
+        suspended.add(r.slot)
         :notice(:suspended(r.number))
       }
       (false, false) => :no_match
     }
-    :disappeared(r) => if release(edit suspended, r.number) or query.matches(r.descriptor) {
+    :disappeared(r) => if suspended.remove(r.slot) or query.matches(r.descriptor) {
       :notice(:disappeared(r.number))
     } else {
       :no_match
     }
   }
-}
-
-// Takes a number out of the suspended ones, and returns whether it was there.
-fn release(edit suspended: Set<Int>, number: Int) -> Bool {
-  if not suspended.swap_remove(number) { return false }
-  if suspended.is_empty() { suspended.shrink_to_fit() }
-  true
 }
 
 // ## Terms for claims
@@ -227,8 +233,8 @@ spec fn step_due(feed: Feed, change: Change) -> Step {
     :updated(before, r) if feed.query.matches(before.descriptor) =>
       :notice(if feed.query.matches(r.descriptor) { :changed(r) } else { :suspended(r.number) })
     :updated(_, r) if feed.query.matches(r.descriptor) =>
-      :notice(if feed.suspended.has(r.number) { :resumed(r) } else { :appeared(r) })
-    :disappeared(r) if feed.query.matches(r.descriptor) or feed.suspended.has(r.number) =>
+      :notice(if feed.suspended.has(r.slot) { :resumed(r) } else { :appeared(r) })
+    :disappeared(r) if feed.query.matches(r.descriptor) or feed.suspended.has(r.slot) =>
       :notice(:disappeared(r.number))
     else => :no_match
   }

@@ -154,8 +154,7 @@ fn compare_with_model(actions: [Action]) {
         and not listener.low <= service.level <= listener.high
     })
 
-    expect registry.watchers.at(id).feed.suspended
-      == Set.of(suspended.map(service => service.number))
+    expect registry.watchers.at(id).feed.suspended.count() == suspended.size
   }
 }
 
@@ -179,12 +178,11 @@ test "changes are kept just until the slowest watcher has read them, or has left
   expect registry.journal.start == 3
 }
 
-// A test can't see what's freed, but memory that was kept wouldn't be asked for again.
-test "a watcher keeps no memory for suspended services that have gone" {
+test "a watcher needs no more memory for new services than it had for those that have gone" {
   var registry = Registry.new(), client = registry.connect("watcher"), sizes = List<Int>()
   _ = registry.watch(client, query.parse("level=0..0"))
   watcher = registry.watchers_of(client)[0]
-  for _ in 0..2 {
+  for _ in 0..5 {
     service = registry.connect("service")
     for _ in 0..100 {
       registry.update(service, registry.register(service, offer(0)), offer(1).json)
@@ -196,7 +194,22 @@ test "a watcher keeps no memory for suspended services that have gone" {
     }))
   }
 
-  expect sizes[1] == sizes[0]
+  expect sizes[0] > 0 and sizes[1..] == [0, 0, 0, 0]
+}
+
+test "a service isn't taken for a suspended one that had its slot" {
+  pause = Action.read(1, each(0..4))
+  compare_with_model([
+    :watch(1, 0, 0),
+    :register(0, 0),
+    :update(0, 0, 1),
+    pause,
+    :leave(0),
+    :register(0, 1),
+    pause,
+    :update(0, 0, each(0, 2)),
+    :leave(0),
+  ])
 }
 
 test "a full registry refuses more, until a client leaves" {
