@@ -5,6 +5,8 @@
 import bitset { BitSet }
 import ./descriptor { Descriptor }
 import ./query { Query }
+import ./story { appearances, are_distinct, is_snapshot_of }
+import ./view { View }
 
 // `number` is what clients know it by, and is never used again. `slot` is the least number that no
 // other live registration had when it was made, so that a set of slots stays small.
@@ -34,18 +36,17 @@ pub type Journal {
   slot_count: Size = 0,
   free_slots: BitSet = BitSet.new(),
 }
+  claim every slot: Int {
+    if @free_slots.has(slot) { slot < @slot_count }
+  }
 
 // What one watcher has yet to read: `present`, from its last item back, and then the journal from
 // `position` on.
 pub type Feed {
-  pub readonly query: Query,
+  pub readonly view: View,
   present: List<Registration>,
   pub readonly is_synced: Bool = false,
   pub readonly position: Size,
-  // the slots of the registrations that it was told of, and that no longer match
-  pub readonly suspended: BitSet = BitSet.new(),
-  // all it has read, matching or not
-  pub readonly passed: ProofOnly<List<Change>> = proof_only([]),
   // what was there when it was opened
   pub readonly snapshot: ProofOnly<List<Change>>,
 }
@@ -53,7 +54,7 @@ pub type Feed {
   claim if @is_synced {
     @present.is_empty()
   } else {
-    identical(@passed + appearances(@present), @snapshot)
+    identical(@view.passed + appearances(@present.reversed()), @snapshot)
   }
 
 // `synced` comes once, after the registrations that were there when the feed was opened.
@@ -66,6 +67,11 @@ pub fn Journal.end(self) -> Size { @start + @changes.size }
 // Makes a registration, and records that it has appeared.
 pub fn Journal.add(edit self, address: Str, take descriptor: Descriptor) -> Registration {
   claim result.number == @last_number and @last_number == old @last_number + 1
+  claim not (old self).is_taken(result.slot)
+  claim every slot: Size {
+    @is_taken(slot) == ((old self).is_taken(slot) or slot == result.slot)
+  }
+
   claim every feed: Feed {
     if (old self).holds(feed) {
       @holds(feed) and identical(@story(feed), (old self).story(feed) + [:appeared(result)])
@@ -104,6 +110,11 @@ pub fn Journal.update(
 }
 
 pub fn Journal.remove(edit self, registration: Registration) {
+  proved require @is_taken(registration.slot)
+  claim every slot: Size {
+    @is_taken(slot) == ((old self).is_taken(slot) and slot != registration.slot)
+  }
+
   claim every feed: Feed {
     if (old self).holds(feed) {
       @holds(feed)
@@ -117,31 +128,27 @@ pub fn Journal.remove(edit self, registration: Registration) {
 
 // `live` is every registration that has been added and not removed.
 pub fn Journal.open_feed(self, take query: Query, live: [Registration]) -> Feed {
-  claim @holds(result) and result.passed.size == 0
+  proved require are_distinct(live)
+  claim @holds(result) and result.view.passed.size == 0 and result.view.told.size == 0
   claim not result.is_synced and identical(result.snapshot, @story(result))
-  claim every r: Registration {
-    times(@story(result), :appeared(r)) == live.count(each => identical(each, r))
-  }
-
-  claim every change in @story(result) { change is :appeared(_) }
+  claim is_snapshot_of(result.snapshot, live)
 
   present = live.sorted_by(registration => -registration.number)
-  Feed { query, present, position: @end(), snapshot: proof_only(appearances(present)) }
+  prove are_distinct(present.reversed())
+  proof story.appearances_are_a_snapshot(present.reversed())
+  spec snapshot = appearances(present.reversed())
+  Feed { view: View(query), present, position: @end(), snapshot: proof_only(snapshot) }
 }
 
 // Moves a feed on by one step, or returns none if it has caught up.
 pub fn Journal.advance(self, edit feed: Feed) -> Step? {
   proved require @holds(feed)
   claim @holds(feed) and identical(@story(feed), @story(old feed))
-  claim is_step(old feed, feed, result)
+  claim is_step((old feed).view, feed.view, result)
   claim syncs_once(old feed, feed, result)
-  claim if result is none { identical(feed.passed, @story(feed)) }
+  claim if result is none { identical(feed.view.passed, @story(feed)) }
 
-  if feed.present.pop() is some(registration) {
-    change = Change.appeared(registration)
-    feed.passed = proof_only(feed.passed + [change])
-    return verdict(feed.query, edit feed.suspended, change)
-  }
+  if feed.present.pop() is some(registration) { return feed.view.pass(:appeared(registration)) }
 
   if not feed.is_synced {
     feed.is_synced = true
@@ -152,8 +159,7 @@ pub fn Journal.advance(self, edit feed: Feed) -> Step? {
   if feed.position == @end() { return none }
   change = @changes[feed.position - @start]
   feed.position += 1
-  feed.passed = proof_only(feed.passed + [change])
-  verdict(feed.query, edit feed.suspended, change)
+  feed.view.pass(change)
 }
 
 // Drops the changes that only a feed before `position` would need.
@@ -169,30 +175,11 @@ pub fn Journal.forget_before(edit self, position: Size) {
   @start = position
 }
 
-// A watcher has been told of a registration just when that matches or is suspended. So only the
-// suspended ones have to be remembered, and only until they go. A feed reads of that before it
-// reads of the next one in the same slot.
-fn verdict(query: Query, edit suspended: BitSet, change: Change) -> Step {
-  match change {
-    :appeared(r) => if query.matches(r.descriptor) { :notice(:appeared(r)) } else { :no_match }
-    :updated(before, r) => match (query.matches(before.descriptor), query.matches(r.descriptor)) {
-      (false, true) => :notice(if suspended.remove(r.slot) { :resumed(r) } else { :appeared(r) })
-      (true, true) => :notice(:changed(r))
-      (true, false) => {
-        suspended.add(r.slot)
-        :notice(:suspended(r.number))
-      }
-      (false, false) => :no_match
-    }
-    :disappeared(r) => if suspended.remove(r.slot) or query.matches(r.descriptor) {
-      :notice(:disappeared(r.number))
-    } else {
-      :no_match
-    }
-  }
-}
-
 // ## Terms for claims
+
+pub spec fn Journal.is_taken(self, slot: Size) -> Bool {
+  slot < @slot_count and not @free_slots.has(slot)
+}
 
 // The journal still has all that this feed has yet to read.
 pub spec fn Journal.holds(self, feed: Feed) -> Bool {
@@ -206,11 +193,7 @@ pub spec fn Journal.unread(self, feed: Feed) -> [Change] {
 
 // All that a feed has read, and then all that it has yet to read.
 pub spec fn Journal.story(self, feed: Feed) -> [Change] {
-  feed.passed + appearances(feed.present) + @unread(feed)
-}
-
-spec fn appearances(present: [Registration]) -> [Change] {
-  present.reversed().map(registration => Change.appeared(registration))
+  feed.view.passed + appearances(feed.present.reversed()) + @unread(feed)
 }
 
 pub spec fn times(changes: [Change], change: Change) -> Int {
@@ -218,25 +201,10 @@ pub spec fn times(changes: [Change], change: Change) -> Int {
 }
 
 // A step passes at most one change, and gives the notice that's due for it, if any.
-pub spec fn is_step(before: Feed, after: Feed, step: Step?) -> Bool {
-  identical(after.query, before.query) and match step {
-    some(:notice(_) | :no_match) => after.passed.last() is some(change)
-      and identical(after.passed, before.passed + [change])
-      and identical(step, step_due(before, change))
-    some(:synced) | none => identical(after.passed, before.passed)
-  }
-}
-
-spec fn step_due(feed: Feed, change: Change) -> Step {
-  match change {
-    :appeared(r) if feed.query.matches(r.descriptor) => :notice(:appeared(r))
-    :updated(before, r) if feed.query.matches(before.descriptor) =>
-      :notice(if feed.query.matches(r.descriptor) { :changed(r) } else { :suspended(r.number) })
-    :updated(_, r) if feed.query.matches(r.descriptor) =>
-      :notice(if feed.suspended.has(r.slot) { :resumed(r) } else { :appeared(r) })
-    :disappeared(r) if feed.query.matches(r.descriptor) or feed.suspended.has(r.slot) =>
-      :notice(:disappeared(r.number))
-    else => :no_match
+pub spec fn is_step(before: View, after: View, step: Step?) -> Bool {
+  match step {
+    some(:synced) | none => identical(after, before)
+    some(given) => after.passed.last() is some(change) and view.passes(before, after, change, given)
   }
 }
 
@@ -245,7 +213,7 @@ spec fn step_due(feed: Feed, change: Change) -> Step {
 pub spec fn syncs_once(before: Feed, after: Feed, step: Step?) -> Bool {
   identical(after.snapshot, before.snapshot)
     and (step is some(:synced))
-      == (not before.is_synced and identical(before.passed, before.snapshot))
+      == (not before.is_synced and identical(before.view.passed, before.snapshot))
     and after.is_synced == (before.is_synced or step is some(:synced))
     and (step is not none or before.is_synced)
 }

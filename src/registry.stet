@@ -3,6 +3,8 @@ import idmap { Groups, Id, IdMap }
 import ./descriptor { BadDescriptor, Descriptor }
 import ./journal { Change, Feed, Journal, Registration, Step, times }
 import ./query { Query }
+import ./story { is_live, is_snapshot_of, is_sound, life, may_be_told, standing }
+import ./view { View }
 
 // Registrations and watchers each have these quotas.
 const max_per_server = 10_000
@@ -51,24 +53,26 @@ pub type Registry {
   }
 
   // A new registration can't be taken for one that's there.
-  claim every r: Registration {
-    copies(@registrations.values, r) <= Int(r.number <= @journal.last_number)
+  claim every id: Id<Registration> {
+    if @registrations.get(id) is some(r) {
+      r.number <= @journal.last_number and @journal.is_taken(r.slot)
+    }
   }
 
-  // Clients know a registration only by its number. No two live ones share one, nor do any two that
-  // a watcher hears of, and no number is given out again.
+  // Clients know a registration only by its number. No two live ones share one, or a slot, and no
+  // number is given out again.
   claim every a: Id<Registration>, b: Id<Registration> {
     if a != b and @registrations.has(a) and @registrations.has(b) {
       @registrations.at(a).number != @registrations.at(b).number
+        and @registrations.at(a).slot != @registrations.at(b).slot
     }
   }
-  claim every watcher in @watchers.values { has_distinct_numbers(@journal.story(watcher.feed)) }
   claim every method { @journal.last_number >= old @journal.last_number }
 
   // What each watcher has read and will read is a true account of the registry.
   claim every watcher in @watchers.values {
     @journal.holds(watcher.feed)
-      and is_true_account(@journal.story(watcher.feed), @registrations.values, @journal.last_number)
+      and is_true_account(@journal.story(watcher.feed), @registrations, @journal.last_number)
   }
 
   // Only a disconnection removes a registration, and only an update changes one. It keeps its
@@ -146,35 +150,39 @@ spec fn keeps_stories(before: Registry, after: Registry) -> Bool {
   }
 }
 
-spec fn copies(live: [Registration], r: Registration) -> Int {
-  live.count(each => identical(each, r))
-}
-
-// Each registration appears at most once. It disappears after that, once, unless it's still live.
-spec fn is_true_account(story: [Change], live: [Registration], last_number: Int) -> Bool {
-  is_in_order(story) and every r: Registration {
-    times(story, :appeared(r)) <= Int(r.number <= last_number)
-      and times(story, :appeared(r)) - times(story, :disappeared(r)) == copies(live, r)
-  }
-}
-
-spec fn has_distinct_numbers(story: [Change]) -> Bool {
-  every a: Registration, b: Registration {
-    if times(story, :appeared(a)) > 0 and times(story, :appeared(b)) > 0 and a.number == b.number {
-      identical(a, b)
+// The changes are sound, so no two registrations in them share a number. They leave just the live
+// registrations, as those are now.
+spec fn is_true_account(changes: [Change], live: IdMap<Registration>, last_number: Int) -> Bool {
+  is_sound(changes)
+    and every id: Id<Registration> {
+      if live.has(id) { is_live(changes, live.at(id)) }
     }
+    and every number: Int {
+      match life(changes, number) {
+        :unborn => true
+        :live(_) => has_number(live, number)
+        :gone => number <= last_number
+      }
+    }
+}
+
+proof fn snapshot_is_a_true_account(
+  changes: [Change],
+  live: IdMap<Registration>,
+  last_number: Int,
+) {
+  require is_snapshot_of(changes, live.values)
+  claim is_true_account(changes, live, last_number)
+
+  prove every i in 0..live.values.size { identical(live.values[i], live.at(live.id_at(i))) }
+  prove every r in live.values { has_number(live, r.number) and is_live(changes, r) }
+  prove every id: Id<Registration> {
+    if live.has(id) { identical(live.at(id), live.values[live.position_of(id)]) }
   }
 }
 
-spec fn is_snapshot_of(changes: [Change], live: [Registration]) -> Bool {
-  changes.all(change => change is :appeared(_))
-    and every r: Registration { times(changes, :appeared(r)) == copies(live, r) }
-}
-
-spec fn is_in_order(story: [Change]) -> Bool {
-  every at in 0..story.size {
-    if story[at] is :disappeared(r) { times(story[..at], :appeared(r)) > 0 }
-  }
+spec fn has_number(live: IdMap<Registration>, number: Int) -> Bool {
+  any id: Id<Registration> { live.has(id) and live.at(id).number == number }
 }
 
 pub fn Registry.new() -> Registry { Registry {} }
@@ -226,6 +234,28 @@ pub fn Registry.register(edit self, client: Id<Client>, take descriptor: Descrip
 pub fn Registry.update(edit self, client: Id<Client>, number: Int, changes: Str)
     fails NotYours | BadDescriptor {
   claim if fails { identical(self, old self) }
+  claim (fails NotYours) == not any id: Id<Registration> { (old self).owns(client, id, number) }
+
+  // No other registration changes, so nobody else's does.
+  claim every id: Id<Registration> {
+    if not (old self).owns(client, id, number) {
+      identical(@registrations.get(id), (old @registrations).get(id))
+    }
+  }
+
+  // An update that alters the descriptor is one change, and any other is none.
+  claim every id: Id<Registration> {
+    if succeeds and (old self).owns(client, id, number) {
+      before = (old @registrations).at(id).descriptor
+      before.with_changes(changes) returns after
+        and if after.json == before.json {
+          identical(self, old self)
+        } else {
+          identical(@registrations.at(id).descriptor, after)
+            and @change_count() == old @change_count() + 1
+        }
+    }
+  }
 
   id = @registered_by.members_of(client).first_where(id => @registrations.at(id).number == number)
     else fail NotYours {}
@@ -233,6 +263,10 @@ pub fn Registry.update(edit self, client: Id<Client>, number: Int, changes: Str)
   changed = before.descriptor.with_changes(changes)
   if changed.json == before.descriptor.json { return }
   @registrations.at(id) = @journal.update(before, changed)
+}
+
+spec fn Registry.owns(self, client: Id<Client>, id: Id<Registration>, number: Int) -> Bool {
+  @registered_by.owner_of(id) == client and @registrations.get(id)?.number == number
 }
 
 // Returns the new watcher's number.
@@ -249,8 +283,9 @@ pub fn Registry.watch(edit self, client: Id<Client>, take query: Query) -> Int f
         and @watchers.get(id) is some(opened)
         and opened.number == result
         and opened.address == @clients.at(client).address
-        and identical(opened.feed.query, old query)
-        and opened.feed.passed.size == 0
+        and identical(opened.feed.view.query, old query)
+        and opened.feed.view.passed.size == 0
+        and opened.feed.view.told.size == 0
         and not opened.feed.is_synced
         and is_snapshot_of(opened.feed.snapshot, @registrations.values)
     }
@@ -261,17 +296,12 @@ pub fn Registry.watch(edit self, client: Id<Client>, take query: Query) -> Int f
 
   check_quota(@opened_by.members_of(client).size, @watchers.size())
   @last_watcher += 1
-  feed = @journal.open_feed(query, @registrations.values)
-  prove has_distinct_numbers(@journal.story(feed)) by {
-    prove every i in 0..@registrations.values.size {
-      identical(@registrations.values[i], @registrations.at(@registrations.id_at(i)))
-    }
-
-    prove every a in @registrations.values {
-      every b in @registrations.values { a.number != b.number or identical(a, b) }
-    }
+  prove every i in 0..@registrations.values.size {
+    identical(@registrations.values[i], @registrations.at(@registrations.id_at(i)))
   }
 
+  feed = @journal.open_feed(query, @registrations.values)
+  proof snapshot_is_a_true_account(@journal.story(feed), @registrations, @journal.last_number)
   watcher = Watcher { number: @last_watcher, address: @clients.at(client).address, feed }
   @opened_by.put(client, @watchers.add(watcher))
   @last_watcher
@@ -281,30 +311,58 @@ pub fn Registry.watch(edit self, client: Id<Client>, take query: Query) -> Int f
 pub fn Registry.advance(edit self, watcher: Id<Watcher>) -> Step? {
   require @watchers.has(watcher)
 
-  claim journal.is_step((old @watchers).at(watcher).feed, @watchers.at(watcher).feed, result)
+  claim journal.is_step(
+    (old @watchers).at(watcher).feed.view,
+    @watchers.at(watcher).feed.view,
+    result,
+  )
   claim journal.syncs_once((old @watchers).at(watcher).feed, @watchers.at(watcher).feed, result)
   claim every other: Id<Watcher> {
     if other != watcher { identical(@watchers.get(other), (old @watchers).get(other)) }
   }
 
+  // What it has read is sound, which `is_step` needs in order to say which notice is due.
+  claim is_sound(@watchers.at(watcher).feed.view.passed)
+
+  // `appeared` comes once and first, and `disappeared` at most once and last.
+  claim if result is some(:notice(notice)) {
+    may_be_told((old @watchers).at(watcher).feed.view.told, notice)
+  }
+
   // A disappearance is true.
-  claim if result is some(:notice(:disappeared(number))) {
-    every r in @registrations.values { r.number != number }
-  }
+  claim if result is some(:notice(:disappeared(number))) { not has_number(@registrations, number) }
 
-  // A watcher that has caught up knows exactly which registrations are live.
   claim if result is none {
-    every r: Registration {
-      times(@passed_by(watcher), :appeared(r)) - times(@passed_by(watcher), :disappeared(r))
-        == copies(@registrations.values, r)
-    }
+    is_up_to_date(@watchers.at(watcher).feed.view, @registrations)
   }
 
-  @journal.advance(edit @watchers.at(watcher).feed)
+  step = @journal.advance(edit @watchers.at(watcher).feed)
+  spec feed = @watchers.at(watcher).feed
+  proof story.start_is_sound(feed.view.passed, @journal.story(feed)[feed.view.passed.size..])
+  step
 }
 
-spec fn Registry.passed_by(self, watcher: Id<Watcher>) -> [Change] {
-  @watchers.get(watcher)?.feed.passed else []
+// Its client holds exactly the live registrations that match, as they are now. It has been told
+// `disappeared` of each one that it ever heard of and that has gone, and the view has forgotten
+// them.
+spec fn is_up_to_date(view: View, live: IdMap<Registration>) -> Bool {
+  every id: Id<Registration> {
+    if live.get(id) is some(r) {
+      if view.query.matches(r.descriptor) {
+        standing(view.told, r.number) is :usable(held) and identical(held, r)
+      } else {
+        standing(view.told, r.number) is :untold | :set_aside
+      }
+    }
+  }
+    and every number: Int {
+      has_number(live, number) or standing(view.told, number) is :untold | :forgotten
+    }
+    and every slot: Int {
+      if view.suspended.has(slot) {
+        any id: Id<Registration> { live.get(id)?.slot == slot }
+      }
+    }
 }
 
 // Forgets a client, along with all that it registered and was watching.
@@ -320,11 +378,6 @@ pub fn Registry.disconnect(edit self, client: Id<Client>) {
   }
 
   while @opened_by.members_of(client).last() is some(id) {
-    // Stating this spares the prover a long search.
-    invariant every watcher in @watchers.values {
-      has_distinct_numbers(@journal.story(watcher.feed))
-    }
-
     invariant only_drops_from(client, old @opened_by, @opened_by)
 
     _ = @opened_by.remove_member(id)
@@ -354,21 +407,9 @@ spec fn only_drops_from<T>(
 fn Registry.withdraw(edit self, id: Id<Registration>) {
   require @registrations.has(id)
 
-  // A removal moves the last value into the gap, so only the removed one is counted less often.
-  spec before = @registrations.values
-  spec at = @registrations.position_of(id)
-  prove identical(before[at], @registrations.at(id))
   @journal.remove(@registrations.at(id))
   _ = @registered_by.remove_member(id)
   _ = @registrations.remove(id)
-  spec swapped = before.with_item_at(at, before[before.size - 1])
-  prove identical(@registrations.values, swapped[..before.size - 1])
-  prove identical(swapped, @registrations.values + [before[before.size - 1]])
-  prove every r: Registration {
-    copies(@registrations.values, r) == copies(before, r) - Int(identical(before[at], r))
-  } by {
-    count_with(before, at, before[before.size - 1], each => identical(each, r))
-  }
 }
 
 // Whether this client has a watcher with more than `max_lag` changes left to read.

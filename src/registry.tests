@@ -154,7 +154,7 @@ fn compare_with_model(actions: [Action]) {
         and not listener.low <= service.level <= listener.high
     })
 
-    expect registry.watchers.at(id).feed.suspended.count() == suspended.size
+    expect registry.watchers.at(id).feed.view.suspended.count() == suspended.size
   }
 }
 

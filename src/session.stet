@@ -249,7 +249,7 @@ fn Session.write_listing_line(edit self, registry: Registry, line: ListingLine) 
       @say("registration {entry.number} {entry.address} {entry.descriptor.json}")
     }
     :watcher(id) => if registry.watcher(id) is some(entry) {
-      @say("watcher {entry.number} {entry.address} {entry.feed.query.text}".trim_end())
+      @say("watcher {entry.number} {entry.address} {entry.feed.view.query.text}".trim_end())
     }
     :end => {
       @say("end")
