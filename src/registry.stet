@@ -236,6 +236,14 @@ pub fn Registry.update(edit self, client: Id<Client>, number: Int, changes: Str)
   claim if fails { identical(self, old self) }
   claim (fails NotYours) == not any id: Id<Registration> { (old self).owns(client, id, number) }
 
+  // The owner is only refused for what it asks, so no quota applies.
+  claim every id: Id<Registration> {
+    if (old self).owns(client, id, number)
+        and (old @registrations).at(id).descriptor.with_changes(changes) returns _ {
+      succeeds
+    }
+  }
+
   // No other registration changes, so nobody else's does.
   claim every id: Id<Registration> {
     if not (old self).owns(client, id, number) {

@@ -71,6 +71,9 @@ pub fn Session.take_turn(edit self, edit registry: Registry, may_change: Bool = 
   // A turn can ask for its own connection to end, but only the server disconnects a client.
   claim Registry.disconnect never called
 
+  // It only updates in its own client's name.
+  claim before Registry.update(_, client, _, _) { client == old @client }
+
   @is_costly = false
   turn_end = Clock.monotonic() + turn_length
   while @listing.pop_front() is some(line) {
