@@ -134,7 +134,6 @@ pub fn Journal.open_feed(self, take query: Query, live: [Registration]) -> Feed 
   claim is_snapshot_of(result.snapshot, live)
 
   present = live.sorted_by(registration => -registration.number)
-  prove are_distinct(present.reversed())
   proof story.appearances_are_a_snapshot(present.reversed())
   spec snapshot = appearances(present.reversed())
   Feed { view: View(query), present, position: @end(), snapshot: proof_only(snapshot) }

@@ -175,10 +175,6 @@ proof fn snapshot_is_a_true_account(
   claim is_true_account(changes, live, last_number)
 
   prove every i in 0..live.values.size { identical(live.values[i], live.at(live.id_at(i))) }
-  prove every r in live.values { has_number(live, r.number) and is_live(changes, r) }
-  prove every id: Id<Registration> {
-    if live.has(id) { identical(live.at(id), live.values[live.position_of(id)]) }
-  }
 }
 
 spec fn has_number(live: IdMap<Registration>, number: Int) -> Bool {

@@ -76,11 +76,7 @@ pub proof fn start_is_sound(start: [Change], rest: [Change]) {
     if life(start, number) is :gone { life(start + rest, number) is :gone }
   }
 
-  if rest.last() is some(last) {
-    one_more_change(start + rest[..rest.size - 1], last)
-    prove identical(start + rest, start + rest[..rest.size - 1] + [last])
-    start_is_sound(start, rest[..rest.size - 1])
-  }
+  if not rest.is_empty() { start_is_sound(start, rest[..rest.size - 1]) }
 }
 
 pub spec fn has_distinct_slots(changes: [Change]) -> Bool {
@@ -93,11 +89,7 @@ pub proof fn slots_differ(changes: [Change]) {
   require is_sound(changes)
   claim has_distinct_slots(changes)
 
-  if changes.last() is some(last) {
-    one_more_change(changes[..changes.size - 1], last)
-    prove identical(changes, changes[..changes.size - 1] + [last])
-    slots_differ(changes[..changes.size - 1])
-  }
+  if not changes.is_empty() { slots_differ(changes[..changes.size - 1]) }
 }
 
 pub spec fn are_distinct(live: [Registration]) -> Bool {
@@ -122,11 +114,7 @@ pub proof fn appearances_are_a_snapshot(live: [Registration]) {
   require are_distinct(live)
   claim is_snapshot_of(appearances(live), live)
 
-  if live.last() is some(last) {
-    appearances_are_a_snapshot(live[..live.size - 1])
-    prove identical(appearances(live), appearances(live[..live.size - 1]) + [:appeared(last)])
-    one_more_change(appearances(live[..live.size - 1]), :appeared(last))
-  }
+  if not live.is_empty() { appearances_are_a_snapshot(live[..live.size - 1]) }
 }
 
 // ## Notices
