@@ -48,6 +48,8 @@
   queries average over 10 µs a change. Any client is disconnected once it's over 50,000 changes
   behind. An update that alters a descriptor is one change, though a query is tried on both the old
   descriptor and the new.
+- The changes that a client has yet to read are kept. If 50,000 of them are updates of the largest
+  descriptors, that's about 800 MB, which all such clients share.
 - A thousand services that each update once a second, beside 300 watchers, is ordinary use.
 - A last line with no newline isn't run, since its sender may have crashed partway through it.
 - A line may end in CR LF. A blank line is a `bad_command`.

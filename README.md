@@ -1,7 +1,7 @@
 # Capability query registry
 
 Services on a private network connect and register what they can do. Clients open standing queries,
-and are told as matching services appear and disappear. A registration lasts as long as the
+and are told as matching services appear, change and disappear. A registration lasts as long as the
 connection that made it. There's no sign-in, and nothing is saved.
 
     stet build
@@ -21,13 +21,17 @@ sent and `<` is received, on three connections:
     operator < registration 1 127.0.0.1:50412 {"codec":"h264","width":1920,"region":"eu"}
     operator < watcher 1 127.0.0.1:50418 width=1280..1920 where codec = "h264"
     operator < end
+    service  > update 1 {"width":1280,"region":null}
+    service  < updated 1
+    client   < changed 1 1 {"codec":"h264","width":1280}
                (the service closes its connection, or crashes)
     client   < disappeared 1 1
 
 | Command | Reply |
 |-|-|
 | `register DESCRIPTOR` | `registered R` |
-| `watch QUERY` | `watching W`, then `appeared W R DESCRIPTOR` for each match that's there, then `synced W`. From then on, `appeared W R DESCRIPTOR` and `disappeared W R` |
+| `update R CHANGES` | `updated R` |
+| `watch QUERY` | `watching W`, then `appeared W R DESCRIPTOR` for each match that's there, then `synced W`. From then on, the notices below |
 | `list` | `registration R ADDRESS DESCRIPTOR` for each, `watcher W ADDRESS QUERY` for each, then `end` |
 
 One connection may use any of these, many times. To end a registration or a query, close it.
@@ -35,36 +39,74 @@ One connection may use any of these, many times. To end a registration or a quer
 A **descriptor** is a flat JSON object of texts, numbers and booleans. Its names are ASCII letters,
 digits and `_`, and don't begin with a digit.
 
+**Changes** are written like a descriptor. Each member sets an attribute, and `null` removes one.
+They take effect together. Attributes keep their places, and new ones go at the end. R has to be
+written just as `registered` gave it, on the same connection.
+
 A **query** is any number of ranges, and then optionally `where` and a condition. All of them have to
 hold, so a bare `watch` matches everything.
 - A range, such as `fps=29.97..60`, includes both ends. Numbers are compared exactly.
 - A condition has `=`, `!=`, `<`, `<=`, `>`, `>=`, `in ("eu", "us")`, `contains`, `starts_with` and
   `like`, joined by `and`, `or`, `not` and parentheses. `region = null` means that it's missing.
 
-A refusal is `error CODE REASON`. After `bad_descriptor`, `bad_query` or `full`, the connection stays
-open. After `bad_command`, `too_long` or `too_slow`, it's closed.
+A refusal is `error CODE REASON`. After `bad_descriptor`, `bad_query`, `not_yours` or `full`, nothing
+has changed and the connection stays open. After `bad_command`, `too_long` or `too_slow`, it's
+closed.
 
 | Limit | |
 |-|-|
 | Line, query | 4,096 bytes, 1,024 bytes |
 | Attributes in a descriptor | 64 |
+| A descriptor after an update | 4,096 bytes, as it's sent on |
 | Registrations, and likewise watchers | 256 on a connection, 10,000 in all |
 | Connections | 4,096, and any more wait |
 | A slow client is disconnected | after 60 s without reading its output, or once it's 50,000 changes behind |
-| A `register` waits | up to 1 s, while a client that isn't slow is 25,000 changes behind |
+| A `register` or an `update` waits | up to 1 s, while a client that isn't slow is 25,000 changes behind |
+
+## Keeping a set of usable services
+| Notice | When | What to do |
+|-|-|-|
+| `appeared W R DESCRIPTOR` | R matches, for the first time since W opened | Add it |
+| `changed W R DESCRIPTOR` | R was updated, and still matches | Replace it |
+| `suspended W R` | R was updated, and no longer matches | Drop it |
+| `resumed W R DESCRIPTOR` | R was suspended, and matches again | Add it |
+| `disappeared W R` | R had appeared, and its connection has closed | Drop it, if you still hold it |
+
+DESCRIPTOR is always the whole new one. An update that alters nothing has no notice. In Python, with
+one query on the connection:
+
+    usable = {}
+    for line in connection.makefile(encoding="utf-8"):
+        match line.split(maxsplit=3):
+            case ["appeared" | "resumed" | "changed", _, number, descriptor]:
+                usable[number] = json.loads(descriptor)
+            case ["suspended" | "disappeared", _, number]:
+                usable.pop(number, None)
+
+Once the client has caught up, `usable` has exactly the live services that match, with their current
+descriptors. Keep one such set for each W. If the connection ends, empty it and watch again.
 
 ## What's proved, and what's tested
-Proved of the registry's state (src/registry.stet and src/journal.stet), for any order of calls:
+Proved of the registry's state (src/registry.stet, src/journal.stet and src/view.stet), for any order
+of calls:
 - Within the quotas, registering and watching succeed. Every registration and watcher belongs to a
   connected client, and is given that client's address. Disconnecting a client removes all of its
   own, and nothing else removes any.
 - A client stays until it's disconnected. Only registering adds a registration and only watching
   adds a watcher, and each adds just one.
 - No number is given to two registrations, or to two watchers.
-- A watcher is never given a notice twice. It's told of a disappearance only after the appearance,
-  and only once the registration has gone.
-- A watcher loses no change, and is given one exactly when its query matches. Once it has caught up,
-  it knows just the matching registrations that are live, including those from before it opened.
+- Only an update changes a registration, and only its own client's. A session sends updates in its
+  own client's name alone (src/session.stet). The registration keeps its number and its address.
+- The owner's update is accepted whenever its changes are, however full the registry is. One that's
+  refused or alters nothing leaves everything as it was, and any other is one change.
+- However often a service changes, a watcher gets at most one `appeared` for it, first, and at most
+  one `disappeared`, last, and only once the registration has gone.
+- A watcher loses no change. For each one, it's given just the notice in the table above, if any,
+  with the descriptor as it was at that step.
+- Once a watcher has caught up, a client that follows that table holds exactly the live services
+  that match, with their current descriptors, including those from before it opened. It has been
+  told `disappeared` of each one that appeared and has gone, and only live ones are still remembered
+  as suspended.
 - A watcher is given `synced` once, after all that was there when it opened and before any later
   change.
 - A client is picked out as too far behind exactly when one of its watchers has more unread changes
@@ -73,20 +115,22 @@ Proved of the registry's state (src/registry.stet and src/journal.stet), for any
 - A query matches exactly when its condition and all of its ranges do, and a range matches exactly
   when the attribute is a number between its ends, both included (src/query.stet).
 
-The proofs stop at the registry's calls, and take the answer of a condition and the order of two
-numbers as given. The rest is only tested:
+The proofs stop at the registry's calls, and take as given the answer of a condition, the order of
+two numbers, and what a set of changes makes of a descriptor. The rest is only tested:
 
 | What | How |
 |-|-|
 | Parsing, looking up attributes, evaluating conditions and comparing numbers | Examples, and drawn queries and descriptors against a plain model (src/conditions.tests, src/query.tests) |
+| Reading R, applying changes to a descriptor, and the limits on the result | Examples, and drawn changes against a plain list (src/descriptor.tests, src/main.tests) |
+| That old changes are freed, and that a watcher's memory for suspended services is used again | Examples (src/registry.tests). The process's memory was only measured by hand |
 | That watchers do catch up, and that replies, notices and listings are written out whole and in order | Drawn histories against a model that sees only the lines (src/session.tests) |
 | That a close, a half-close or a crash leads to a disconnection, even while the server isn't reading | The server on a simulated network (src/main.tests), and the built program (test/run.py) |
 | That the server never sleeps while it owes a client a line | Drawn histories with full sockets (src/server.tests) |
 | That descriptors are sent on safe to print | Drawn texts, and every unsafe character (src/descriptor.tests) |
 | That a query's time on one descriptor is bounded, and that costly queries don't keep new connections waiting | The built program |
-| That a prompt client is kept while others come and go in bulk, and nobody waits for a slow one, within the bounds at the top of NOTES.md | Rounds on a simulated clock (src/server.tests), and the built program |
+| That a prompt client is kept while others come, go or update in bulk, and nobody waits for a slow one, within the bounds in NOTES.md | Rounds on a simulated clock (src/server.tests), and the built program |
 | That a machine which vanishes is dropped | The gate checks that keepalive and the user timeout are set. slow/vanish.py waits for them to act, and is run by hand |
-| 4,000 connections, and a full registry of the largest descriptors | The built program |
+| 4,000 connections, a full registry of the largest descriptors, and 1,000 updates a second beside 300 watchers | The built program |
 
 It isn't proved that the server never panics. Indexes, sums and the registry's `require` lines are
 checked at run time wherever the compiler couldn't prove them.
