@@ -221,8 +221,21 @@ pub fn Registry.register(edit self, client: Id<Client>, take descriptor: Descrip
 
   check_quota(@registered_by.members_of(client).size, @registrations.size())
   registration = @journal.add(@clients.at(client).address, descriptor)
+  spec change = Change.appeared(registration)
+
+  // Its number and slot are new to every watcher. Stating this spares the prover a long search.
+  prove every watcher in @watchers.values {
+    story.may_follow((old @journal).story(watcher.feed), change)
+  }
+
   number = registration.number
   @registered_by.put(client, @registrations.add(registration))
+  prove every watcher in @watchers.values {
+    is_true_account(@journal.story(watcher.feed), @registrations, @journal.last_number)
+  } by {
+    story.one_more_change((old @journal).story(watcher.feed), change)
+  }
+
   number
 }
 
