@@ -1,26 +1,28 @@
 # Notes
 
 ## Open questions
-- **Is an update that alters nothing refused, if the descriptor is already too large?** Escaping can
-  make a registered descriptor over 4,096 bytes as it's sent on. An update is judged by its result,
-  so for such a service even `update R {}` gets `bad_descriptor`, and only an update that brings it
-  within the limit is accepted. The alternative is to answer `updated` whenever nothing is altered.
+- **Is `resumed` right for a suspended service that a `rewatch` brings back?** The ticket has
+  `appeared` for each service that matches the new query and didn't match the old. But if this
+  watcher was told of it earlier, that would be its second `appeared`, which SPEC.md and rule 2
+  forbid. So just those get `resumed W R DESCRIPTOR`, which README.md's client treats the same way.
+  The alternative is to loosen SPEC.md and rule 2.
 
 ## Rules that must always hold
 1. My registration lasts exactly as long as my connection. It goes when I close or crash, and
    nothing that another client does removes it.
 2. My watcher is told once that a matching service has appeared, before anything else about it, and
-   never twice, however often the service changes.
+   never twice, however often the service or my query changes.
 3. My watcher is told once that such a service has gone, even if it's suspended, and nothing about
    it after that. It's never told so while the service is still there.
 4. A query that I open late still reports each service that's there and matches then, once.
 5. A number matches my range exactly when it lies between the two ends, both included. Of a service
-   that doesn't match my query, I only hear `suspended` and `disappeared`, and only if it once did.
+   that doesn't match my query, I only hear `suspended` and `disappeared`, and only if it once
+   matched the query that my watcher had then.
 6. A client that is slow or sends nonsense doesn't hold up mine, or make me miss a notice.
 7. If I add a service on `appeared` or `resumed`, replace it on `changed`, and drop it on
    `suspended` or `disappeared`, then once I've caught up I hold exactly the live services that
-   match my query, with their current descriptors.
-8. Only my own connection can change my registration.
+   match my latest query, with their current descriptors.
+8. Only my own connection can change my registration, or my query.
 9. Once watchers have caught up, memory doesn't grow with the number of past updates, or of services
    that have gone.
 
@@ -66,12 +68,18 @@
   update, with the descriptor as it was at that step.
 - A new query starts from the descriptors as they are when it opens, and later updates come after
   its `synced`.
+- A `rewatch` compares the services as they were when it was run, however long its watcher takes to
+  get there. Earlier changes are told by the old query, ahead of the differences, and later ones by
+  the new query, after their `synced`. A listing has the new query from when it was run.
+- A `rewatch` isn't a change, so it doesn't wait for other clients, and puts none of them behind.
+- An update is judged by its result, even if it alters nothing. Escaping can make a registered
+  descriptor over 4,096 bytes as it's sent on, and then even `update R {}` gets `bad_descriptor`.
 - An update alters a descriptor if it would be sent on differently. So `8` to `8.0` does, and `"A"`
   to `"\u0041"` doesn't.
 - A client whose connection ends should forget what it was told, and watch again. A shutdown closes
   connections without sending disappearances.
 - A listing is oldest first. It has what was live both when it was asked for and when that line was
-  written, with each descriptor as it is when its line is written.
+  written, with each descriptor and query as it is when its line is written.
 - A comparison with a missing attribute is false, and `a != b` means `not a = b`. So `region !=
   "eu"` matches a service with no region.
 - A comparison between kinds, such as a text with a number, has no answer: neither it nor its `not`
