@@ -5,7 +5,7 @@
 import bitset { BitSet }
 import ./descriptor { Descriptor }
 import ./query { Query }
-import ./story { appearances, are_distinct, is_snapshot_of }
+import ./story { appearances, are_distinct, is_newest_first, is_snapshot_of, is_sound, leaves }
 import ./view { View }
 
 // `number` is what clients know it by, and is never used again. `slot` is the least number that no
@@ -40,25 +40,41 @@ pub type Journal {
     if @free_slots.has(slot) { slot < @slot_count }
   }
 
+// A query that takes over once its feed has read the changes before `position`.
+pub data Rewatch { position: Size, query: Query }
+
 // What one watcher has yet to read: `present`, from its last item back, and then the journal from
-// `position` on.
+// `position` on. Each of `rewatches` puts its differences, and a `synced`, at its place in that.
 pub type Feed {
   pub readonly view: View,
   present: List<Registration>,
   pub readonly is_synced: Bool = false,
   pub readonly position: Size,
-  // what was there when it was opened
+  pub readonly rewatches: List<Rewatch> = [],
+  // what was there when it was opened, or all that came before its current query
   pub readonly snapshot: ProofOnly<List<Change>>,
 }
   // Until `synced`, it reads nothing but its snapshot.
   claim if @is_synced {
-    @present.is_empty()
+    @present.is_empty() and @view.uncompared.is_empty()
   } else {
     identical(@view.passed + appearances(@present.reversed()), @snapshot)
   }
+  claim @present.is_empty() or @view.uncompared.is_empty()
 
-// `synced` comes once, after the registrations that were there when the feed was opened.
-pub type Step = notice(Notice) | no_match | synced
+  // It never reads past a new query's place, and takes them in order.
+  claim every i, rewatch in @rewatches {
+    @position <= rewatch.position and every j in 0..i { @rewatches[j].position <= rewatch.position }
+  }
+
+// `synced` comes once for each query. That's after the registrations that were there when the feed
+// was opened, or after `rewatching` and the differences.
+pub type Step = notice(Notice) | no_match | rewatching | synced
+
+// The query that it was last given, which it may not have reached yet.
+pub fn Feed.latest_query(self) -> read Query {
+  if @rewatches.last() is some(rewatch) { rewatch.query } else { @view.query }
+}
 
 pub fn Journal.new() -> Journal { Journal {} }
 
@@ -131,7 +147,7 @@ pub fn Journal.open_feed(self, take query: Query, live: [Registration]) -> Feed 
   proved require are_distinct(live)
   claim @holds(result) and result.view.passed.size == 0 and result.view.told.size == 0
   claim not result.is_synced and identical(result.snapshot, @story(result))
-  claim is_snapshot_of(result.snapshot, live)
+  claim is_snapshot_of(result.snapshot, live) and result.rewatches.is_empty()
 
   present = live.sorted_by(registration => -registration.number)
   proof story.appearances_are_a_snapshot(present.reversed())
@@ -139,26 +155,70 @@ pub fn Journal.open_feed(self, take query: Query, live: [Registration]) -> Feed 
   Feed { view: View(query), present, position: @end(), snapshot: proof_only(snapshot) }
 }
 
-// Moves a feed on by one step, or returns none if it has caught up.
-pub fn Journal.advance(self, edit feed: Feed) -> Step? {
+// Has a feed change to this query, once it has read the changes that there have been so far.
+pub fn Journal.rewatch(self, edit feed: Feed, take query: Query) {
   proved require @holds(feed)
   claim @holds(feed) and identical(@story(feed), @story(old feed))
-  claim is_step((old feed).view, feed.view, result)
+  claim adds_rewatch(old feed, feed, @end(), old query)
+
+  feed.rewatches.push(Rewatch { position: @end(), query })
+}
+
+// Moves a feed on by one step, or returns none if it has caught up. `live` is every registration
+// that has been added and not removed.
+pub fn Journal.advance(self, edit feed: Feed, live: [Registration]) -> Step? {
+  proved require @holds(feed) and is_sound(@story(feed)) and leaves(@story(feed), live)
+  claim @holds(feed) and identical(@story(feed), @story(old feed))
+  claim is_step(old feed, feed, result)
   claim syncs_once(old feed, feed, result)
-  claim if result is none { identical(feed.view.passed, @story(feed)) }
+  claim if result is none {
+    identical(feed.view.passed, @story(feed)) and feed.rewatches.is_empty()
+  }
 
   if feed.present.pop() is some(registration) { return feed.view.pass(:appeared(registration)) }
 
   if not feed.is_synced {
+    if feed.view.compare_next() is some(step) { return step }
     feed.is_synced = true
     feed.present = []  // Popping emptied it, but kept its memory.
     return :synced
+  }
+
+  if feed.rewatches.first()?.position == feed.position {
+    next = feed.rewatches.remove(0)
+    feed.rewatches.shrink_to_fit()
+    then = undo(@changes[feed.position - @start..], live, feed.view.passed)
+    feed.view.replace_query(next.query, then)
+    feed.snapshot = feed.view.passed
+    feed.is_synced = false
+    return :rewatching
   }
 
   if feed.position == @end() { return none }
   change = @changes[feed.position - @start]
   feed.position += 1
   feed.view.pass(change)
+}
+
+// Returns the registrations as they were before the latest changes, newest first. Working that out
+// when it's needed spares a feed a list of them for each query that it has yet to reach.
+fn undo(
+  latest: [Change],
+  live: [Registration],
+  earlier: ProofOnly<List<Change>>,
+) -> List<Registration> {
+  proved require is_sound(earlier + latest) and leaves(earlier + latest, live)
+  claim leaves(earlier, result) and is_newest_first(result)
+
+  var by_number = Map.of(live, r => (r.number, r))
+  for change in reverse latest {
+    match change {
+      :appeared(r) => by_number.swap_remove(r.number)
+      :updated(before, _) | :disappeared(before) => by_number[before.number] = before
+    }
+  }
+
+  by_number.values().sorted_by(r => -r.number)
 }
 
 // Drops the changes that only a feed before `position` would need.
@@ -183,6 +243,7 @@ pub spec fn Journal.is_taken(self, slot: Size) -> Bool {
 // The journal still has all that this feed has yet to read.
 pub spec fn Journal.holds(self, feed: Feed) -> Bool {
   @start <= feed.position <= @start + @changes.size
+    and every rewatch in feed.rewatches { rewatch.position <= @start + @changes.size }
 }
 
 // The changes since a feed was opened that it has yet to read.
@@ -199,20 +260,46 @@ pub spec fn times(changes: [Change], change: Change) -> Int {
   changes.count(each => identical(each, change))
 }
 
-// A step passes at most one change, and gives the notice that's due for it, if any.
-pub spec fn is_step(before: View, after: View, step: Step?) -> Bool {
-  match step {
-    some(:synced) | none => identical(after, before)
-    some(given) => after.passed.last() is some(change) and view.passes(before, after, change, given)
+// A feed has one more query to reach, after any others, and is otherwise as it was.
+pub spec fn adds_rewatch(before: Feed, after: Feed, position: Int, query: Query) -> Bool {
+  after.rewatches.last() is some(added)
+    and added.position == position
+    and identical(added.query, query)
+    and identical(after.rewatches, before.rewatches + [added])
+    and identical(after.view, before.view)
+    and identical(after.snapshot, before.snapshot)
+    and after.position == before.position
+    and after.is_synced == before.is_synced
+}
+
+// A step takes the next query at its place, or compares one registration, or passes one change. It
+// gives the notice that's due for that, if any.
+pub spec fn is_step(before: Feed, after: Feed, step: Step?) -> Bool {
+  (step is some(:rewatching) or identical(after.rewatches, before.rewatches)) and match step {
+    some(:synced) | none => identical(after.view, before.view)
+    some(:rewatching) => before.rewatches.first() is some(next)
+      and identical(after.rewatches, before.rewatches[1..])
+      and before.position == next.position
+      and after.position == next.position
+      and view.replaces(before.view, after.view, next.query)
+    some(given) if before.view.uncompared.is_empty() => after.view.passed.last() is some(change)
+      and view.passes(before.view, after.view, change, given)
+    some(given) => view.compares(before.view, after.view, given)
   }
 }
 
-// A feed gives `synced` exactly when it hasn't yet and has read all of its snapshot, and it doesn't
-// catch up without giving it.
+// A feed gives `synced` exactly when it hasn't yet for this query, and has read all of its snapshot
+// and its differences. It neither catches up nor takes another query without giving it.
 pub spec fn syncs_once(before: Feed, after: Feed, step: Step?) -> Bool {
+  if step is some(:rewatching) {
+    return before.is_synced and not after.is_synced and identical(after.snapshot, after.view.passed)
+  }
+
   identical(after.snapshot, before.snapshot)
     and (step is some(:synced))
-      == (not before.is_synced and identical(before.view.passed, before.snapshot))
+      == (not before.is_synced
+        and identical(before.view.passed, before.snapshot)
+        and before.view.uncompared.is_empty())
     and after.is_synced == (before.is_synced or step is some(:synced))
     and (step is not none or before.is_synced)
 }

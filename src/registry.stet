@@ -2,7 +2,7 @@
 import idmap { Groups, Id, IdMap }
 import ./descriptor { BadDescriptor, Descriptor }
 import ./journal { Change, Feed, Journal, Registration, Step, times }
-import ./query { Query }
+import ./query { BadQuery, Query }
 import ./story { is_live, is_snapshot_of, is_sound, life, may_be_told, standing }
 import ./view { View }
 
@@ -107,11 +107,19 @@ pub type Registry {
   }
   claim every method { keeps_stories(old self, self) }
 
-  // A watcher only moves on when it's advanced, and never passes to another client.
-  claim every method except [advance] {
+  // A watcher only moves on when it's advanced, only gets a new query from `rewatch`, and never
+  // passes to another client.
+  claim every method except [advance, rewatch] {
     every id: Id<Watcher> {
       if (old @watchers).has(id) and @watchers.has(id) {
         identical(@watchers.at(id), (old @watchers).at(id))
+      }
+    }
+  }
+  claim every method except [rewatch] {
+    every id: Id<Watcher> {
+      if (old @watchers).get(id) is some(was) and @watchers.get(id) is some(now) {
+        identical(now.feed.latest_query(), was.feed.latest_query())
       }
     }
   }
@@ -120,6 +128,7 @@ pub type Registry {
       if (old @watchers).has(id) and @watchers.has(id) {
         @opened_by.owner_of(id) == (old @opened_by).owner_of(id)
           and @watchers.at(id).number == (old @watchers).at(id).number
+          and @watchers.at(id).address == (old @watchers).at(id).address
       }
     }
   }
@@ -304,6 +313,7 @@ pub fn Registry.watch(edit self, client: Id<Client>, take query: Query) -> Int f
         and opened.feed.view.passed.size == 0
         and opened.feed.view.told.size == 0
         and not opened.feed.is_synced
+        and opened.feed.rewatches.is_empty()
         and is_snapshot_of(opened.feed.snapshot, @registrations.values)
     }
   }
@@ -324,15 +334,47 @@ pub fn Registry.watch(edit self, client: Id<Client>, take query: Query) -> Int f
   @last_watcher
 }
 
+// Gives one of this client's watchers a new query, for the changes from now on.
+pub fn Registry.rewatch(edit self, client: Id<Client>, number: Int, text: Str)
+    fails NotYours | BadQuery {
+  claim if fails { identical(self, old self) }
+  claim (fails NotYours) == not any id: Id<Watcher> { (old self).has_opened(client, id, number) }
+
+  // The owner is only refused for what it asks, so no quota applies.
+  claim if not (fails NotYours) and query.parse(text) returns _ { succeeds }
+
+  // No other watcher changes, so nobody else's does, and none has anything more to read.
+  claim identical(self, Registry { ..old self, watchers: @watchers })
+  claim every id: Id<Watcher> {
+    if not (old self).has_opened(client, id, number) {
+      identical(@watchers.get(id), (old @watchers).get(id))
+    }
+  }
+
+  claim every id: Id<Watcher> {
+    if succeeds and (old self).has_opened(client, id, number) {
+      feed = @watchers.at(id).feed
+      query.parse(text) returns parsed
+        and identical(feed.latest_query(), parsed)
+        and journal.adds_rewatch((old @watchers).at(id).feed, feed, @change_count(), parsed)
+    }
+  }
+
+  id = @opened_by.members_of(client).first_where(id => @watchers.at(id).number == number)
+    else fail NotYours {}
+  parsed = query.parse(text)
+  @journal.rewatch(edit @watchers.at(id).feed, parsed)
+}
+
+spec fn Registry.has_opened(self, client: Id<Client>, id: Id<Watcher>, number: Int) -> Bool {
+  @opened_by.owner_of(id) == client and @watchers.get(id)?.number == number
+}
+
 // Moves a watcher on by one step, or returns none if it has caught up.
 pub fn Registry.advance(edit self, watcher: Id<Watcher>) -> Step? {
   require @watchers.has(watcher)
 
-  claim journal.is_step(
-    (old @watchers).at(watcher).feed.view,
-    @watchers.at(watcher).feed.view,
-    result,
-  )
+  claim journal.is_step((old @watchers).at(watcher).feed, @watchers.at(watcher).feed, result)
   claim journal.syncs_once((old @watchers).at(watcher).feed, @watchers.at(watcher).feed, result)
   claim every other: Id<Watcher> {
     if other != watcher { identical(@watchers.get(other), (old @watchers).get(other)) }
@@ -350,10 +392,12 @@ pub fn Registry.advance(edit self, watcher: Id<Watcher>) -> Step? {
   claim if result is some(:notice(:disappeared(number))) { not has_number(@registrations, number) }
 
   claim if result is none {
-    is_up_to_date(@watchers.at(watcher).feed.view, @registrations)
+    caught_up = @watchers.at(watcher).feed
+    identical(caught_up.view.query, caught_up.latest_query())
+      and is_up_to_date(caught_up.view, @registrations)
   }
 
-  step = @journal.advance(edit @watchers.at(watcher).feed)
+  step = @journal.advance(edit @watchers.at(watcher).feed, @registrations.values)
   spec feed = @watchers.at(watcher).feed
   proof story.start_is_sound(feed.view.passed, @journal.story(feed)[feed.view.passed.size..])
   step
@@ -473,17 +517,20 @@ spec fn Registry.has_watcher_behind(self, client: Id<Client>, max_lag: Int) -> B
 // How many appearances, updates and disappearances there have ever been.
 pub fn Registry.change_count(self) -> Size { @journal.end() }
 
-// Whether each of a client's watchers has read its `synced`, and the first `count` changes.
+// Whether each of a client's watchers has read its latest query's `synced`, and the first `count`
+// changes.
 pub fn Registry.has_read(self, client: Id<Client>, count: Int) -> Bool {
   claim result == every id: Id<Watcher> {
     if @opened_by.owner_of(id) == client and @watchers.get(id) is some(watcher) {
-      watcher.feed.is_synced and watcher.feed.position >= count
+      watcher.feed.is_synced
+        and watcher.feed.rewatches.is_empty()
+        and watcher.feed.position >= count
     }
   }
 
   @opened_by.members_of(client).all(id => {
     feed = @watchers.at(id).feed
-    feed.is_synced and feed.position >= count
+    feed.is_synced and feed.rewatches.is_empty() and feed.position >= count
   })
 }
 

@@ -7,12 +7,15 @@ type Level = Int where 0 <= it < 3
 type Count = Int where 0 <= it < 4
 
 // A seat holds one client at a time, and `leave` puts a new one there. An update is of the `back`th
-// newest number, whoever has it. With `change`, its owner sends it, if it's still there.
+// newest number, whoever has it. With `change`, its owner sends it, if it's still there. `rewatch`
+// and `requery` are the same for a watcher.
 type Action =
   | register(Seat, Level)
   | watch(Seat, low: Level, span: Level)
   | update(Seat, back: Count, Level)
   | change(back: Count, Level)
+  | rewatch(Seat, back: Count, low: Level, span: Level)
+  | requery(back: Count, low: Level, span: Level)
   | leave(Seat)
   | read(Seat, Count)
 
@@ -21,6 +24,7 @@ data Service { seat: Seat, number: Int, level: Level }
 
 data Listener {
   seat: Seat,
+  number: Int,
   low: Int,
   high: Int,
   due: List<Text>,
@@ -45,6 +49,24 @@ fn Listener.hear(edit self, number: Int, before: Level?, after: Level) {
   }
 }
 
+fn Listener.rewatch(edit self, low: Int, high: Int, services: [Service]) {
+  @due.push("watching")
+  for service in services {
+    did_match = @low <= service.level <= @high
+    does_match = low <= service.level <= high
+    if does_match and not did_match {
+      what = if @ever_matched.add(service.number) { "appeared" } else { "resumed" }
+      @due.push("{what} {service.number} {offer(service.level).json}")
+    }
+
+    if did_match and not does_match { @due.push("suspended {service.number}") }
+  }
+
+  @due.push("synced")
+  @low = low
+  @high = high
+}
+
 fn Listener.hear_gone(edit self, number: Int) {
   if @ever_matched.has(number) { @due.push("disappeared {number}") }
 }
@@ -58,6 +80,7 @@ fn read_step(edit registry: Registry, watcher: Id<Watcher>, edit told: List<Text
     :notice(:resumed(entry)) => told.push("resumed {entry.number} {entry.descriptor.json}")
     :notice(:suspended(number)) => told.push("suspended {number}")
     :notice(:disappeared(number)) => told.push("disappeared {number}")
+    :rewatching => told.push("watching")
     :synced => told.push("synced")
     :no_match => {}
   }
@@ -114,12 +137,27 @@ fn compare_with_model(actions: [Action]) {
         expect registry.watch(clients[seat], query.parse("")) fails OverQuota.client
       }
       :watch(seat, low, span) => {
-        _ = registry.watch(clients[seat], query.parse("level={low}..{low + span}"))
-        var listener = Listener { seat, low, high: low + span, due: [] }
+        number = registry.watch(clients[seat], query.parse("level={low}..{low + span}"))
+        var listener = Listener { seat, number, low, high: low + span, due: [] }
         for service in services { listener.hear(service.number, none, service.level) }
 
         listener.due.push("synced")
         listeners[registry.watchers_of(clients[seat]).last() else panic("no watcher")] = listener
+      }
+      :rewatch(_, back, low, span) | :requery(back, low, span) => {
+        number = registry.last_watcher - back
+        owner = listeners.values().first_where(listener => listener.number == number)?.seat
+        seat = if action is :rewatch(sender, _, _, _) { sender } else { owner else 0 }
+        text = "level={low}..{low + span}"
+        if owner == seat {
+          expect registry.rewatch(clients[seat], number, "where") fails BadQuery { .. }
+          registry.rewatch(clients[seat], number, text)
+          for _, edit listener in listeners {
+            if listener.number == number { listener.rewatch(low, low + span, services) }
+          }
+        } else {
+          expect registry.rewatch(clients[seat], number, text) fails NotYours {}
+        }
       }
       :leave(seat) => {
         registry.disconnect(clients[seat])
@@ -141,6 +179,10 @@ fn compare_with_model(actions: [Action]) {
     listed = registry.registration_ids().filter_map(id => registry.registration(id)?.number)
     expect listed == services.map(service => service.number)
     expect registry.watchers.size() == listeners.size
+    for id, listener in listeners {
+      latest = registry.watchers.at(id).feed.latest_query()
+      expect latest.text == "level={listener.low}..{listener.high}"
+    }
   }
 
   for id, edit listener in listeners {
@@ -212,6 +254,26 @@ test "a service isn't taken for a suspended one that had its slot" {
   ])
 }
 
+test "a new query is compared with the services as they were, however late its watcher gets there" {
+  pause = Action.read(1, each(0..4))
+  meanwhile = each(Action.change(1, 2), Action.change(0, 1), Action.leave(0), Action.leave(2))
+  compare_with_model([
+    :register(0, 0),
+    :register(2, 1),
+    :watch(1, 0, 0),
+    pause,
+    :register(0, 2),
+    :requery(0, 1, 1),
+    pause,
+    meanwhile,
+    :register(0, 1),  // This may take the slot of one that has gone.
+    :requery(0, 0, 1),
+    :requery(0, 2, 0),
+    pause,
+    :leave(0),
+  ])
+}
+
 test "a full registry refuses more, until a client leaves" {
   var registry = Registry.new(), clients = List.filled_by(40, _ => registry.connect("here"))
   everything = query.parse("")
@@ -224,7 +286,8 @@ test "a full registry refuses more, until a client leaves" {
   expect registry.register(clients[39], offer(0)) fails OverQuota.server
   expect registry.watch(clients[39], everything) fails OverQuota.server
 
-  // An update uses no quota.
+  // An update uses no quota, and nor does a new query, which isn't a change.
+  registry.rewatch(clients[0], 256, "level=1..1")
   registry.update(clients[0], 256, offer(1).json)
   expect registry.change_count() == 10_001
 

@@ -233,7 +233,7 @@ fn Session.write_step(edit self, watcher: Int, step: Step) {
     :notice(:suspended(number)) => @say("suspended {watcher} {number}")
     :notice(:disappeared(number)) => @say("disappeared {watcher} {number}")
     :synced => @say("synced {watcher}")
-    :no_match => {}
+    :no_match | :rewatching => {}
   }
 }
 

@@ -100,6 +100,21 @@ pub spec fn are_distinct(live: [Registration]) -> Bool {
   }
 }
 
+pub spec fn is_newest_first(live: [Registration]) -> Bool {
+  every i in 0..live.size {
+    every j in 0..i { live[j].number > live[i].number }
+  }
+}
+
+// The changes leave each of `live` as it is there, and no other registration.
+pub spec fn leaves(changes: [Change], live: [Registration]) -> Bool {
+  every r in live { is_live(changes, r) } and every number: Int {
+    if life(changes, number) is :live(_) {
+      any r in live { r.number == number }
+    }
+  }
+}
+
 // The changes are one appearance of each of `live`, and nothing else.
 pub spec fn is_snapshot_of(changes: [Change], live: [Registration]) -> Bool {
   is_sound(changes)

@@ -1,14 +1,20 @@
-// What one watcher is told of each change.
+// What one watcher is told of each change, and of each new query.
 import bitset { BitSet }
 import ./journal { Change, Notice, Registration, Step }
 import ./query { Query }
-import ./story { Life, Standing, is_occupied, is_sound, life, may_be_told, standing }
+import ./story {
+  Life, Standing, is_live, is_newest_first, is_occupied, is_sound, leaves, life, may_be_told,
+  standing,
+}
 
 // A watcher has been told of a registration just when that matches or is suspended. So only the
 // suspended ones have to be remembered, and only until they go. It reads of that before it reads of
 // the next one in the same slot.
 pub type View {
   pub readonly query: Query,
+  // After a new query, these still stand as the old one left them. The last is compared first.
+  pub readonly uncompared: List<Registration> = [],
+  pub readonly old_query: Query? = none,
   // the slots of the registrations that it was told of, and that no longer match
   pub readonly suspended: BitSet = BitSet.new(),
   // all it has read, matching or not
@@ -19,9 +25,12 @@ pub type View {
   // Its client's idea of each registration agrees with the changes that it has read.
   claim if is_sound(@passed) {
     every number: Int {
-      agrees(@query, @suspended, life(@passed, number), standing(@told, number))
+      agrees(@query_for(number), @suspended, life(@passed, number), standing(@told, number))
     }
   }
+
+  claim (@old_query is none) == @uncompared.is_empty() and is_newest_first(@uncompared)
+  claim every r in @uncompared { is_live(@passed, r) }
 
   // It remembers nothing of a registration that has gone.
   claim if is_sound(@passed) {
@@ -34,6 +43,7 @@ pub fn View.new(take query: Query) -> View { View { query } }
 
 // Reads the next change.
 pub fn View.pass(edit self, change: Change) -> Step {
+  proved require @uncompared.is_empty()
   claim passes(old self, self, change, result)
   claim if is_sound(@passed) and result is :notice(notice) { may_be_told(old @told, notice) }
 
@@ -53,12 +63,9 @@ fn notice_for(query: Query, edit suspended: BitSet, change: Change) -> Notice? {
   match change {
     :appeared(r) => if query.matches(r.descriptor) { :appeared(r) } else { none }
     :updated(before, r) => match (query.matches(before.descriptor), query.matches(r.descriptor)) {
-      (false, true) => if suspended.remove(r.slot) { :resumed(r) } else { :appeared(r) }
+      (false, true) => start_matching(edit suspended, r)
       (true, true) => :changed(r)
-      (true, false) => {
-        suspended.add(r.slot)
-        :suspended(r.number)
-      }
+      (true, false) => stop_matching(edit suspended, r)
       (false, false) => none
     }
     :disappeared(r) => if suspended.remove(r.slot) or query.matches(r.descriptor) {
@@ -69,7 +76,63 @@ fn notice_for(query: Query, edit suspended: BitSet, change: Change) -> Notice? {
   }
 }
 
+// Takes a new query, which has to be compared with the old one before another change is read.
+pub fn View.replace_query(edit self, take query: Query, take live: List<Registration>) {
+  proved require @uncompared.is_empty() and leaves(@passed, live) and is_newest_first(live)
+  claim replaces(old self, self, old query)
+
+  replaced = replace(edit @query, query)
+  if not live.is_empty() { @old_query = replaced }
+  @uncompared = live
+}
+
+// Tries the old query and the new on one more registration, or returns none if there are no more.
+pub fn View.compare_next(edit self) -> Step? {
+  claim match result {
+    some(step) => compares(old self, self, step)
+    none => @uncompared.is_empty() and identical(self, old self)
+  }
+
+  claim if is_sound(@passed) and result is some(:notice(notice)) { may_be_told(old @told, notice) }
+
+  old_query = try @old_query
+  r = @uncompared.pop() else panic("the old query is dropped with the last of them")
+  did_match = old_query.matches(r.descriptor)
+  if @uncompared.is_empty() {
+    @old_query = none
+    @uncompared = []  // Popping emptied it, but kept its memory.
+  }
+
+  notice = match (did_match, @query.matches(r.descriptor)) {
+    (false, true) => start_matching(edit @suspended, r)
+    (true, false) => stop_matching(edit @suspended, r)
+    (true, true) | (false, false) => return :no_match
+  }
+
+  @told = proof_only(@told + [notice])
+  :notice(notice)
+}
+
+// A registration only ever appears once, whether it's an update or a new query that brings it back.
+fn start_matching(edit suspended: BitSet, r: Registration) -> Notice {
+  if suspended.remove(r.slot) { :resumed(r) } else { :appeared(r) }
+}
+
+fn stop_matching(edit suspended: BitSet, r: Registration) -> Notice {
+  suspended.add(r.slot)
+  :suspended(r.number)
+}
+
 // ## Terms for claims
+
+// The query by which this registration was last judged.
+pub spec fn View.query_for(self, number: Int) -> Query {
+  if @old_query is some(query) and any r in @uncompared { r.number == number } {
+    query
+  } else {
+    @query
+  }
+}
 
 pub spec fn agrees(query: Query, suspended: BitSet, actual: Life, believed: Standing) -> Bool {
   match (actual, believed) {
@@ -85,13 +148,18 @@ pub spec fn agrees(query: Query, suspended: BitSet, actual: Life, believed: Stan
 // A view has read just this change, and has given the notice that's due for it, if any.
 pub spec fn passes(before: View, after: View, change: Change, step: Step) -> Bool {
   identical(after.query, before.query)
+    and after.uncompared.is_empty()
     and identical(after.passed, before.passed + [change])
     and (not is_sound(after.passed) or identical(step, step_due(before.query, before.told, change)))
-    and match step {
-      :notice(notice) => identical(after.told, before.told + [notice])
-      :no_match => identical(after.told, before.told)
-      :synced => false
-    }
+    and records(before, after, step)
+}
+
+spec fn records(before: View, after: View, step: Step) -> Bool {
+  match step {
+    :notice(notice) => identical(after.told, before.told + [notice])
+    :no_match => identical(after.told, before.told)
+    :synced | :rewatching => false
+  }
 }
 
 spec fn step_due(query: Query, told: [Notice], change: Change) -> Step {
@@ -105,4 +173,33 @@ spec fn step_due(query: Query, told: [Notice], change: Change) -> Step {
     :disappeared(r) if was_told => :notice(:disappeared(r.number))
     else => :no_match
   }
+}
+
+// A view has taken this query, and has yet to compare each live registration, oldest first.
+pub spec fn replaces(before: View, after: View, query: Query) -> Bool {
+  identical(after.query, query)
+    and (after.uncompared.is_empty() or identical(after.old_query, before.query))
+    and leaves(after.passed, after.uncompared)
+    and is_newest_first(after.uncompared)
+    and identical(after.passed, before.passed)
+    and identical(after.told, before.told)
+}
+
+// A view has compared just its next registration, and has given the difference, if there is one.
+pub spec fn compares(before: View, after: View, step: Step) -> Bool {
+  before.uncompared.last() is some(r)
+    and before.old_query is some(old_query)
+    and identical(after.uncompared + [r], before.uncompared)
+    and (after.uncompared.is_empty() or identical(after.old_query, before.old_query))
+    and identical(after.query, before.query)
+    and identical(after.passed, before.passed)
+    and (not is_sound(after.passed)
+      or identical(step, difference_due(old_query, before.query, before.told, r)))
+    and records(before, after, step)
+}
+
+spec fn difference_due(old_query: Query, query: Query, told: [Notice], r: Registration) -> Step {
+  if old_query.matches(r.descriptor) == query.matches(r.descriptor) { return :no_match }
+  if old_query.matches(r.descriptor) { return :notice(:suspended(r.number)) }
+  :notice(if standing(told, r.number) is :untold { :appeared(r) } else { :resumed(r) })
 }
