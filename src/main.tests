@@ -236,9 +236,132 @@ test "an update names its registration just as this connection was given it" {
   })
 }
 
+test "clients replace their queries, and are told the differences" {
+  with_server(() => {
+    // Four registrations and two watchers have come and gone.
+    expect ask("a", "watch slots=1..8") == ["watching 1", "synced 1"]
+    _ = send("earlier", "register \{}\n".repeat(4) + "watch\nwatch\n")
+    close("earlier")
+
+    five = `{"region":"eu","slots":2}`
+    six = `{"region":"us","slots":4}`
+    seven = `{"region":"eu","slots":0}`
+    expect ask("p", "register {five}\nregister {six}\nregister {seven}")
+      == ["registered 5", "registered 6", "registered 7"]
+    expect receive("a") == ["appeared 1 5 {five}", "appeared 1 6 {six}"]
+    expect ask("c", `watch where region = "eu"`)
+      == ["watching 4", "appeared 4 5 {five}", "appeared 4 7 {seven}", "synced 4"]
+    expect ask("c", "rewatch 4 slots=1..8")
+      == ["watching 4", "appeared 4 6 {six}", "suspended 4 7", "synced 4"]
+
+    // Later changes are told by the new query.
+    updated = `{"region":"us","slots":3}`
+    eight = `{"region":"eu","slots":9}`
+    update("p", 6, `{"slots":3}`)
+    expect receive("a") == ["changed 1 6 {updated}"] and receive("c") == ["changed 4 6 {updated}"]
+    expect ask("q", "register {eight}") == ["registered 8"]
+    expect receive("a") == [] and receive("c") == []
+
+    expect ask("c", "rewatch 4 slots=1..8") == ["watching 4", "synced 4"]
+    expect ask("c", "rewatch 4 slots=1..9") == ["watching 4", "appeared 4 8 {eight}", "synced 4"]
+
+    // A refusal changes nothing.
+    for rest in [" 1 slots=1..9", " 99", " 04", " 5 slots=9..1", ""] {
+      expect_refusal("c", "rewatch{rest}", "not_yours")
+    }
+
+    expect_refusal("c", "rewatch 4 slots=9..1", "bad_query")
+    registrations: List<Text> = [
+      "registration 5 {five}",
+      "registration 6 {updated}",
+      "registration 7 {seven}",
+      "registration 8 {eight}",
+    ]
+
+    expect listing("c") == registrations + ["watcher 1 slots=1..8", "watcher 4 slots=1..9", "end"]
+
+    // A query may be empty, and its watcher keeps its place.
+    expect ask("a", "rewatch 1")
+      == ["watching 1", "appeared 1 7 {seven}", "appeared 1 8 {eight}", "synced 1"]
+    expect listing() == registrations + ["watcher 1", "watcher 4 slots=1..9", "end"]
+    close("q")
+    expect receive("a") == ["disappeared 1 8"] and receive("c") == ["disappeared 4 8"]
+
+    // It uses no quota.
+    expect send("c", "watch where gpu\n".repeat(255))
+      == List.filled_by(255, i => "watching {i + 5}\nsynced {i + 5}\n").join("")
+    expect_refusal("c", "watch where gpu", "full")
+    expect ask("c", `rewatch 259 where region = "us"`)
+      == ["watching 259", "appeared 259 6 {updated}", "synced 259"]
+    close("c")
+
+    // A watcher that's behind is told the earlier changes first. test/run.py has 5,000 of them.
+    var expected = List<Text>()
+    for n in 1..=150 {
+      changes = "\"t\":{letters(3000)},\"n\":{n}"
+      update("p", 5, "\{{changes}}")
+      expected.push("changed 1 5 \{\"region\":\"eu\",\"slots\":2,{changes}}")
+    }
+
+    expect ask("a", `rewatch 1 where region = "us"`)
+      == expected + ["watching 1", "suspended 1 5", "suspended 1 7", "synced 1"]
+  })
+}
+
+test "a service that a watcher has heard of never appears again, whichever query brings it back" {
+  with_server(() => {
+    _ = ask("s", `register {"n":1}`)
+    expect ask("a", "watch n=1..1") == ["watching 1", `appeared 1 1 {"n":1}`, "synced 1"]
+    expect ask("a", "rewatch 1 n=2..2") == ["watching 1", "suspended 1 1", "synced 1"]
+    expect ask("a", "rewatch 1 n=1..1") == ["watching 1", `resumed 1 1 {"n":1}`, "synced 1"]
+
+    // An update and a new query each bring back what the other suspended.
+    update("s", 1, `{"n":2}`)
+    expect ask("a", "rewatch 1 n=2..2")
+      == ["suspended 1 1", "watching 1", `resumed 1 1 {"n":2}`, "synced 1"]
+    expect ask("a", "rewatch 1 n=3..3") == ["watching 1", "suspended 1 1", "synced 1"]
+    update("s", 1, `{"n":3}`)
+    expect receive("a") == [`resumed 1 1 {"n":3}`]
+
+    expect ask("a", "rewatch 1 n=4..4") == ["watching 1", "suspended 1 1", "synced 1"]
+    close("s")
+    expect receive("a") == ["disappeared 1 1"]
+  })
+}
+
+test "a rewatch names its watcher just as this connection was given it, and reads as a watch does" {
+  with_server(() => {
+    _ = ask("gone", "watch")
+    close("gone")
+    _ = ask("other", "watch")
+    _ = ask("a", "watch")
+    for number in ["0", "1", "2", "4", "+3", "-3", "03", "3.0", "3n=1..1", "18446744073709551619"] {
+      expect_refusal("a", "rewatch {number} where", "not_yours")
+    }
+
+    longest = "where t = {letters(1012)}"
+    for text in [
+      "where",
+      "n=1",
+      "n=2..1",
+      "where a.b",
+      "where\u{1b}",
+      "where t = {letters(1013)}",
+    ] {
+      expect_refusal("a", "rewatch 3 {text}", "bad_query")
+      expect ask("a", "rewatch 3 {text}") == ask("a", "watch {text}")
+    }
+
+    expect listing() == ["watcher 2", "watcher 3", "end"]
+    expect ask("a", "rewatch  3  {longest} \r") == ["watching 3", "synced 3"]
+    expect listing() == ["watcher 2", "watcher 3 {longest}", "end"]
+  })
+}
+
 test "the refusal of an unknown command names each of them" {
   with_server(() => {
-    expect ask("a", "updates") == ["error bad_command expected register, update, watch or list"]
+    expect ask("a", "updates")
+      == ["error bad_command expected register, update, watch, rewatch or list"]
   })
 }
 
@@ -271,6 +394,30 @@ test "watchers that open while services update end up with just those that match
 
     for i in [0, 4] {
       expect usable_services(told[i] + receive("client-{i}")).into_list() == [("1", `{"slots":8}`)]
+    }
+  })
+}
+
+test "watchers that change their queries while services update end up with the latest matches" {
+  with_server(() => {
+    for i in 1..=3 { _ = ask("client-{i}", `register {"slots":0}`) }
+
+    for i in 4..=5 { _ = ask("client-{i}", "watch slots=1..8") }
+
+    // One service ends up matching, one ends up suspended, and one is disconnected.
+    told = simulate(only: [], () => tasks.map([1, 2, 3, 4, 5], i => {
+      lines = if i <= 3 {
+        [1, 0, 2, 3, 0, 9 - i % 2].map(slots => "update {i} \{\"slots\":{slots}}")
+      } else {
+        ["0..1", "2..3", "0..0", "1..8", "9..9"].map(ends => "rewatch {i - 3} slots={ends}")
+      }
+
+      ask("client-{i}", lines.join("\n") + if i == 3 { "\nbye" } else { "" })
+    }))
+
+    for i in 4..=5 {
+      expect usable_services(told[i - 1] + receive("client-{i}")).into_list()
+        == [("2", `{"slots":9}`)]
     }
   })
 }

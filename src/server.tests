@@ -145,6 +145,7 @@ table Command | line: Str {
   register    | "register \{}\n"
   update      | "update 1 \{\"n\":1}\nupdate 1 \{\"n\":2}\n"
   watch       | "watch\n"
+  rewatch     | "rewatch 1 n=1..1\nrewatch 1\n"
   list        | "list\n"
   nonsense    | "nonsense\n"
 }

@@ -3,7 +3,7 @@
 import idmap { Id }
 import ./descriptor { BadDescriptor }
 import ./journal { Registration, Step }
-import ./query
+import ./query { BadQuery }
 import ./registry { Client, NotYours, OverQuota, Registry, Watcher }
 
 const max_line_size = 4096
@@ -37,6 +37,7 @@ pub type Session {
   listing: Deque<ListingLine> = Deque(),
   next_watcher: Size = 0,  // where the last turn left off among this client's watchers
   command_follows: Size? = none,  // how many changes came before the next command
+  unanswered_rewatch: Int? = none,  // the watcher whose `watching` has yet to be written
   pub readonly is_costly: Bool = false,  // as its last turn found
   pub output: Text = "",
 }
@@ -71,8 +72,9 @@ pub fn Session.take_turn(edit self, edit registry: Registry, may_change: Bool = 
   // A turn can ask for its own connection to end, but only the server disconnects a client.
   claim Registry.disconnect never called
 
-  // It only updates in its own client's name.
+  // It only updates, or replaces a query, in its own client's name.
   claim before Registry.update(_, client, _, _) { client == old @client }
+  claim before Registry.rewatch(_, client, _, _) { client == old @client }
 
   @is_costly = false
   turn_end = Clock.monotonic() + turn_length
@@ -154,6 +156,9 @@ fn Session.time_out_of_touch(edit self) -> Duration {
 }
 
 fn Session.run_next_command(edit self, edit registry: Registry, may_change: Bool) -> Progress {
+  // A command that's run early mustn't be answered ahead of the one before it.
+  if @answer_rewatch() { return :busy }
+
   line_end = @input.find_or_end('\n')
   line = copy (@input[..line_end].strip_suffix("\r") else @input[..line_end])
   if line.size > max_line_size {
@@ -184,10 +189,11 @@ fn Session.run_command(edit self, edit registry: Registry, line: [u8]) -> Progre
     "register" => @register(edit registry, argument)
     "update" => @update(edit registry, argument)
     "watch" => @watch(edit registry, argument)
+    "rewatch" => @rewatch(edit registry, argument)
     "list" if argument.is_empty() => @start_listing(registry)
 
     // The client may be speaking another protocol, as a browser would, so no more of it is run.
-    else => return @end_with("bad_command expected register, update, watch or list")
+    else => return @end_with("bad_command expected register, update, watch, rewatch or list")
   }
 
   :busy
@@ -225,6 +231,28 @@ fn Session.watch(edit self, edit registry: Registry, text: Str) {
   @say("watching {number}")
 }
 
+// The watcher may have earlier changes still to read, so the reply waits until it has read them.
+fn Session.rewatch(edit self, edit registry: Registry, text: Str) {
+  (word, new_query) = text.cut(' ')
+  {
+    number = read_number(word) else fail NotYours {}
+    registry.rewatch(@client, number, (new_query else "").trim())
+    @unanswered_rewatch = number
+  } catch e {
+    match e {
+      NotYours(_) => @say("error not_yours this connection has no watcher with that number")
+      BadQuery(bad) => @say("error bad_query {bad.reason}")
+    }
+  }
+}
+
+// Returns false if no reply was owed.
+fn Session.answer_rewatch(edit self) -> Bool {
+  number = @unanswered_rewatch.take() else return false
+  @say("watching {number}")
+  true
+}
+
 fn Session.write_step(edit self, watcher: Int, step: Step) {
   match step {
     :notice(:appeared(entry)) => @say("appeared {watcher} {entry.number} {entry.descriptor.json}")
@@ -233,7 +261,8 @@ fn Session.write_step(edit self, watcher: Int, step: Step) {
     :notice(:suspended(number)) => @say("suspended {watcher} {number}")
     :notice(:disappeared(number)) => @say("disappeared {watcher} {number}")
     :synced => @say("synced {watcher}")
-    :no_match | :rewatching => {}
+    :rewatching => _ = @answer_rewatch()
+    :no_match => {}
   }
 }
 
@@ -252,7 +281,7 @@ fn Session.write_listing_line(edit self, registry: Registry, line: ListingLine) 
       @say("registration {entry.number} {entry.address} {entry.descriptor.json}")
     }
     :watcher(id) => if registry.watcher(id) is some(entry) {
-      @say("watcher {entry.number} {entry.address} {entry.feed.view.query.text}".trim_end())
+      @say("watcher {entry.number} {entry.address} {entry.feed.latest_query().text}".trim_end())
     }
     :end => {
       @say("end")

@@ -11,6 +11,7 @@ type Command =
   | register(Level)
   | update(Number, Level)
   | watch(low: Level, span: Level)
+  | rewatch(Number, low: Level, span: Level)
   | list
   | bad_query
 
@@ -54,6 +55,7 @@ fn Command.line(self) -> Text {
     :register(level) => "register {offer(level)}"
     :update(number, level) => "update {number} {offer(level)}"
     :watch(low, span) => "watch level={low}..{low + span}"
+    :rewatch(number, low, span) => "rewatch {number} level={low}..{low + span}"
     :list => "list"
     :bad_query => "watch where"
   }
@@ -203,6 +205,7 @@ fn World.run(edit self, seat: Seat, command: Command) -> List<Text> {
       @listeners.push(listener)
       ["watching {@last_listener}"]
     }
+    :rewatch(number, low, span) => @rewatch(seat, number, low, low + span)
     :list => {
       @peers[seat].replies = @services.map(service => service.listed())
         + @listeners.map(listener => listener.listed)
@@ -229,6 +232,34 @@ fn World.update(edit self, seat: Seat, number: Number, level: Level) -> List<Tex
   }
 
   ["updated {number}"]
+}
+
+// Its reply comes in its watcher's turn, after the notices of all that happened before it was run.
+fn World.rewatch(edit self, seat: Seat, number: Number, low: Int, high: Int) -> List<Text> {
+  at = @listeners.find_where(listener => listener.seat == seat and listener.number == number)
+    else return ["error not_yours this connection has no watcher with that number"]
+  before = @listeners[at]
+  listed = "watcher {number} {@peers[seat].address} level={low}..{high}"
+  var after = Listener { ..before, low, high, listed }
+  after.due.push(Notice { line: "watching {number}", at: @now })
+  for service in @services {
+    did_match = before.low <= service.level <= before.high
+    if not did_match {
+      after.hear(service, none, @now)
+    } else if not low <= service.level <= high {
+      after.due.push(Notice { line: "suspended {number} {service.number}", at: @now })
+    }
+  }
+
+  after.due.push(Notice { line: "synced {number}", at: @now })
+
+  // A listing that's being written has the new query.
+  for edit peer in @peers {
+    if peer.replies.find(before.listed) is some(line) { peer.replies[line] = listed }
+  }
+
+  @listeners[at] = after
+  []
 }
 
 fn compare_with_model(actions: [Action]) {
@@ -280,6 +311,50 @@ test "a client may leave, register or update at any point of a listing or a snap
   compare_with_model(
     busy_start() + [:ask(2, command)] + turns + [meanwhile, :ask(0, :register(1)), :ask(1, command)]
   )
+}
+
+test "a client may leave, register, update or list at any point of another's new query" {
+  turns = List.filled(each(0..9), Action.short_turn(1))
+  meanwhile = each(
+    Action.leave(0),
+    Action.ask(2, :register(0)),
+    Action.ask(0, :update(1, 1)),
+    Action.ask(0, :update(3, 0)),
+    Action.ask(2, :list),
+  )
+
+  // The last update comes after the command has been seen, and may come before it's run.
+  behind: List<Action> = [
+    :ask(0, :update(3, 1)),
+    :ask(0, :update(3, 2)),
+    :send(1, :rewatch(2, 0, 1)),
+    :send(1, :rewatch(2, 2, 0)),
+    :short_turn(1),
+    :ask(0, :update(1, 2)),
+  ]
+
+  compare_with_model(busy_start() + behind + turns + [meanwhile, :ask(2, :register(2))])
+}
+
+test "while changes keep coming, a new query still takes over, and later commands are run" {
+  var world = World.new()
+  for _ in 0..3 { world.act(:ask(0, :watch(0, 0))) }
+
+  // Each round makes six notices, and has room for one.
+  world.act(:ask(1, :register(1)))
+  for round in 0..200 {
+    if round == 3 {
+      world.act(:send(0, :rewatch(2, 1, 0)))
+      world.act(:send(0, :bad_query))
+    }
+
+    for level in 0..2 { world.act(:ask(1, :update(1, level))) }
+
+    world.act(:short_turn(0))
+  }
+
+  expect world.peers[0].sent.is_empty()
+  expect world.listeners.all(listener => not listener.due.is_empty())
 }
 
 test "while changes keep coming, all of a client's watchers move on and its commands are run" {
