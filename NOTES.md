@@ -6,6 +6,11 @@
   watcher was told of it earlier, that would be its second `appeared`, which SPEC.md and rule 2
   forbid. So just those get `resumed W R DESCRIPTOR`, which README.md's client treats the same way.
   The alternative is to loosen SPEC.md and rule 2.
+- **May a client be dropped once 256 of its new queries have piled up?** The ticket gives no limit.
+  But rule 1 has commands run early, to notice a crash, and each `rewatch` that's run so leaves a
+  query waiting. Without a limit, one client could use up the memory. So the next `rewatch` after
+  256 gets `too_slow`. That takes over 100 s of queries that find nothing, with over 64 KB of
+  commands waiting. The alternative is to stop running them early, and notice such a crash late.
 
 ## Rules that must always hold
 1. My registration lasts exactly as long as my connection. It goes when I close or crash, and
@@ -63,7 +68,7 @@
 - A reply comes after the notices of all that happened before its command, and after any earlier
   `synced`. There's one exception. A client with over 64 KB of commands waiting, which has been sent
   nothing for 0.4 s, has the next one run at once, since only a write would show that it has
-  crashed.
+  crashed. If that's a `rewatch`, its `watching` may come ahead of the old query's last notices.
 - A watcher that's behind is still told of a service that came and went meanwhile, and of every
   update, with the descriptor as it was at that step.
 - A new query starts from the descriptors as they are when it opens, and later updates come after

@@ -534,6 +534,11 @@ pub fn Registry.has_read(self, client: Id<Client>, count: Int) -> Bool {
   })
 }
 
+// How many new queries a client's watchers have yet to reach.
+pub fn Registry.queries_ahead(self, client: Id<Client>) -> Int {
+  @opened_by.members_of(client).sum(id => @watchers.at(id).feed.rewatches.size)
+}
+
 // Frees the changes that every watcher has read.
 pub fn Registry.trim(edit self) {
   var oldest = @journal.end()

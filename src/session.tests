@@ -450,7 +450,7 @@ test "only a client that can't be read from has a command run ahead of its `sync
 test "a client that isn't being read from is written to or dropped, whatever it has asked for"
     with Clock = FakeClock { step: 10 } {
   first = each("", "register \{}\n", "list\n")
-  last = each("", "register \{}\n", "list\n", "watch n=2..2\n", "regis")
+  last = each("", "register \{}\n", "list\n", "watch n=2..2\n", "rewatch 1 n=2..2\n", "regis")
   is_half_closed = each(true, false)
   var registry = Registry.new(), session = Session.new(registry.connect("here"))
   other = registry.connect("there")
@@ -467,6 +467,68 @@ test "a client that isn't being read from is written to or dropped, whatever it 
     if not session.output.is_empty() { last_written = Clock.ms }
     session.output = ""
   }
+}
+
+// Opens a watcher that takes four seconds to read each query's answer, on the clock below. Only the
+// last two services have an `n`.
+fn start_slow_watcher(edit registry: Registry) -> Session {
+  other = registry.connect("there")
+  for json in List.filled(198, "\{}") + [`{"n":1}`, `{"n":2}`] {
+    _ = registry.register(other, descriptor.parse(json))
+  }
+
+  var session = Session.new(registry.connect("here"))
+  session.receive("watch n=1..1\n")
+  session
+}
+
+test "new queries that are run early are answered in order, and then take over in order"
+    with Clock = FakeClock { step: 10 } {
+  var registry = Registry.new(), session = start_slow_watcher(edit registry)
+  session.receive("rewatch 1 n=2..2\nrewatch 9\nrewatch 1 n=1..2\n" + "watch bad\n".repeat(7000))
+  var lines = List<Text>()
+  while lines.count(line => line == "synced 1") < 3 {
+    expect session.take_turn(edit registry) is :busy
+    for line in replace(edit session.output, "").lines() { lines.push(line) }
+  }
+
+  expect lines[3].starts_with("watching ") and lines[4].starts_with("error bad_query ")
+  expect lines.filter(line => not line.starts_with("error bad_query ")) == [
+    "watching 1",
+    "watching 1",
+    "error not_yours this connection has no watcher with that number",
+    "watching 1",
+    `appeared 1 199 {"n":1}`,
+    "synced 1",
+    "suspended 1 199",
+    `appeared 1 200 {"n":2}`,
+    "synced 1",
+    `resumed 1 199 {"n":1}`,
+    "synced 1",
+  ]
+}
+
+test "a client whose new queries pile up is written to until there are 256, and is then dropped"
+    with Clock = FakeClock { step: 10 } {
+  var registry = Registry.new(), session = start_slow_watcher(edit registry)
+  session.receive("rewatch 1 n=3..3\n".repeat(7000))
+  var last_written = Clock.ms
+  while session.take_turn(edit registry) is :busy {
+    expect Clock.ms - last_written <= 600
+    if not session.output.is_empty() { last_written = Clock.ms }
+    session.output = ""
+  }
+
+  expect registry.queries_ahead(session.client) == 256
+  expect session.output == "error too_slow this connection is 256 queries behind\n"
+}
+
+test "a client whose watcher keeps up may send any number of new queries at once" {
+  var registry = Registry.new(), session = Session.new(registry.connect("here")), output = ""
+  session.receive("watch\n" + "rewatch 1 {"n=1..1".pad_end(100)}\n".repeat(1000))
+  while session.take_turn(edit registry) is :busy { output += replace(edit session.output, "") }
+
+  expect output + session.output == "watching 1\nsynced 1\n".repeat(1001)
 }
 
 test "a half-closed client is answered in full for as long as its query finds matches"
