@@ -471,6 +471,104 @@ def a_thousand_services_update_each_second_beside_300_watchers():
     assert time.monotonic() - started < len(rounds)
 
 
+def a_watcher_that_stops_reading_is_told_of_earlier_changes_by_its_old_query():
+    watcher, service, text = Client(), Client(), "x" * 3000
+    offers = ['{"region":"eu","slots":2}', '{"region":"us","slots":3}', '{"region":"eu","slots":0}']
+    service.ask(*["register " + offer for offer in offers])
+    assert len(watcher.watch("")) == 3
+    for n in range(1, 5001):
+        assert service.ask(f'update 1 {{"t":"{text}","n":{n}}}') == ["updated 1"]
+    watcher.send('rewatch 1 where region = "us"')
+    for n in range(1, 5001):
+        assert watcher.line() == f'changed 1 1 {{"region":"eu","slots":2,"t":"{text}","n":{n}}}'
+    assert watcher.until("synced 1") == ["watching 1", "suspended 1 1", "suspended 1 3"]
+
+
+def the_longest_queries_are_swapped_over_a_full_registry_of_the_largest_descriptors():
+    services = in_batches([largest_registration(i) for i in range(10_000)])
+    watcher, first, second = Client(), range(1, 5001), range(5001, 10_001)
+
+    def rewatch(ends):
+        """Returns each difference, without its descriptor."""
+        query = f"n={ends}" + " a1=0..9" * 126
+        assert watcher.ask("rewatch 1 " + query) == ["watching 1"]
+        return [line.split(" {")[0] for line in watcher.until("synced 1")]
+
+    def notices(kind, services):
+        return [f"{kind} 1 {number}" for number in services]
+
+    assert watcher.watch("n=-1..-1") == []
+    assert rewatch("0..4999") == notices("appeared", first)
+    assert rewatch("5000..9999") == notices("suspended", first) + notices("appeared", second)
+    assert rewatch("0..4999") == notices("resumed", first) + notices("suspended", second)
+    for service in services:
+        service.close()
+    assert numbers([watcher.line() for _ in range(10_000)], "disappeared") == [*first, *second]
+
+
+def a_costly_new_query_holds_up_nobody_and_hides_no_crash():
+    bulk = in_batches([largest_registration(i) for i in range(9999)])
+    watcher = Client()
+    watcher.watch("where doomed")
+    watcher.socket.settimeout(5)
+    for turn, backlog in enumerate([0, 150_000, 100_000_000]):
+        service, line = Client(), f"rewatch {turn + 2} {COSTLY_QUERY}\n".encode()
+        service.ask('register {"doomed":true}')
+        service.watch("n=-1..-1")
+        assert watcher.line().startswith(f"appeared 1 {10_000 + turn} ")
+        assert service.ask(line.decode().strip()) == [f"watching {turn + 2}"]
+        assert watcher.ask("rewatch 1 where doomed") == ["watching 1"]
+        assert watcher.line() == "synced 1"
+        service.socket.settimeout(0.2)
+        with contextlib.suppress(TimeoutError):
+            service.socket.sendall(line * (backlog // len(line)))
+        service.close()
+        assert watcher.line() == f"disappeared 1 {10_000 + turn}"
+    for service in bulk:
+        service.close()
+
+
+def queries_are_replaced_while_services_update():
+    """Each notice has to be right for the query that the last `watching` answered."""
+    services, watcher = [Client() for _ in range(20)], Client()
+    for number, service in enumerate(services, 1):
+        assert service.ask('register {"n":-1}') == [f"registered {number}"]
+    assert watcher.watch("n=0..0") == []
+
+    def update(number):
+        for _ in range(20):
+            services[number - 1].ask(*[f'update {number} {{"n":{n % 5}}}' for n in range(100)])
+        services[number - 1].ask(f'update {number} {{"n":{number % 5}}}')
+
+    usable, seen, wanted = {}, set(), 0
+
+    def follow(line):
+        kind, _, number, *descriptor = line.split()
+        assert (kind == "appeared") == (number not in seen), line
+        assert (kind == "suspended") == (number in usable), line
+        seen.add(number)
+        if usable.pop(number, None) is None:
+            usable[number] = json.loads(descriptor[0])["n"]
+            assert usable[number] == wanted, line
+
+    with concurrent.futures.ThreadPoolExecutor(20) as pool:
+        updates, is_over = [pool.submit(update, number) for number in range(1, 21)], False
+        while not is_over:
+            is_over, new = all(each.done() for each in updates), (wanted + 2) % 5
+            watcher.send(f"rewatch 1 n={new}..{new}")
+            for line in watcher.until("watching 1"):
+                follow(line)
+            wanted, differences = new, watcher.until("synced 1")
+            order = [int(line.split()[2]) for line in differences]
+            assert order == sorted(set(order))
+            for line in differences:
+                follow(line)
+            assert all(n == wanted for n in usable.values())
+        for each in updates:
+            each.result()
+    assert set(usable) == {str(number) for number in range(1, 21) if number % 5 == wanted}
+
+
 for check in [
     a_killed_service_disappears,
     a_listing_has_the_address_of_each_owner,
@@ -490,6 +588,10 @@ for check in [
     only_updates_that_alter_something_put_a_watcher_behind,
     a_full_registry_of_the_largest_descriptors_is_updated,
     a_thousand_services_update_each_second_beside_300_watchers,
+    a_watcher_that_stops_reading_is_told_of_earlier_changes_by_its_old_query,
+    the_longest_queries_are_swapped_over_a_full_registry_of_the_largest_descriptors,
+    a_costly_new_query_holds_up_nobody_and_hides_no_crash,
+    queries_are_replaced_while_services_update,
 ]:
     started = time.monotonic()
     with server():
