@@ -5,7 +5,9 @@
 import bitset { BitSet }
 import ./descriptor { Descriptor }
 import ./query { Query }
-import ./story { appearances, are_distinct, is_newest_first, is_snapshot_of, is_sound, leaves }
+import ./story {
+  appearances, are_distinct, is_newest_first, is_snapshot_of, is_sound, leaves, life,
+}
 import ./view { View }
 
 // `number` is what clients know it by, and is never used again. `slot` is the least number that no
@@ -211,7 +213,16 @@ fn undo(
   claim leaves(earlier, result) and is_newest_first(result)
 
   var by_number = Map.of(live, r => (r.number, r))
-  for change in reverse latest {
+  for at, change in reverse latest {
+    invariant is_sound(earlier + latest[..at])
+    invariant every number: Int {
+      match life(earlier + latest[..at], number) {
+        :live(r) => identical(by_number.get(number), r)
+        :unborn | :gone => not by_number.has(number)
+      }
+    }
+
+    proof story.one_more_change(earlier + latest[..at], change)
     match change {
       :appeared(r) => by_number.swap_remove(r.number)
       :updated(before, _) | :disappeared(before) => by_number[before.number] = before

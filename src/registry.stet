@@ -186,6 +186,13 @@ proof fn snapshot_is_a_true_account(
   prove every i in 0..live.values.size { identical(live.values[i], live.at(live.id_at(i))) }
 }
 
+proof fn true_account_leaves(changes: [Change], live: IdMap<Registration>, last_number: Int) {
+  require is_true_account(changes, live, last_number)
+  claim story.leaves(changes, live.values)
+
+  prove every i in 0..live.values.size { identical(live.values[i], live.at(live.id_at(i))) }
+}
+
 spec fn has_number(live: IdMap<Registration>, number: Int) -> Bool {
   any id: Id<Registration> { live.has(id) and live.at(id).number == number }
 }
@@ -397,6 +404,11 @@ pub fn Registry.advance(edit self, watcher: Id<Watcher>) -> Step? {
       and is_up_to_date(caught_up.view, @registrations)
   }
 
+  proof true_account_leaves(
+    @journal.story(@watchers.at(watcher).feed),
+    @registrations,
+    @journal.last_number,
+  )
   step = @journal.advance(edit @watchers.at(watcher).feed, @registrations.values)
   spec feed = @watchers.at(watcher).feed
   proof story.start_is_sound(feed.view.passed, @journal.story(feed)[feed.view.passed.size..])

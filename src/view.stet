@@ -3,7 +3,7 @@ import bitset { BitSet }
 import ./journal { Change, Notice, Registration, Step }
 import ./query { Query }
 import ./story {
-  Life, Standing, is_live, is_newest_first, is_occupied, is_sound, leaves, life, may_be_told,
+  Life, Standing, is_live, is_newest_first, is_occupied, is_sound, leaves, lists, life, may_be_told,
   standing,
 }
 
@@ -25,7 +25,11 @@ pub type View {
   // Its client's idea of each registration agrees with the changes that it has read.
   claim if is_sound(@passed) {
     every number: Int {
-      agrees(@query_for(number), @suspended, life(@passed, number), standing(@told, number))
+      if @old_query is some(query) and lists(@uncompared, number) {
+        agrees(query, @suspended, life(@passed, number), standing(@told, number))
+      } else {
+        agrees(@query, @suspended, life(@passed, number), standing(@told, number))
+      }
     }
   }
 
@@ -95,7 +99,12 @@ pub fn View.compare_next(edit self) -> Step? {
 
   claim if is_sound(@passed) and result is some(:notice(notice)) { may_be_told(old @told, notice) }
 
+  prove if is_sound(@passed) { story.has_distinct_slots(@passed) } by {
+    story.slots_differ(@passed)
+  }
+
   old_query = try @old_query
+  proof story.one_less(@uncompared)
   r = @uncompared.pop() else panic("the old query is dropped with the last of them")
   did_match = old_query.matches(r.descriptor)
   if @uncompared.is_empty() {
@@ -109,6 +118,7 @@ pub fn View.compare_next(edit self) -> Step? {
     (true, true) | (false, false) => return :no_match
   }
 
+  proof story.one_more_notice(@told, notice)
   @told = proof_only(@told + [notice])
   :notice(notice)
 }
@@ -124,15 +134,6 @@ fn stop_matching(edit suspended: BitSet, r: Registration) -> Notice {
 }
 
 // ## Terms for claims
-
-// The query by which this registration was last judged.
-pub spec fn View.query_for(self, number: Int) -> Query {
-  if @old_query is some(query) and any r in @uncompared { r.number == number } {
-    query
-  } else {
-    @query
-  }
-}
 
 pub spec fn agrees(query: Query, suspended: BitSet, actual: Life, believed: Standing) -> Bool {
   match (actual, believed) {
