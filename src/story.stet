@@ -110,14 +110,6 @@ pub spec fn lists(live: [Registration], number: Int) -> Bool {
   any r in live { r.number == number }
 }
 
-pub proof fn one_less(live: [Registration]) {
-  require is_newest_first(live) and not live.is_empty()
-  claim every number: Int {
-    lists(live[..live.size - 1], number)
-      == (lists(live, number) and number != live[live.size - 1].number)
-  }
-}
-
 // The changes leave each of `live` as it is there, and no other registration.
 pub spec fn leaves(changes: [Change], live: [Registration]) -> Bool {
   every r in live { is_live(changes, r) } and every number: Int {

@@ -104,7 +104,6 @@ pub fn View.compare_next(edit self) -> Step? {
   }
 
   old_query = try @old_query
-  proof story.one_less(@uncompared)
   r = @uncompared.pop() else panic("the old query is dropped with the last of them")
   did_match = old_query.matches(r.descriptor)
   if @uncompared.is_empty() {
@@ -118,7 +117,6 @@ pub fn View.compare_next(edit self) -> Step? {
     (true, true) | (false, false) => return :no_match
   }
 
-  proof story.one_more_notice(@told, notice)
   @told = proof_only(@told + [notice])
   :notice(notice)
 }
