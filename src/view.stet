@@ -14,7 +14,8 @@ pub type View {
   pub readonly query: Query,
   // After a new query, these still stand as the old one left them. The last is compared first.
   pub readonly uncompared: List<Registration> = [],
-  pub readonly old_query: Query? = none,
+  // not inline, since each round reads every watcher
+  pub readonly old_query: Frozen<Query>? = none,
   // the slots of the registrations that it was told of, and that no longer match
   pub readonly suspended: BitSet = BitSet.new(),
   // all it has read, matching or not
@@ -86,7 +87,7 @@ pub fn View.replace_query(edit self, take query: Query, take live: List<Registra
   claim replaces(old self, self, old query)
 
   replaced = replace(edit @query, query)
-  if not live.is_empty() { @old_query = replaced }
+  if not live.is_empty() { @old_query = Frozen.of(replaced) }
   @uncompared = live
 }
 
@@ -177,7 +178,8 @@ spec fn step_due(query: Query, told: [Notice], change: Change) -> Step {
 // A view has taken this query, and has yet to compare each live registration, oldest first.
 pub spec fn replaces(before: View, after: View, query: Query) -> Bool {
   identical(after.query, query)
-    and (after.uncompared.is_empty() or identical(after.old_query, before.query))
+    and (after.uncompared.is_empty()
+      or (after.old_query is some(kept) and identical(kept, before.query)))
     and leaves(after.passed, after.uncompared)
     and is_newest_first(after.uncompared)
     and identical(after.passed, before.passed)
