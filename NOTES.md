@@ -37,9 +37,9 @@
   answered, within the limits below, and then its connection ends.
 - There's no quota per address, since many services may be behind one. So 40 connections can fill
   the registry, and 4,096 silent ones shut everyone else out. Each client with the costliest queries
-  adds 4 to 8 ms to every other client's commands, or up to twice that while it reads updates. 4,000
-  connections that list a full registry at once and don't read hold everyone up for 6 s, and take
-  1.9 GB until they're dropped.
+  adds 4 to 8 ms to every other client's commands, or up to twice that while it reads updates or
+  compares two such queries. 4,000 connections that list a full registry at once and don't read hold
+  everyone up for 6 s, and take 1.9 GB until they're dropped.
 - Under overload, rule 6 gives way to bounded memory. A client that's slow itself is disconnected,
   and for any other, `register` and `update` wait a little. That isn't always enough. With 3,900
   connections registering and leaving nonstop, a client that had 256 queries of 45 `like`s each was

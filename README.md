@@ -24,6 +24,10 @@ sent and `<` is received, on three connections:
     service  > update 1 {"width":1280,"region":null}
     service  < updated 1
     client   < changed 1 1 {"codec":"h264","width":1280}
+    client   > rewatch 1 width=1920..3840
+    client   < watching 1
+    client   < suspended 1 1
+    client   < synced 1
                (the service closes its connection, or crashes)
     client   < disappeared 1 1
 
@@ -32,6 +36,7 @@ sent and `<` is received, on three connections:
 | `register DESCRIPTOR` | `registered R` |
 | `update R CHANGES` | `updated R` |
 | `watch QUERY` | `watching W`, then `appeared W R DESCRIPTOR` for each match that's there, then `synced W`. From then on, the notices below |
+| `rewatch W QUERY` | `watching W`, then the differences between W's old query and this one, then `synced W`. From then on, this query's notices |
 | `list` | `registration R ADDRESS DESCRIPTOR` for each, `watcher W ADDRESS QUERY` for each, then `end` |
 
 One connection may use any of these, many times. To end a registration or a query, close it.
@@ -49,6 +54,13 @@ hold, so a bare `watch` matches everything.
 - A condition has `=`, `!=`, `<`, `<=`, `>`, `>=`, `in ("eu", "us")`, `contains`, `starts_with` and
   `like`, joined by `and`, `or`, `not` and parentheses. `region = null` means that it's missing.
 
+A **rewatch** gives a watcher a new query in place of its old one. W has to be written just as
+`watching` gave it, on the same connection. The differences are among the live services, oldest
+first: `appeared` for each that only matches the new query, or `resumed` if W has been told of it
+before, and `suspended` for each that only matches the old. Earlier changes are told by the old
+query, ahead of the differences. The watcher keeps its number and its place in a listing, uses no
+more quota, and no other watcher hears of it.
+
 A refusal is `error CODE REASON`. After `bad_descriptor`, `bad_query`, `not_yours` or `full`, nothing
 has changed and the connection stays open. After `bad_command`, `too_long` or `too_slow`, it's
 closed.
@@ -60,7 +72,7 @@ closed.
 | A descriptor after an update | 4,096 bytes, as it's sent on |
 | Registrations, and likewise watchers | 256 on a connection, 10,000 in all |
 | Connections | 4,096, and any more wait |
-| A slow client is disconnected | after 60 s without reading its output, or once it's 50,000 changes behind |
+| A slow client is disconnected | after 60 s without reading its output, or once it's 50,000 changes or 256 of its own rewatches behind |
 | A `register` or an `update` waits | up to 1 s, while a client that isn't slow is 25,000 changes behind |
 
 ## Keeping a set of usable services
@@ -68,7 +80,7 @@ closed.
 |-|-|-|
 | `appeared W R DESCRIPTOR` | R matches, for the first time since W opened | Add it |
 | `changed W R DESCRIPTOR` | R was updated, and still matches | Replace it |
-| `suspended W R` | R was updated, and no longer matches | Drop it |
+| `suspended W R` | R was updated or W's query was replaced, and R no longer matches | Drop it |
 | `resumed W R DESCRIPTOR` | R was suspended, and matches again | Add it |
 | `disappeared W R` | R had appeared, and its connection has closed | Drop it, if you still hold it |
 
@@ -83,8 +95,9 @@ one query on the connection:
             case ["suspended" | "disappeared", _, number]:
                 usable.pop(number, None)
 
-Once the client has caught up, `usable` has exactly the live services that match, with their current
-descriptors. Keep one such set for each W. If the connection ends, empty it and watch again.
+Once the client has caught up, `usable` has exactly the live services that match its latest query,
+with their current descriptors. Keep one such set for each W, and go on with it after a `rewatch`.
+If the connection ends, empty it and watch again.
 
 ## What's proved, and what's tested
 Proved of the registry's state (src/registry.stet, src/journal.stet and src/view.stet), for any order
@@ -99,32 +112,41 @@ of calls:
   own client's name alone (src/session.stet). The registration keeps its number and its address.
 - The owner's update is accepted whenever its changes are, however full the registry is. One that's
   refused or alters nothing leaves everything as it was, and any other is one change.
-- However often a service changes, a watcher gets at most one `appeared` for it, first, and at most
-  one `disappeared`, last, and only once the registration has gone.
+- Only a rewatch changes a watcher's query, and only its own client's. A session sends those in its
+  own client's name alone too. The watcher keeps its number and its address, and nothing else in the
+  registry changes.
+- The owner's rewatch is accepted whenever its query is, however full the registry is. One that's
+  refused leaves everything as it was.
+- A watcher takes a new query once it has read the changes from before the rewatch, and none from
+  after. It's then given just the differences among the services that were live then, oldest first.
+- However often a service or a query changes, a watcher gets at most one `appeared` for the service,
+  first, and at most one `disappeared`, last, and only once the registration has gone.
 - A watcher loses no change. For each one, it's given just the notice in the table above, if any,
   with the descriptor as it was at that step.
 - Once a watcher has caught up, a client that follows that table holds exactly the live services
-  that match, with their current descriptors, including those from before it opened. It has been
-  told `disappeared` of each one that appeared and has gone, and only live ones are still remembered
-  as suspended.
-- A watcher is given `synced` once, after all that was there when it opened and before any later
-  change.
-- A client is picked out as too far behind exactly when one of its watchers has more unread changes
+  that match its latest query, with their current descriptors, including those from before it
+  opened. It has been told `disappeared` of each one that appeared and has gone, and only live ones
+  are still remembered as suspended.
+- A watcher is given `synced` once for each query: after all that was there when it opened, or after
+  the differences, and before any later change.
+- A client is picked out as too many changes behind exactly when one of its watchers has more unread
   than the limit. So that never happens to one that only registers, or that has caught up.
 - A listing starts from just the live registrations and watchers, each once, oldest first.
 - A query matches exactly when its condition and all of its ranges do, and a range matches exactly
   when the attribute is a number between its ends, both included (src/query.stet).
 
 The proofs stop at the registry's calls, and take as given the answer of a condition, the order of
-two numbers, and what a set of changes makes of a descriptor. The rest is only tested:
+two numbers, what a set of changes makes of a descriptor, and what a query's text means. The rest is
+only tested:
 
 | What | How |
 |-|-|
 | Parsing, looking up attributes, evaluating conditions and comparing numbers | Examples, and drawn queries and descriptors against a plain model (src/conditions.tests, src/query.tests) |
-| Reading R, applying changes to a descriptor, and the limits on the result | Examples, and drawn changes against a plain list (src/descriptor.tests, src/main.tests) |
+| Reading R and W, applying changes to a descriptor, and the limits on the result | Examples, and drawn changes against a plain list (src/descriptor.tests, src/main.tests) |
 | That old changes are freed, and that a watcher's memory for suspended services is used again | Examples (src/registry.tests). The process's memory was only measured by hand |
 | That watchers do catch up, and that replies, notices and listings are written out whole and in order | Drawn histories against a model that sees only the lines (src/session.tests) |
 | That a close, a half-close or a crash leads to a disconnection, even while the server isn't reading | The server on a simulated network (src/main.tests), and the built program (test/run.py) |
+| That a client is dropped once it's 256 rewatches behind, and not while it keeps up | A session on a simulated clock (src/session.tests) |
 | That the server never sleeps while it owes a client a line | Drawn histories with full sockets (src/server.tests) |
 | That descriptors are sent on safe to print | Drawn texts, and every unsafe character (src/descriptor.tests) |
 | That a query's time on one descriptor is bounded, and that costly queries don't keep new connections waiting | The built program |
