@@ -100,44 +100,44 @@ with their current descriptors. Keep one such set for each W, and go on with it 
 If the connection ends, empty it and watch again.
 
 ## What's proved, and what's tested
-Proved of the registry's state (src/registry.stet, src/journal.stet and src/view.stet), for any order
-of calls:
-- Within the quotas, registering and watching succeed. Every registration and watcher belongs to a
-  connected client, and is given that client's address. Disconnecting a client removes all of its
-  own, and nothing else removes any.
-- A client stays until it's disconnected. Only registering adds a registration and only watching
-  adds a watcher, and each adds just one.
-- No number is given to two registrations, or to two watchers.
-- Only an update changes a registration, and only its own client's. A session sends updates in its
-  own client's name alone (src/session.stet). The registration keeps its number and its address.
-- The owner's update is accepted whenever its changes are, however full the registry is. One that's
-  refused or alters nothing leaves everything as it was, and any other is one change.
-- Only a rewatch changes a watcher's query, and only its own client's. A session sends those in its
-  own client's name alone too. The watcher keeps its number and its address, and nothing else in the
-  registry changes.
-- The owner's rewatch is accepted whenever its query is, however full the registry is. One that's
-  refused leaves everything as it was.
-- A watcher takes a new query once it has read the changes from before the rewatch, and none from
-  after. It's then given just the differences among the services that were live then, oldest first.
-- However often a service or a query changes, a watcher gets at most one `appeared` for the service,
-  first, and at most one `disappeared`, last, and only once the registration has gone.
-- A watcher loses no change. For each one, it's given just the notice in the table above, if any,
-  with the descriptor as it was at that step.
-- Once a watcher has caught up, a client that follows that table holds exactly the live services
-  that match its latest query, with their current descriptors, including those from before it
-  opened. It has been told `disappeared` of each one that appeared and has gone, and only live ones
-  are still remembered as suspended.
-- A watcher is given `synced` once for each query: after all that was there when it opened, or after
-  the differences, and before any later change.
-- A client is picked out as too many changes behind exactly when one of its watchers has more unread
-  than the limit. So that never happens to one that only registers, or that has caught up.
-- A listing starts from just the live registrations and watchers, each once, oldest first.
-- A query matches exactly when its condition and all of its ranges do, and a range matches exactly
-  when the attribute is a number between its ends, both included (src/query.stet).
+These are proved of the registry's state, whatever clients do and in whatever order. The claims are
+in src/registry.stet, src/journal.stet, src/view.stet, src/query.stet and src/session.stet.
 
-The proofs stop at the registry's calls, and take as given the answer of a condition, the order of
-two numbers, what a set of changes makes of a descriptor, and what a query's text means. The rest is
-only tested:
+Registrations and watchers:
+- Within the quotas, `register` and `watch` succeed, and each adds just one. Nothing else adds any.
+- Each belongs to one connected client, and has that client's address. Disconnecting the client
+  removes all of its own, and nothing else removes any.
+- No number is given to two registrations, or to two watchers, until a restart.
+- Only its own client's `update` changes a registration, and only its own client's `rewatch` changes
+  a watcher's query. Each keeps its number and its address, and no other is changed.
+- The owner's valid `update` or `rewatch` is accepted, however full the registry is. One that's
+  refused changes nothing, and nor does an update that alters nothing.
+- A listing starts from just the live registrations and watchers, each once, oldest first.
+
+What a watcher is told:
+- A query matches exactly when its condition and all of its ranges do. A range matches exactly when
+  the attribute is a number between its ends, both included.
+- A watcher misses no change. For each, it gets just the notice in the table above, if any, with the
+  descriptor as it was then.
+- However often a service or a query changes, a watcher gets at most one `appeared` for the service,
+  before any other notice of it. It gets at most one `disappeared`, last, once the service has gone.
+- After a `rewatch`, earlier changes are told by the old query. Then come just the differences among
+  the services that were live at that time, oldest first. Later changes are told by the new query.
+- `synced` comes once for each query: after the matches that were already there, or after the
+  differences, and before any later change.
+- Once a watcher has caught up, a client that follows the table holds exactly the live services that
+  match its latest query, with their current descriptors. That includes those from before it opened.
+  It has been told `disappeared` of each one that appeared and has gone, and the watcher no longer
+  remembers those as suspended.
+- A client counts as too many changes behind exactly when one of its watchers is over the limit.
+  One that only registers, or that has caught up, never does. Each registration, disappearance and
+  update that alters something is one change, even if it doesn't match. So a flood from others can
+  disconnect a client that reads promptly, which ends its registrations too.
+
+The proofs don't cover the connections. They don't say when the server disconnects a client, or that
+a notice reaches it. They also take as given what a query's text means, an attribute's value, which
+of two numbers is larger, whether a condition holds, and what an update makes of a descriptor. Those
+and the rest are only tested:
 
 | What | How |
 |-|-|
@@ -146,6 +146,7 @@ only tested:
 | That old changes are freed, and that a watcher's memory for suspended services is used again | Examples (src/registry.tests). The process's memory was only measured by hand |
 | That watchers do catch up, and that replies, notices and listings are written out whole and in order | Drawn histories against a model that sees only the lines (src/session.tests) |
 | That a close, a half-close or a crash leads to a disconnection, even while the server isn't reading | The server on a simulated network (src/main.tests), and the built program (test/run.py) |
+| That a client is dropped after 60 s without reading, or once it's 50,000 changes behind | The server on a simulated network (src/main.tests), and the built program (test/run.py) |
 | That a client is dropped once it's 256 rewatches behind, and not while it keeps up | A session on a simulated clock (src/session.tests) |
 | That the server never sleeps while it owes a client a line | Drawn histories with full sockets (src/server.tests) |
 | That descriptors are sent on safe to print | Drawn texts, and every unsafe character (src/descriptor.tests) |
