@@ -35,3 +35,39 @@ README.md or NOTES.md allows the first five, but each could hurt a user. Worst f
 6. **Queries within the limits can take 1.6 GB,** which NOTES.md doesn't mention. It takes 39
    connections with 256 each of `where NAME in ("",1,1,…)`, with a 500-letter name and 254 ones. As
    many plain queries of that length take 200 MB. Only a hostile client would send these.
+
+## 2027-01-07, a second review, at 9114d80
+**No bug found.** This one looked where the first didn't, again on the built program:
+- Machines that vanish while idle, mid-line or with a backlog. Each was dropped within NOTES.md's
+  200 s, and slow/vanish.py passes.
+- 300,000 mangled queries, and exponents past 2^63. Nothing panicked, and each refusal was one line.
+- Against models in Python: 120,000 mangled updates, 4,000 queries over 1,000 awkward numbers, and
+  4,000 of `like`, `contains` and `starts_with` over texts of up to 70 characters. All agreed.
+- Worst cases for `contains`, `like` and long numbers. None took over 6 ms on one descriptor.
+- Slow readers that half-close or send a bad command. They still got all of their earlier replies.
+- A 20 MB line, a line sent a byte at a time, an HTTP request, IPv6, and SIGTERM while busy.
+- 40,000 clients that watch, rewatch, are refused and crash. Memory and open files stayed flat.
+
+### For the owner to decide
+These go on from the six above. Neither README.md nor NOTES.md rules them out. Worst first:
+
+7. **Ordinary use, as NOTES.md defines it, can end a prompt client's registration** (rule 1). This
+   is gap 1 without a flood. A thousand services, each with a 1,000-byte `codecs` text, update once a
+   second. Two connections share 300 watchers of `where codecs like "%hevc%" or id = N`, and read
+   promptly. One has a registration too. Its own `update`s came to wait 40 s, and it got `too_slow`
+   after 109 s, or 146 s in another run. Holding updates doesn't save it, since that still lets each
+   service make one a second. With `contains`, or a 400-byte text, it keeps up.
+8. **Piled-up `rewatch`es can take far more memory than gap 6.** This bears on NOTES.md's second open
+   question: the limit of 256 is for each connection, and there's none for the server. Register
+   10,000 services that have a 490-letter attribute. Then 300 connections each open one watcher, and
+   pipeline 400 `rewatch`es with gap 6's query on that attribute. Memory went from 20 MB to 6 GB in
+   160 s, and was still growing steadily when I stopped it. Nobody had been dropped, and they were
+   under halfway to the limit. Only a hostile client would do this, but running out of memory would
+   end every registration.
+9. **A text without quotes is silently taken for an attribute.** With `{"region":"eu"}` registered,
+   `watch where region = eu` finds nothing, and `watch where region != eu` reports that service.
+   README.md never says that both sides of a comparison may be attributes.
+10. **A 60 s network outage ends a service that also watches,** if a notice was sent to it as the
+    outage began. It's still listed 35 s after the network is back, and is then dropped, at about
+    100 s. It outlasts a 45 s outage, and a service that doesn't watch outlasted one of 70 s.
+    NOTES.md's "100 to 200 seconds" could be read as the outage that any service survives.
