@@ -1,11 +1,6 @@
 # Notes
 
 ## Open questions
-- **Is `resumed` right for a suspended service that a `rewatch` brings back?** The ticket has
-  `appeared` for each service that matches the new query and didn't match the old. But if this
-  watcher was told of it earlier, that would be its second `appeared`, which SPEC.md and rule 2
-  forbid. So just those get `resumed W R DESCRIPTOR`, which README.md's client treats the same way.
-  The alternative is to loosen SPEC.md and rule 2.
 - **May a client be dropped once 256 of its new queries have piled up?** The ticket gives no limit.
   But rule 1 has commands run early, to notice a crash, and each `rewatch` that's run so leaves a
   query waiting. Without a limit, one client could use up the memory. So the next `rewatch` after
@@ -76,6 +71,7 @@
 - A `rewatch` compares the services as they were when it was run, however long its watcher takes to
   get there. Earlier changes are told by the old query, ahead of the differences, and later ones by
   the new query, after their `synced`. A listing has the new query from when it was run.
+- A suspended service that a `rewatch` brings back is `resumed`, since it has already appeared.
 - A `rewatch` isn't a change, so it doesn't wait for other clients, and puts none of them behind.
 - An update is judged by its result, even if it alters nothing. Escaping can make a registered
   descriptor over 4,096 bytes as it's sent on, and then even `update R {}` gets `bad_descriptor`.
