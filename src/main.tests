@@ -358,6 +358,33 @@ test "a rewatch names its watcher just as this connection was given it, and read
   })
 }
 
+test "a text without its quotes is refused, and two attributes can still be put in order" {
+  with_server(() => {
+    _ = ask("p", `register {"region":"eu","slots":2}` + "\n" + `register {"region":"us","slots":3}`)
+    _ = ask("a", `watch where region = "us"`)
+    for (connection, line) in [
+      ("d", "watch where region = eu"),
+      ("d", "watch where region != eu"),
+      ("d", "watch where slots > 0 and not (region contains eu)"),
+      ("d", "watch where region starts_with e"),
+      ("d", "watch where region like eu"),
+      ("a", "rewatch 1 where region = eu"),
+    ] {
+      expect ask(connection, line)
+        == ["error bad_query a text needs quotes, and only <, <=, > and >= compare two attributes"]
+    }
+
+    expect listing("d")[2..] == [`watcher 1 where region = "us"`, "end"]
+
+    updated = `{"region":"us","slots":3,"used":1}`
+    expect ask("d", "watch where used < slots") == ["watching 2", "synced 2"]
+    update("p", 2, `{"used":1}`)
+    expect receive("a") == ["changed 1 2 {updated}"] and receive("d") == ["appeared 2 2 {updated}"]
+    expect ask("d", `watch where "us" = region and gpu = null`)
+      == ["watching 3", "appeared 3 2 {updated}", "synced 3"]
+  })
+}
+
 test "the refusal of an unknown command names each of them" {
   with_server(() => {
     expect ask("a", "updates")
