@@ -102,13 +102,14 @@ fn Offer.answer(self, condition: Condition) -> Answer {
   }
 }
 
-// Each `like` that has an attribute on both sides.
-fn likes(condition: Condition) -> List<(Name, Name)> {
+// Two attributes can only be put in order. Anywhere else, one is taken for a text without quotes.
+fn lacks_quotes(condition: Condition) -> Bool {
   match condition {
-    :compare(:attribute(left), :like, :attribute(right)) => [(left, right)]
-    :negated(inner) => likes(inner)
-    :both(first, second) | :either(first, second) => likes(first) + likes(second)
-    else => []
+    :compare(:attribute(_), operator, :attribute(_)) =>
+      operator is not :less | :at_most | :greater | :at_least
+    :negated(inner) => lacks_quotes(inner)
+    :both(first, second) | :either(first, second) => lacks_quotes(first) or lacks_quotes(second)
+    else => false
   }
 }
 
@@ -208,6 +209,15 @@ fn matches(text: Str, offer: Offer) -> Bool {
 // Tries the condition and its `not`, which tells a false condition from one that has no answer.
 fn expect_agreement(condition: Condition, offer: Offer) {
   text = condition.written()
+  if lacks_quotes(condition) {
+    _ = query.parse("where {text}") catch e {
+      expect e.reason.contains("quotes")
+      return
+    }
+
+    panic("it was accepted: {text}")
+  }
+
   answers = (matches("where {text}", offer), matches("where not ({text})", offer))
   expect answers == (offer.answer(condition) == :yes, offer.answer(condition) == :no)
 }
@@ -266,9 +276,7 @@ test "texts are compared as the model says" (word: Word, other: Word) {
 test "drawn queries agree with the model" (spans: Spans, condition: Condition, offers: [Offer; 4]) {
   ranges = spans.map(span => "{span.name.name}={number_text(span.low)}..{number_text(span.high)}")
   text = "{ranges.join(" ")} where {condition.written()}"
-  pairs = likes(condition)
-  repeats_a_like = pairs.any(pair => pairs.count(other => other == pair) > 1)
-  if text.size > 1024 or spans.any(span => span.low > span.high) or repeats_a_like {
+  if text.size > 1024 or spans.any(span => span.low > span.high) or lacks_quotes(condition) {
     expect query.parse(text) fails query.BadQuery { .. }
     return
   }
