@@ -89,8 +89,7 @@
 - `=` and `<` on texts go by their bytes, and false is less than true. `contains`, `starts_with` and
   `like` only have an answer for texts, and ignore the case of ASCII letters.
 - A query is refused if a range's low end is above its high end, or if it has a date, a dotted name
-  or a control character. So is one that has `a like b` twice for the same two attributes, since
-  repeating that could hold up other clients.
+  or a control character.
 - A descriptor is sent on with no spaces between its parts, and with its numbers as they were
   written. Control characters, line separators and marks of direction are escaped, and half of a
   surrogate pair becomes U+FFFD.

@@ -53,6 +53,8 @@ hold, so a bare `watch` matches everything.
 - A range, such as `fps=29.97..60`, includes both ends. Numbers are compared exactly.
 - A condition has `=`, `!=`, `<`, `<=`, `>`, `>=`, `in ("eu", "us")`, `contains`, `starts_with` and
   `like`, joined by `and`, `or`, `not` and parentheses. `region = null` means that it's missing.
+- A text needs quotes, since a bare word is an attribute's name. Only `<`, `<=`, `>` and `>=` may
+  have an attribute on both sides, as in `used < slots`. So `region = eu` gets `bad_query`.
 
 A **rewatch** gives a watcher a new query in place of its old one. W has to be written just as
 `watching` gave it, on the same connection. The differences are among the live services, oldest

@@ -78,22 +78,19 @@ fn parse_condition(text: Str) -> Filter fails BadQuery {
     fail BadQuery { reason: "attributes are flat, and are only texts, numbers and booleans" }
   }
 
-  // A `like` can take the product of its sides' sizes, and nobody else is served meanwhile. The
-  // limits on a query and on a descriptor bound the total, unless a pair of attributes is repeated.
-  pairs = attributes_in_likes(condition)
-  if Set.of(pairs).size < pairs.size {
-    fail BadQuery { reason: "it repeats a like between the same two attributes" }
+  if lacks_quotes(condition) {
+    fail BadQuery { reason: "a text needs quotes, and only <, <=, > and >= compare two attributes" }
   }
 
   split_mixed_lists(condition)
 }
 
-// Returns the names in each `like` that has an attribute on both sides.
-fn attributes_in_likes(filter: Filter) -> List<(Text, Text)> {
+// `region = eu` reads as a comparison of two attributes, which is hardly ever what was meant.
+fn lacks_quotes(filter: Filter) -> Bool {
   match filter {
-    :all_of(parts) | :any_of(parts) | :none_of(parts) => parts.flat_map(attributes_in_likes)
-    :compare(:field(subject), :like, :field(pattern)) => [(subject.text, pattern.text)]
-    :compare(_, _, _) | :one_of(_, _) | :is_null(_) | :exists(_, _) => []
+    :all_of(parts) | :any_of(parts) | :none_of(parts) => parts.any(lacks_quotes)
+    :compare(:field(_), :equal | :contains | :starts_with | :like, :field(_)) => true
+    :compare(_, _, _) | :one_of(_, _) | :is_null(_) | :exists(_, _) => false
   }
 }
 

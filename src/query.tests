@@ -51,7 +51,7 @@ test "a descriptor matches if it meets every range and the condition" {
     `where codec starts_with "H2"`,
     `where zone = null and zone != "a" and not retired`,
     "where codec > 3 or width = 1920",
-    `where codec like region or region like codec or codec like "h%" or codec like "h%"`,
+    `where "eu" like region and codec like "h%" and codec > region`,
   )
   expect matches(query, camera)
 }
@@ -89,7 +89,8 @@ test "a query that's malformed, or that no descriptor could answer, is refused" 
     "where a in (1, 2026-01-01)",
     "where `a b` = null",
     "where a = '\r'",
-    "where a like b or (c and a not like b)",
+    "where c or (c and a not like b)",
+    "where a = `b`",
   )
   expect parse(query) fails BadQuery { .. }
 }

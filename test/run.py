@@ -284,15 +284,6 @@ def no_query_takes_far_longer_than_the_longest_pattern():
         for left in ["a", f"'{'a' * 400}'"]:
             for right in ["b", f"'%{'a' * 200}b'", "'%b'"]:
                 expect_quick([f"{left} {operator} {right}"])
-    for comparison in ["not a not like b", "(a like b and true)", "`a` like b"]:
-        expect_quick([comparison])
-    service.close()
-
-    # This one makes no comparison twice, and has to be accepted.
-    texts, patterns = "abcdefghi", "jklmnopqr"
-    service = register(dict.fromkeys(texts, "a" * 290) | dict.fromkeys(patterns, f"%{'a' * 140}b"))
-    comparisons = [f"{text} like {pattern}" for text in texts for pattern in patterns]
-    assert 0 < time_per_descriptor(" or ".join(comparisons)) <= limit
 
 
 def a_costly_query_does_not_keep_a_crowd_waiting_to_connect():
