@@ -5,75 +5,15 @@ import contextlib
 import itertools
 import json
 import os
-import resource
 import socket
 import subprocess
 import sys
 import time
 
-PORT = int(os.environ["PORT"])
+from harness import PORT, Client, allow_many_connections, in_batches, run
+
 KEEPALIVE_TIMER = 2  # as /proc/net/tcp shows it
 COSTLY_QUERY = "where " + " or ".join([f"text like '%{'a' * 200}b'"] * 4)
-
-
-class Client:
-    def __init__(self):
-        self.socket = socket.create_connection(("127.0.0.1", PORT), timeout=60)
-        self.file = self.socket.makefile("r")
-
-    def send(self, *lines):
-        self.socket.sendall("".join(line + "\n" for line in lines).encode())
-
-    def line(self):
-        line = self.file.readline()
-        assert line, "the server closed the connection"
-        return line.rstrip("\n")
-
-    def ask(self, *lines):
-        self.send(*lines)
-        return [self.line() for _ in lines]
-
-    def until(self, prefix):
-        """Returns the lines before the first that has this prefix."""
-        lines = []
-        while not (line := self.line()).startswith(prefix):
-            lines.append(line)
-        return lines
-
-    def watch(self, query):
-        """Returns the notices about what's already there."""
-        assert self.ask("watch " + query)[0].startswith("watching ")
-        return self.until("synced ")
-
-    def address(self):
-        return "%s:%d" % self.socket.getsockname()
-
-    def close(self):
-        self.file.close()
-        self.socket.close()
-
-
-@contextlib.contextmanager
-def server():
-    command = [os.environ["PROGRAM"], "--listen", f"127.0.0.1:{PORT}"]
-    with subprocess.Popen(command, stdout=subprocess.PIPE) as process:
-        try:
-            assert process.stdout.readline().startswith(b"listening on ")
-            yield
-            process.terminate()
-            assert process.wait(10) == 0
-        finally:
-            process.kill()
-
-
-def in_batches(lines):
-    """Sends commands on as few connections as the quota allows, and returns those."""
-    clients = []
-    for start in range(0, len(lines), 256):
-        clients.append(Client())
-        replies = clients[-1].ask(*lines[start : start + 256])
-        assert not any(reply.startswith("error") for reply in replies), replies
-    return clients
 
 
 def largest_registration(number):
@@ -302,11 +242,6 @@ def a_costly_query_does_not_keep_a_crowd_waiting_to_connect():
     assert last < 5400, "the crowd waited for 100 rounds"
     for service in bulk:
         service.close()
-
-
-def allow_many_connections():
-    hard_limit = resource.getrlimit(resource.RLIMIT_NOFILE)[1]
-    resource.setrlimit(resource.RLIMIT_NOFILE, (min(hard_limit, 8192), hard_limit))
 
 
 def thousands_of_connections_come_and_go():
@@ -560,7 +495,7 @@ def queries_are_replaced_while_services_update():
     assert set(usable) == {str(number) for number in range(1, 21) if number % 5 == wanted}
 
 
-for check in [
+run(
     a_killed_service_disappears,
     a_listing_has_the_address_of_each_owner,
     a_half_closed_client_is_answered_and_then_dropped,
@@ -583,8 +518,4 @@ for check in [
     the_longest_queries_are_swapped_over_a_full_registry_of_the_largest_descriptors,
     a_costly_new_query_holds_up_nobody_and_hides_no_crash,
     queries_are_replaced_while_services_update,
-]:
-    started = time.monotonic()
-    with server():
-        check()
-    print(f"{check.__name__}: {time.monotonic() - started:.1f} s", flush=True)
+)

@@ -1,0 +1,83 @@
+"""What the scripts here share: the built server, and clients of it."""
+import contextlib
+import os
+import resource
+import socket
+import subprocess
+import time
+
+PORT = int(os.environ["PORT"])
+
+
+class Client:
+    def __init__(self):
+        self.socket = socket.create_connection(("127.0.0.1", PORT), timeout=60)
+        self.file = self.socket.makefile("r")
+
+    def send(self, *lines):
+        self.socket.sendall("".join(line + "\n" for line in lines).encode())
+
+    def line(self):
+        line = self.file.readline()
+        assert line, "the server closed the connection"
+        return line.rstrip("\n")
+
+    def ask(self, *lines):
+        self.send(*lines)
+        return [self.line() for _ in lines]
+
+    def until(self, prefix):
+        """Returns the lines before the first that has this prefix."""
+        lines = []
+        while not (line := self.line()).startswith(prefix):
+            lines.append(line)
+        return lines
+
+    def watch(self, query):
+        """Returns the notices about what's already there."""
+        assert self.ask("watch " + query)[0].startswith("watching ")
+        return self.until("synced ")
+
+    def address(self):
+        return "%s:%d" % self.socket.getsockname()
+
+    def close(self):
+        self.file.close()
+        self.socket.close()
+
+
+@contextlib.contextmanager
+def server():
+    command = [os.environ["PROGRAM"], "--listen", f"127.0.0.1:{PORT}"]
+    with subprocess.Popen(command, stdout=subprocess.PIPE) as process:
+        try:
+            assert process.stdout.readline().startswith(b"listening on ")
+            yield
+            process.terminate()
+            assert process.wait(10) == 0
+        finally:
+            process.kill()
+
+
+def in_batches(lines):
+    """Sends commands on as few connections as the quota allows, and returns those."""
+    clients = []
+    for start in range(0, len(lines), 256):
+        clients.append(Client())
+        replies = clients[-1].ask(*lines[start : start + 256])
+        assert not any(reply.startswith("error") for reply in replies), replies
+    return clients
+
+
+def allow_many_connections():
+    hard_limit = resource.getrlimit(resource.RLIMIT_NOFILE)[1]
+    resource.setrlimit(resource.RLIMIT_NOFILE, (min(hard_limit, 8192), hard_limit))
+
+
+def run(*checks):
+    """Gives each check a new server."""
+    for check in checks:
+        started = time.monotonic()
+        with server():
+            check()
+        print(f"{check.__name__}: {time.monotonic() - started:.1f} s", flush=True)
