@@ -1,3 +1,5 @@
+import sim
+
 fn matches(query: Str, offer: Str) -> Bool { parse(query).matches(descriptor.parse(offer)) }
 
 fn is_in_range(value: Str, ends: Str) -> Bool { matches("n={ends}", "\{\"n\":{value}}") }
@@ -105,4 +107,18 @@ test "any condition is either read, or refused in one line" (text: Text) {
   }
 
   _ = query.matches(descriptor.parse(camera))
+}
+
+// Half of each query is one name, which would take most of its memory if each part had a copy.
+test "a query takes memory in proportion to its text" {
+  (start, part, end) = each(
+    (`in (1`, ",1", ")"),
+    (`in (""`, ",1", ")"),
+    (`not in (true`, `,"",1`, ")"),
+    (`like "`, "%a", `"`),
+  )
+
+  text = "where {"n".repeat(500)} {start}{part.repeat(500 / part.size)}{end}"
+  var kept = [parse(text)].map(query => query)
+  expect sim.bytes_allocated(() => kept.push(kept[0])) <= 25 * text.size
 }

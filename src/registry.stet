@@ -10,6 +10,10 @@ import ./view { View }
 const max_per_server = 10_000
 const max_per_client = 256
 
+// A new query waits until its watcher has read the changes before it. Once this many are waiting, a
+// client may only have one.
+const max_waiting_queries = 1000
+
 // One open connection.
 pub data Client { address: Text }
 
@@ -347,6 +351,9 @@ pub fn Registry.rewatch(edit self, client: Id<Client>, number: Int, text: Str)
   claim if fails { identical(self, old self) }
   claim (fails NotYours) == not any id: Id<Watcher> { (old self).has_opened(client, id, number) }
 
+  // However fast clients send them, waiting queries don't pile up without end.
+  claim if succeeds { not (old self).is_out_of_room_for_queries(client) }
+
   // The owner is only refused for what it asks, so no quota applies.
   claim if not (fails NotYours) and query.parse(text) returns _ { succeeds }
 
@@ -375,6 +382,15 @@ pub fn Registry.rewatch(edit self, client: Id<Client>, number: Int, text: Str)
 
 spec fn Registry.has_opened(self, client: Id<Client>, id: Id<Watcher>, number: Int) -> Bool {
   @opened_by.owner_of(id) == client and @watchers.get(id)?.number == number
+}
+
+spec fn Registry.is_out_of_room_for_queries(self, client: Id<Client>) -> Bool {
+  @watchers.values.sum(watcher => watcher.feed.rewatches.size) >= max_waiting_queries
+    and any id: Id<Watcher> {
+      @opened_by.owner_of(id) == client
+        and @watchers.get(id) is some(watcher)
+        and not watcher.feed.rewatches.is_empty()
+    }
 }
 
 // Moves a watcher on by one step, or returns none if it has caught up.
