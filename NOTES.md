@@ -1,12 +1,5 @@
 # Notes
 
-## Open questions
-- **May a client be dropped once 256 of its new queries have piled up?** The ticket gives no limit.
-  But rule 1 has commands run early, to notice a crash, and each `rewatch` that's run so leaves a
-  query waiting. Without a limit, one client could use up the memory. So the next `rewatch` after
-  256 gets `too_slow`. That takes over 100 s of queries that find nothing, with over 64 KB of
-  commands waiting. The alternative is to stop running them early, and notice such a crash late.
-
 ## Rules that must always hold
 1. My registration lasts exactly as long as my connection. It goes when I close or crash, and
    nothing that another client does removes it.
@@ -72,6 +65,8 @@
   get there. Earlier changes are told by the old query, ahead of the differences, and later ones by
   the new query, after their `synced`. A listing has the new query from when it was run.
 - A suspended service that a `rewatch` brings back is `resumed`, since it has already appeared.
+- A new query is waiting from when its `rewatch` is run until its watcher starts on the differences.
+  A connection can only have more than one waiting if its commands were run early.
 - A `rewatch` isn't a change, so it doesn't wait for other clients, and puts none of them behind.
 - An update is judged by its result, even if it alters nothing. Escaping can make a registered
   descriptor over 4,096 bytes as it's sent on, and then even `update R {}` gets `bad_descriptor`.

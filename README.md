@@ -73,8 +73,9 @@ closed.
 | Attributes in a descriptor | 64 |
 | A descriptor after an update | 4,096 bytes, as it's sent on |
 | Registrations, and likewise watchers | 256 on a connection, 10,000 in all |
+| New queries that their watchers have yet to reach | once there are 1,000 in all, a `rewatch` gets `full` if its connection already has one. That's checked last |
 | Connections | 4,096, and any more wait |
-| A slow client is disconnected | after 60 s without reading its output, or once it's 50,000 changes or 256 of its own rewatches behind |
+| A slow client is disconnected | after 60 s without reading its output, or once it's 50,000 changes behind |
 | A `register` or an `update` waits | up to 1 s, while a client that isn't slow is 25,000 changes behind |
 
 ## Keeping a set of usable services
@@ -112,8 +113,9 @@ Registrations and watchers:
 - No number is given to two registrations, or to two watchers, until a restart.
 - Only its own client's `update` changes a registration, and only its own client's `rewatch` changes
   a watcher's query. Each keeps its number and its address, and no other is changed.
-- The owner's valid `update` or `rewatch` is accepted, however full the registry is. One that's
-  refused changes nothing, and nor does an update that alters nothing.
+- The owner's valid `update` is accepted, however full the registry is. Its valid `rewatch` is refused
+  exactly when 1,000 new queries are waiting and it has one waiting itself. One that's refused changes
+  nothing, and nor does an update that alters nothing.
 - A listing starts from just the live registrations and watchers, each once, oldest first.
 
 What a watcher is told:
@@ -149,7 +151,7 @@ and the rest are only tested:
 | That watchers do catch up, and that replies, notices and listings are written out whole and in order | Drawn histories against a model that sees only the lines (src/session.tests) |
 | That a close, a half-close or a crash leads to a disconnection, even while the server isn't reading | The server on a simulated network (src/main.tests), and the built program (test/run.py) |
 | That a client is dropped after 60 s without reading, or once it's 50,000 changes behind | The server on a simulated network (src/main.tests), and the built program (test/run.py) |
-| That a client is dropped once it's 256 rewatches behind, and not while it keeps up | A session on a simulated clock (src/session.tests) |
+| That a client whose new queries pile up is refused and stays open, and that a query's memory is in proportion to its text | A session on a simulated clock (src/session.tests), examples (src/query.tests), and the built program (test/load.py) |
 | That the server never sleeps while it owes a client a line | Drawn histories with full sockets (src/server.tests) |
 | That descriptors are sent on safe to print | Drawn texts, and every unsafe character (src/descriptor.tests) |
 | That a query's time on one descriptor is bounded, and that costly queries don't keep new connections waiting | The built program |

@@ -95,22 +95,22 @@ fn lacks_quotes(filter: Filter) -> Bool {
 }
 
 // The library gives up on an `in` at the first value of another kind, so `n in ("a", 1)` would miss
-// a 1. Such a list is tried one value at a time.
+// a 1. Such a list is tried one kind at a time.
 fn split_mixed_lists(filter: Filter) -> Filter {
   match filter {
     :all_of(parts) => :all_of(parts.map(split_mixed_lists))
     :any_of(parts) => :any_of(parts.map(split_mixed_lists))
     :none_of(parts) => :none_of(parts.map(split_mixed_lists))
-    :one_of(operand, values) if has_mixed_kinds(values) =>
-      :any_of(values.map(value => Filter.compare(operand, :equal, :value(value))))
-    :one_of(_, _) | :compare(_, _, _) | :is_null(_) | :exists(_, _) => filter
+    :one_of(operand, values) => {
+      kinds = values.group_by(value => (value is :text(_), value is :bool(_))).values()
+      if kinds.size <= 1 {
+        filter
+      } else {
+        :any_of(kinds.map(kind => Filter.one_of(operand, kind)))
+      }
+    }
+    :compare(_, _, _) | :is_null(_) | :exists(_, _) => filter
   }
-}
-
-fn has_mixed_kinds(values: [filters.Value]) -> Bool {
-  texts = values.count(value => value is :text(_))
-  flags = values.count(value => value is :bool(_))
-  0 < texts < values.size or 0 < flags < values.size
 }
 
 // A filter can also speak of related rows and of dates. It would then never match, and its client

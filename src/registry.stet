@@ -347,15 +347,18 @@ pub fn Registry.watch(edit self, client: Id<Client>, take query: Query) -> Int f
 
 // Gives one of this client's watchers a new query, for the changes from now on.
 pub fn Registry.rewatch(edit self, client: Id<Client>, number: Int, text: Str)
-    fails NotYours | BadQuery {
+    fails NotYours | BadQuery | OverQuota {
   claim if fails { identical(self, old self) }
   claim (fails NotYours) == not any id: Id<Watcher> { (old self).has_opened(client, id, number) }
 
   // However fast clients send them, waiting queries don't pile up without end.
   claim if succeeds { not (old self).is_out_of_room_for_queries(client) }
 
-  // The owner is only refused for what it asks, so no quota applies.
-  claim if not (fails NotYours) and query.parse(text) returns _ { succeeds }
+  // That's checked last, and the owner of a valid query is refused for nothing else.
+  claim if fails OverQuota(_) { query.parse(text) returns _ }
+  claim if not (fails NotYours) and query.parse(text) returns _ {
+    succeeds or (fails OverQuota and (old self).is_out_of_room_for_queries(client))
+  }
 
   // No other watcher changes, so nobody else's does, and none has anything more to read.
   claim identical(self, Registry { ..old self, watchers: @watchers })
@@ -377,6 +380,10 @@ pub fn Registry.rewatch(edit self, client: Id<Client>, number: Int, text: Str)
   id = @opened_by.members_of(client).first_where(id => @watchers.at(id).number == number)
     else fail NotYours {}
   parsed = query.parse(text)
+  if @has_query_waiting(client) and @waiting_queries() >= max_waiting_queries {
+    fail OverQuota.server
+  }
+
   @journal.rewatch(edit @watchers.at(id).feed, parsed)
 }
 
@@ -562,9 +569,13 @@ pub fn Registry.has_read(self, client: Id<Client>, count: Int) -> Bool {
   })
 }
 
-// How many new queries a client's watchers have yet to reach.
-pub fn Registry.queries_ahead(self, client: Id<Client>) -> Int {
-  @opened_by.members_of(client).sum(id => @watchers.at(id).feed.rewatches.size)
+// Whether one of a client's watchers has a new query that it has yet to reach.
+fn Registry.has_query_waiting(self, client: Id<Client>) -> Bool {
+  @opened_by.members_of(client).any(id => not @watchers.at(id).feed.rewatches.is_empty())
+}
+
+fn Registry.waiting_queries(self) -> Int {
+  @watchers.values.sum(watcher => watcher.feed.rewatches.size)
 }
 
 // Frees the changes that every watcher has read.

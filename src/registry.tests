@@ -274,6 +274,28 @@ test "a new query is compared with the services as they were, however late its w
   ])
 }
 
+test "once 1,000 new queries are waiting, each client may only have one" {
+  var registry = Registry.new(), clients = List.filled_by(3, _ => registry.connect("here"))
+  for client in clients + clients { _ = registry.watch(client, query.parse("")) }
+
+  for i in 0..1000 { registry.rewatch(clients[i % 2], 1 + i % 2, "") }
+
+  // It's checked last, and counts the queries of a client's other watchers.
+  expect registry.rewatch(clients[0], 2, "where") fails NotYours {}
+  expect registry.rewatch(clients[0], 1, "where") fails BadQuery { .. }
+  expect registry.rewatch(clients[0], 4, "") fails OverQuota.server
+  registry.rewatch(clients[2], 3, "")
+  expect registry.rewatch(clients[2], 3, "") fails OverQuota.server
+
+  // A query stops waiting when its watcher reaches it, or goes.
+  while registry.advance(registry.watchers_of(clients[2])[0]) is not none {}
+
+  registry.rewatch(clients[2], 3, "")
+  registry.disconnect(clients[1])
+  registry.rewatch(clients[0], 4, "")
+  expect registry.waiting_queries() == 502
+}
+
 test "a full registry refuses more, until a client leaves" {
   var registry = Registry.new(), clients = List.filled_by(40, _ => registry.connect("here"))
   everything = query.parse("")

@@ -22,10 +22,6 @@ const closing_time = 1s
 // it leaves no client both unread and unwritten to for longer than this.
 const probe_interval = 400ms
 
-// Each `rewatch` that's run as a probe leaves a query for its watcher to reach. A client that sent
-// them faster than that for ever would use up the server's memory.
-const max_queries_ahead = 256
-
 // A session stops working when it has this much output, and the server stops reading for one that
 // has this much input.
 pub const buffer_size = 64 << 10
@@ -193,8 +189,6 @@ fn Session.run_command(edit self, edit registry: Registry, line: [u8]) -> Progre
     "register" => @register(edit registry, argument)
     "update" => @update(edit registry, argument)
     "watch" => @watch(edit registry, argument)
-    "rewatch" if registry.queries_ahead(@client) >= max_queries_ahead =>
-      return @end_with("too_slow this connection is {max_queries_ahead} queries behind")
     "rewatch" => @rewatch(edit registry, argument)
     "list" if argument.is_empty() => @start_listing(registry)
 
@@ -248,6 +242,7 @@ fn Session.rewatch(edit self, edit registry: Registry, text: Str) {
     match e {
       NotYours(_) => @say("error not_yours this connection has no watcher with that number")
       BadQuery(bad) => @say("error bad_query {bad.reason}")
+      OverQuota(quota) => @refuse(quota, "new queries waiting")
     }
   }
 }

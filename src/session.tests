@@ -508,19 +508,20 @@ test "new queries that are run early are answered in order, and then take over i
   ]
 }
 
-test "a client whose new queries pile up is written to until there are 256, and is then dropped"
+test "a client whose new queries pile up is refused more once there are 1,000, and is written to"
     with Clock = FakeClock { step: 10 } {
   var registry = Registry.new(), session = start_slow_watcher(edit registry)
   session.receive("rewatch 1 n=3..3\n".repeat(7000))
-  var last_written = Clock.ms
-  while session.take_turn(edit registry) is :busy {
-    expect Clock.ms - last_written <= 600
+  var last_written = Clock.ms, counts = Map<Text, Int>()
+  refusal = "error full the registry has too many new queries waiting"
+  while (counts.get(refusal) else 0) < 20 {
+    expect session.take_turn(edit registry) is :busy and Clock.ms - last_written <= 600
     if not session.output.is_empty() { last_written = Clock.ms }
-    session.output = ""
-  }
+    for line in replace(edit session.output, "").lines() { counts.increment(line) }
 
-  expect registry.queries_ahead(session.client) == 256
-  expect session.output == "error too_slow this connection is 256 queries behind\n"
+    feed = registry.watcher(registry.watchers_of(session.client)[0])?.feed else panic("it stays")
+    expect feed.rewatches.size <= 1000 and (not counts.has(refusal) or feed.rewatches.size >= 999)
+  }
 }
 
 test "a client whose watcher keeps up may send any number of new queries at once" {
