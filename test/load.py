@@ -1,6 +1,9 @@
 #!/usr/bin/env python3
 """Tries the built server under load, for what one client can do to the others."""
 import concurrent.futures
+import contextlib
+import itertools
+import multiprocessing
 import selectors
 import time
 
@@ -28,6 +31,85 @@ def exchange(clients, outgoing, seconds):
     return [each.decode().split("\n")[:-1] for each in read.values()]
 
 
+@contextlib.contextmanager
+def in_background(work):
+    """Runs it in another process, so that it doesn't slow this one's clients."""
+    process = multiprocessing.get_context("fork").Process(target=work)
+    process.start()
+    try:
+        yield
+        assert process.is_alive(), "the load stopped early"
+    finally:
+        process.kill()
+        process.join()
+
+
+@contextlib.contextmanager
+def flood(count, descriptor):
+    """Has this many new services update nonstop."""
+    services = [Client() for _ in range(count)]
+    numbers = [service.ask("register " + descriptor)[0].split()[1] for service in services]
+
+    def update_nonstop():
+        batches = [[f'update {number} {{"n":{n}}}' for n in range(20)] for number in numbers]
+        for service, batch in zip(services, batches):
+            service.send(*batch)
+        for service, batch in itertools.cycle(zip(services, batches)):
+            service.send(*batch)
+            assert all(service.line().startswith("updated ") for _ in batch)
+
+    with in_background(update_nonstop):
+        yield
+    for service in services:
+        service.close()
+
+
+def a_flood_of_updates_ends_no_registration():
+    service = Client()
+    assert service.ask("register {}") == ["registered 1"]
+    assert service.watch('where codecs like "%he_c%"') == []
+    with flood(200, f'{{"codecs":"{"theora,aac," * 363}"}}'):
+        time.sleep(5)
+        service.send('update 1 {"n":1}', "list")
+        assert service.until("updated 1") in [[], ["dropped 1"]]
+        assert f'registration 1 {service.address()} {{"n":1}}' in service.until("end")
+
+
+def only_a_client_without_a_registration_is_closed_for_falling_behind():
+    p, a, e, f = Client(), Client(), Client(), Client()
+    p.ask('register {"region":"eu","slots":0}')
+    a.watch('where region = "us"')
+    assert e.ask('register {"region":"us"}') == ["registered 2"]
+    assert a.line() == 'appeared 1 2 {"region":"us"}'
+    assert e.watch("slots=0..0") == ['appeared 2 1 {"region":"eu","slots":0}']
+    assert e.watch("where gpu") == []
+    assert f.watch("slots=0..0") == ['appeared 4 1 {"region":"eu","slots":0}']
+
+    text = "x" * 1000
+    for start in range(1, 70_001, 1000):
+        lines = [f'update 1 {{"t":"{text}","n":{n}}}' for n in range(start, start + 1000)]
+        assert p.ask(*lines) == ["updated 1"] * 1000
+
+    def offer(n):
+        return f'{{"region":"eu","slots":0,"t":"{text}","n":{n}}}'
+
+    for watcher, told in [(2, e.until("dropped 2")), (4, f.until("error too_slow "))]:
+        assert 0 < len(told) < 20_000
+        assert told == [f"changed {watcher} 1 {offer(n)}" for n in range(1, len(told) + 1)]
+    assert e.line() == "dropped 3" and f.file.read() == ""
+
+    e.send("list")
+    assert [line.split()[:2] for line in e.until("end")] == [
+        ["registration", "1"],
+        ["registration", "2"],
+        ["watcher", "1"],
+    ]
+    assert e.ask("rewatch 2")[0].startswith("error not_yours ")
+    assert e.watch("slots=0..0") == [f"appeared 5 1 {offer(70_000)}"]
+    e.close()
+    assert a.line() == "disappeared 1 2"
+
+
 def waiting_queries_are_limited_on_the_whole_server():
     name = "a" * 500
     query = f'where {name} in (""{",1" * 254})'
@@ -50,5 +132,7 @@ def waiting_queries_are_limited_on_the_whole_server():
 
 
 run(
+    a_flood_of_updates_ends_no_registration,
+    only_a_client_without_a_registration_is_closed_for_falling_behind,
     waiting_queries_are_limited_on_the_whole_server,
 )
