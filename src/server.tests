@@ -181,3 +181,111 @@ test "the server never sleeps while it owes a client that has room" (actions: Li
     }
   }
 }
+
+type Burst = Int where 1 <= it <= 9
+type Recent = Int where 0 <= it < 3
+
+// What happens to a service that also watches. It rewatches one of its most recent watchers.
+type Event = watch | rewatch(Recent) | list | read | others_update(Burst)
+
+// Checks a service's lines. `latest` is the last `n` that each of its watchers was told of.
+type Reader {
+  latest: Map<Text, Int?> = Map(),
+  dropped: List<Int> = [],
+  replies: Int = 0,
+  is_in_listing: Bool = false,
+}
+
+fn Reader.follow(edit self, line: Str) {
+  words = line.words().list()
+  expect not @is_in_listing or words[0] is "registration" | "watcher" | "end"
+  @is_in_listing = words[0] is "registration" | "watcher"
+  if words[0] is "watching" | "end" or line.starts_with("error not_yours ") { @replies += 1 }
+  match words {
+    ["watching", watcher] => {
+      expect not @dropped.any(number => "{number}" == watcher)
+      _ = @latest.get_or_insert(watcher, none)
+    }
+    ["appeared" | "changed", watcher, "1", json] => {
+      n = json.trim_chars(ascii_set(`{"n:}`)).to_int() else panic("only n is set")
+      before = @latest.get(watcher) else panic("a notice for a watcher that isn't open")
+      expect before == if words[0] == "changed" { some(n - 1) } else { none }
+      @latest[watcher] = n
+    }
+    ["dropped", watcher] => {
+      expect @latest.swap_remove(watcher) is not none
+      @dropped.push(watcher.to_int() else panic("a watcher has a number"))
+    }
+    ["synced" | "watcher", watcher, ..] => expect @latest.has(watcher)
+    else => expect words[0] is "registration" | "end" or line.starts_with("error not_yours ")
+  }
+}
+
+// The socket takes nothing, so the service reads its session's output just when the test says.
+fn Bench.read(edit self, client: Id<Client>, edit reader: Reader) {
+  edit open = @server.sessions.get(client) else panic("the service was disconnected")
+  for line in replace(edit open.output, "").lines() { reader.follow(line) }
+}
+
+fn expect_service_stays(events: [Event]) {
+  var bench = Bench { server: Server { max_lag: 6 } }, reader = Reader {}
+  other = bench.connect("register \{\"n\":0}\n")
+  service = bench.connect("register \{}\n")
+  bench.settle()
+  bench.server.sockets.set_max_unsent(service, 1)
+
+  var n = 0, commands = List<Text>()
+  for event in events {
+    watches = commands.count(command => command.starts_with("watch"))
+    command = match event {
+      :watch => some("watch n=0..9999\n")
+      :rewatch(back) => some("rewatch {watches - back} n=0..9999\n")
+      :list => some("list\n")
+      :read => {
+        bench.read(service, edit reader)
+        none
+      }
+      :others_update(count) => {
+        for _ in 0..count {
+          n += 1
+          bench.server.registry.update(other, 1, "\{\"n\":{n}}")
+        }
+
+        none
+      }
+    }
+
+    if command is some(line) {
+      bench.server.handle(:data(service, copy line.bytes))
+      commands.push(line)
+    }
+
+    _ = bench.server.give_turns()
+    expect bench.server.registry.is_service(service)
+  }
+
+  loop {
+    bench.read(service, edit reader)
+    bench.settle()
+    if bench.server.sessions.get(service)?.output == "" { break }
+  }
+
+  // Each watcher has been told of every update, or else that it was dropped.
+  expect reader.replies == commands.size and reader.dropped.is_sorted()
+  expect reader.latest.all((_, told) => told == n)
+  expect reader.latest.size == bench.server.registry.watchers_of(service).size
+}
+
+test "a service stays whatever others do, gets every reply, and misses no notice unawares" (
+  events: List<Event>,
+) with fake_net, Clock = WorkClock { step: 600us } {
+  expect_service_stays(events)
+}
+
+test "a service may fall too far behind at any point of a reply"
+    with fake_net, Clock = WorkClock { step: 600us } {
+  start = [Event.watch, Event.watch] + List.filled(8, Event.read)
+  command = each(Event.watch, Event.rewatch(0), Event.rewatch(1), Event.list)
+  reads = List.filled(each(0..8), Event.read)
+  expect_service_stays(start + [command, :others_update(3)] + reads + [:others_update(9), :watch])
+}
