@@ -1,8 +1,8 @@
 # Notes
 
 ## Rules that must always hold
-1. My registration lasts exactly as long as my connection. It goes when I close or crash, and
-   nothing that another client does removes it.
+1. My registration lasts exactly as long as my connection. It goes when I close or crash. While I
+   keep reading, nothing that other clients do ends it.
 2. My watcher is told once that a matching service has appeared, before anything else about it, and
    never twice, however often the service or my query changes.
 3. My watcher is told once that such a service has gone, even if it's suspended, and nothing about
@@ -11,13 +11,15 @@
 5. A number matches my range exactly when it lies between the two ends, both included. Of a service
    that doesn't match my query, I only hear `suspended` and `disappeared`, and only if it once
    matched the query that my watcher had then.
-6. A client that is slow or sends nonsense doesn't hold up mine, or make me miss a notice.
+6. A client that is slow or sends nonsense doesn't hold up mine.
 7. If I add a service on `appeared` or `resumed`, replace it on `changed`, and drop it on
    `suspended` or `disappeared`, then once I've caught up I hold exactly the live services that
    match my latest query, with their current descriptors.
 8. Only my own connection can change my registration, or my query.
 9. Once watchers have caught up, memory doesn't grow with the number of past updates, or of services
    that have gone.
+10. My watcher never misses a notice unawares: I get the notice, or `dropped`, or my connection ends.
+    The rules above about its notices hold until then.
 
 ## Other rules
 - Anyone may list, which shows them other clients' queries and addresses.
@@ -28,10 +30,10 @@
   adds 4 to 8 ms to every other client's commands, or up to twice that while it reads updates or
   compares two such queries. 4,000 connections that list a full registry at once and don't read hold
   everyone up for 6 s, and take 1.9 GB until they're dropped.
-- Under overload, rule 6 gives way to bounded memory. A client that's slow itself is disconnected,
+- Under overload, rule 6 gives way to bounded memory. A client that's slow itself loses its watchers,
   and for any other, `register` and `update` wait a little. That isn't always enough. With 3,900
-  connections registering and leaving nonstop, a client that had 256 queries of 45 `like`s each was
-  disconnected in 14 s, though one with 256 ranges was kept.
+  connections registering and leaving nonstop, a client that had 256 queries of 45 `like`s each lost
+  them in 14 s, though one with 256 ranges kept them.
 - A service whose machine or network vanishes, so that no close arrives, is dropped about 100 to 200
   seconds after its machine last answered, which an idle one is asked to do every 20 seconds. A
   client's silence alone never ends a connection.
@@ -41,8 +43,8 @@
   second may count as not reading.
 - While a client is over 25,000 changes behind through no fault of its own, each `register` or
   `update` may wait up to a second for it. Nobody waits for a client whose socket is full, or whose
-  queries average over 10 µs a change. Any client is disconnected once it's over 50,000 changes
-  behind. An update that alters a descriptor is one change, though a query is tried on both the old
+  queries average over 10 µs a change. A client is as far behind as its furthest
+  watcher. An update that alters a descriptor is one change, though a query is tried on both the old
   descriptor and the new.
 - The changes that a client has yet to read are kept. If 50,000 of them are updates of the largest
   descriptors, that's about 800 MB, which all such clients share.
@@ -57,6 +59,9 @@
   `synced`. There's one exception. A client with over 64 KB of commands waiting, which has been sent
   nothing for 0.4 s, has the next one run at once, since only a write would show that it has
   crashed. If that's a `rewatch`, its `watching` may come ahead of the old query's last notices.
+- `dropped W` comes after the `end` of a listing that's being written, and after the `watching` of
+  each command that has been run for W. It takes the place of any `synced` that W was still owed.
+- A `register` that has been sent and not yet run doesn't save a connection from `too_slow`.
 - A watcher that's behind is still told of a service that came and went meanwhile, and of every
   update, with the descriptor as it was at that step.
 - A new query starts from the descriptors as they are when it opens, and later updates come after

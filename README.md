@@ -75,8 +75,13 @@ closed.
 | Registrations, and likewise watchers | 256 on a connection, 10,000 in all |
 | New queries that their watchers have yet to reach | once there are 1,000 in all, a `rewatch` gets `full` if its connection already has one. That's checked last |
 | Connections | 4,096, and any more wait |
-| A slow client is disconnected | after 60 s without reading its output, or once it's 50,000 changes behind |
+| A client that doesn't read its output | is disconnected after 60 s |
+| A client that's over 50,000 changes behind | has all of its watchers dropped if it has a registration, and otherwise gets `too_slow` |
 | A `register` or an `update` waits | up to 1 s, while a client that isn't slow is 25,000 changes behind |
+
+Other clients can put yours behind, but that never ends your registration. A connection that has one
+gets `dropped W` for each of its watchers, lowest first, and no more notices for W. W leaves the
+listing and frees its quota, and `rewatch W` gets `not_yours`. Every command still gets its reply.
 
 ## Keeping a set of usable services
 | Notice | When | What to do |
@@ -86,6 +91,7 @@ closed.
 | `suspended W R` | R was updated or W's query was replaced, and R no longer matches | Drop it |
 | `resumed W R DESCRIPTOR` | R was suspended, and matches again | Add it |
 | `disappeared W R` | R had appeared, and its connection has closed | Drop it, if you still hold it |
+| `dropped W` | Your connection fell too far behind, and W has ended | Empty the set, and watch again |
 
 DESCRIPTOR is always the whole new one. An update that alters nothing has no notice. In Python, with
 one query on the connection:
@@ -97,10 +103,13 @@ one query on the connection:
                 usable[number] = json.loads(descriptor)
             case ["suspended" | "disappeared", _, number]:
                 usable.pop(number, None)
+            case ["dropped", _]:
+                usable.clear()
+                connection.sendall(f"watch {query}\n".encode())
 
 Once the client has caught up, `usable` has exactly the live services that match its latest query,
 with their current descriptors. Keep one such set for each W, and go on with it after a `rewatch`.
-If the connection ends, empty it and watch again.
+If W is dropped or the connection ends, empty it and watch again, which gives a new W.
 
 ## What's proved, and what's tested
 These are proved of the registry's state, whatever clients do and in whatever order. The claims are
@@ -109,7 +118,10 @@ in src/registry.stet, src/journal.stet, src/view.stet, src/query.stet and src/se
 Registrations and watchers:
 - Within the quotas, `register` and `watch` succeed, and each adds just one. Nothing else adds any.
 - Each belongs to one connected client, and has that client's address. Disconnecting the client
-  removes all of its own, and nothing else removes any.
+  removes all of its own. Nothing else removes a registration, and only dropping all of a client's
+  watchers removes any others.
+- A client that's too far behind is only marked for disconnection if it has no registration. If it has
+  one, a `dropped` is queued for each watcher that ends. Writing those out is only tested.
 - No number is given to two registrations, or to two watchers, until a restart.
 - Only its own client's `update` changes a registration, and only its own client's `rewatch` changes
   a watcher's query. Each keeps its number and its address, and no other is changed.
@@ -136,7 +148,7 @@ What a watcher is told:
 - A client counts as too many changes behind exactly when one of its watchers is over the limit.
   One that only registers, or that has caught up, never does. Each registration, disappearance and
   update that alters something is one change, even if it doesn't match. So a flood from others can
-  disconnect a client that reads promptly, which ends its registrations too.
+  end the watchers of a client that reads promptly.
 
 The proofs don't cover the connections. They don't say when the server disconnects a client, or that
 a notice reaches it. They also take as given what a query's text means, an attribute's value, which
@@ -150,7 +162,8 @@ and the rest are only tested:
 | That old changes are freed, and that a watcher's memory for suspended services is used again | Examples (src/registry.tests). The process's memory was only measured by hand |
 | That watchers do catch up, and that replies, notices and listings are written out whole and in order | Drawn histories against a model that sees only the lines (src/session.tests) |
 | That a close, a half-close or a crash leads to a disconnection, even while the server isn't reading | The server on a simulated network (src/main.tests), and the built program (test/run.py) |
-| That a client is dropped after 60 s without reading, or once it's 50,000 changes behind | The server on a simulated network (src/main.tests), and the built program (test/run.py) |
+| That a client is disconnected after 60 s without reading, or once it's 50,000 changes behind with no registration | The server on a simulated network (src/main.tests), and the built program (test/run.py, test/load.py) |
+| That a service outlasts others' changes, gets every reply, and gets each notice or else `dropped` | Drawn histories (src/server.tests), and the built program (test/load.py) |
 | That a client whose new queries pile up is refused and stays open, and that a query's memory is in proportion to its text | A session on a simulated clock (src/session.tests), examples (src/query.tests), and the built program (test/load.py) |
 | That the server never sleeps while it owes a client a line | Drawn histories with full sockets (src/server.tests) |
 | That descriptors are sent on safe to print | Drawn texts, and every unsafe character (src/descriptor.tests) |

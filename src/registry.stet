@@ -103,8 +103,9 @@ pub type Registry {
     }
   }
 
-  // Only a disconnection removes a watcher, and it never loses a change that it's due.
-  claim every method except [disconnect] {
+  // A watcher only goes with all of its client's, and until then never loses a change that it's
+  // due.
+  claim every method except [disconnect, drop_watchers] {
     every id: Id<Watcher> {
       if (old @watchers).has(id) { @watchers.has(id) }
     }
@@ -387,7 +388,7 @@ pub fn Registry.rewatch(edit self, client: Id<Client>, number: Int, text: Str)
   @journal.rewatch(edit @watchers.at(id).feed, parsed)
 }
 
-spec fn Registry.has_opened(self, client: Id<Client>, id: Id<Watcher>, number: Int) -> Bool {
+pub spec fn Registry.has_opened(self, client: Id<Client>, id: Id<Watcher>, number: Int) -> Bool {
   @opened_by.owner_of(id) == client and @watchers.get(id)?.number == number
 }
 
@@ -473,13 +474,7 @@ pub fn Registry.disconnect(edit self, client: Id<Client>) {
     @watchers.has(id) == ((old @watchers).has(id) and (old @opened_by).owner_of(id) != client)
   }
 
-  while @opened_by.members_of(client).last() is some(id) {
-    invariant only_drops_from(client, old @opened_by, @opened_by)
-
-    _ = @opened_by.remove_member(id)
-    _ = @watchers.remove(id)
-  }
-
+  _ = @drop_watchers(client)
   while @registered_by.members_of(client).last() is some(id) {
     invariant only_drops_from(client, old @registered_by, @registered_by)
 
@@ -487,6 +482,28 @@ pub fn Registry.disconnect(edit self, client: Id<Client>) {
   }
 
   _ = @clients.remove(client)
+}
+
+// Ends all of a client's watchers, and returns their numbers, lowest first.
+pub fn Registry.drop_watchers(edit self, client: Id<Client>) -> List<Int> {
+  claim identical(self, Registry { ..old self, watchers: @watchers, opened_by: @opened_by })
+  claim every id: Id<Watcher> {
+    @watchers.has(id) == ((old @watchers).has(id) and (old @opened_by).owner_of(id) != client)
+  }
+
+  claim result.is_sorted() and every number: Int {
+    result.has(number) == any id: Id<Watcher> { (old self).has_opened(client, id, number) }
+  }
+
+  numbers = @opened_by.members_of(client).map(id => @watchers.at(id).number).sorted()
+  while @opened_by.members_of(client).last() is some(id) {
+    invariant only_drops_from(client, old @opened_by, @opened_by)
+
+    _ = @opened_by.remove_member(id)
+    _ = @watchers.remove(id)
+  }
+
+  numbers
 }
 
 spec fn only_drops_from<T>(
@@ -519,8 +536,8 @@ pub fn Registry.is_lagging(self, client: Id<Client>, max_lag: Int) -> Bool {
 pub fn Registry.lagging_clients(self, max_lag: Int) -> List<Id<Client>> {
   claim every client: Id<Client> { result.has(client) == @has_watcher_behind(client, max_lag) }
 
-  // Naming a client ends its registrations. That never happens to one that only registers, or to
-  // one that has been told everything.
+  // Naming a client ends its watchers. That never happens to one that only registers, or to one
+  // that has been told everything.
   claim every client in result { @clients.has(client) and not @watchers_of(client).is_empty() }
   claim every client in result { max_lag < 0 or not @has_read(client, @change_count()) }
 

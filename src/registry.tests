@@ -16,6 +16,7 @@ type Action =
   | change(back: Count, Level)
   | rewatch(Seat, back: Count, low: Level, span: Level)
   | requery(back: Count, low: Level, span: Level)
+  | drop_watchers(Seat)
   | leave(Seat)
   | read(Seat, Count)
 
@@ -158,6 +159,11 @@ fn compare_with_model(actions: [Action]) {
         } else {
           expect registry.rewatch(clients[seat], number, text) fails NotYours {}
         }
+      }
+      :drop_watchers(seat) => {
+        numbers = listeners.values().filter(each => each.seat == seat).map(each => each.number)
+        expect registry.drop_watchers(clients[seat]) == numbers
+        listeners.retain((_, listener) => listener.seat != seat)
       }
       :leave(seat) => {
         registry.disconnect(clients[seat])

@@ -126,11 +126,10 @@ fn Server.give_turns(edit self) -> Duration {
 
   if not must_hold { @held_since = none } else if may_change { @held_since = Clock.monotonic() }
 
-  // A client that's this far behind is disconnected, since it mustn't miss a notice unawares.
   for client in @registry.lagging_clients(@max_lag) {
-    Log.line("disconnecting a client that is over {@max_lag} changes behind")
-    if edit @sessions.get(client) is some(open) { open.say_too_slow() }
-    ended.push(client)
+    Log.line("giving up on the watchers of a client that is over {@max_lag} changes behind")
+    edit open = @sessions.get(client) else panic("a client has a session")
+    if open.give_up_on_notices(edit @registry) is :ended { ended.push(client) }
   }
 
   for client in ended { @end_session(client) }

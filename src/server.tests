@@ -39,6 +39,12 @@ fn Bench.connect_watcher(edit self) -> Id<Client> {
   client
 }
 
+// Its registration stays in any case.
+fn Bench.watchers_left(self, client: Id<Client>) -> Int {
+  expect @server.registry.is_service(client)
+  @server.registry.watchers_of(client).size
+}
+
 // Ten services each register five times and leave. Returns how many rounds that took.
 fn Bench.churn(edit self) -> Int {
   services = List.filled_by(10, _ => @connect("register \{}\n".repeat(5)))
@@ -53,25 +59,25 @@ fn Bench.churn(edit self) -> Int {
   rounds
 }
 
-test "registrations wait for a client whose queries are cheap, so it isn't disconnected"
+test "registrations wait for a client whose queries are cheap, so it keeps its watchers"
     with fake_net, Clock = WorkClock { step: 5us } {
   var bench = Bench {}
   watcher = bench.connect_watcher()
   for _ in 0..5 { _ = bench.churn() }
 
   bench.settle()
-  expect bench.server.registry.is_service(watcher)
+  expect bench.watchers_left(watcher) == 100
   expect bench.server.registry.change_count() == 501
   expect bench.server.registry.has_read(watcher, 501)
 }
 
-test "a client whose queries are costly holds up nobody, and is disconnected"
+test "a client whose queries are costly holds up nobody, and loses its watchers"
     with fake_net, Clock = WorkClock { step: 20us } {
   var bench = Bench {}
   watcher = bench.connect_watcher()
   for _ in 0..5 { expect bench.churn() == 6 }
 
-  expect not bench.server.registry.is_service(watcher)
+  expect bench.watchers_left(watcher) == 0
 }
 
 // Ten services each update fifty times, and stay. Returns how many rounds that took.
@@ -93,22 +99,22 @@ fn Bench.update_in_bulk(edit self) -> Int {
   rounds
 }
 
-test "updates wait for a client whose queries are cheap, so it isn't disconnected"
+test "updates wait for a client whose queries are cheap, so it keeps its watchers"
     with fake_net, Clock = WorkClock { step: 5us } {
   var bench = Bench {}
   watcher = bench.connect_watcher()
   _ = bench.update_in_bulk()
   bench.settle()
-  expect bench.server.registry.is_service(watcher)
+  expect bench.watchers_left(watcher) == 100
   expect bench.server.registry.has_read(watcher, 511)
 }
 
-test "updates don't wait for a client whose queries are costly, and it's disconnected"
+test "updates don't wait for a client whose queries are costly, and it loses its watchers"
     with fake_net, Clock = WorkClock { step: 20us } {
   var bench = Bench {}
   watcher = bench.connect_watcher()
   expect bench.update_in_bulk() == 50
-  expect not bench.server.registry.is_service(watcher)
+  expect bench.watchers_left(watcher) == 0
 }
 
 test "only registrations and updates wait, and for a second at most"

@@ -38,6 +38,7 @@ pub type Session {
   next_watcher: Size = 0,  // where the last turn left off among this client's watchers
   command_follows: Size? = none,  // how many changes came before the next command
   unanswered_rewatch: Int? = none,  // the watcher whose `watching` has yet to be written
+  dropped: List<Int> = [],  // the watchers whose `dropped` has yet to be written
   pub readonly is_costly: Bool = false,  // as its last turn found
   pub output: Text = "",
 }
@@ -69,8 +70,9 @@ pub fn Session.time_out(edit self) -> Progress {
 // sends many at once doesn't hold up the others. Without `may_change`, a `register` or an `update`
 // is left for a later turn.
 pub fn Session.take_turn(edit self, edit registry: Registry, may_change: Bool = true) -> Progress {
-  // A turn can ask for its own connection to end, but only the server disconnects a client.
+  // A turn can ask for its own connection to end, but only the server ends a client or a watcher.
   claim Registry.disconnect never called
+  claim Registry.drop_watchers never called
 
   // It only updates, or replaces a query, in its own client's name.
   claim before Registry.update(_, client, _, _) { client == old @client }
@@ -82,6 +84,8 @@ pub fn Session.take_turn(edit self, edit registry: Registry, may_change: Bool = 
     @write_listing_line(registry, line)
     if @must_yield(turn_end) { return :busy }
   }
+
+  for number in replace(edit @dropped, []) { @say("dropped {number}") }
 
   has_caught_up = @write_notices(edit registry, turn_end)
 
@@ -135,9 +139,28 @@ fn Session.is_command_due(edit self, registry: Registry) -> Bool {
   registry.has_read(@client, changes)
 }
 
-// Tells the client why it's about to be disconnected.
-pub fn Session.say_too_slow(edit self) {
-  @say("error too_slow this connection fell too far behind")
+// Gives up on the changes that the client has yet to read. A service just loses its watchers, and
+// any other client has to be disconnected.
+pub fn Session.give_up_on_notices(edit self, edit registry: Registry) -> Progress {
+  // Other clients can bring this about, so it mustn't cost anyone a registration.
+  claim (result is :ended) == not (old registry).is_service(old @client)
+  claim Registry.disconnect never called
+
+  // No watcher ends unawares.
+  claim every id: Id<Watcher> {
+    if (old registry).watcher(id) is some(watcher) and registry.watcher(id) is none {
+      @dropped.has(watcher.number)
+    }
+  }
+
+  if not registry.is_service(@client) {
+    return @end_with("too_slow this connection fell too far behind")
+  }
+
+  _ = @answer_rewatch()
+  @dropped += registry.drop_watchers(@client)
+  @next_watcher = 0
+  :busy
 }
 
 fn Session.must_yield(self, turn_end: MonotonicTime) -> Bool {

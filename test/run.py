@@ -299,19 +299,19 @@ def a_prompt_client_with_many_queries_outlasts_bulk_churn():
 
 
 def a_watcher_that_falls_too_far_behind_is_told_so():
-    slow, quick = Client(), Client()
-    slow.ask('register {"slow":true}')
-    slow.watch("")
-    quick.watch("where slow")
-    bulk = in_batches([largest_registration(i) for i in range(4000)])  # This fills its socket.
+    service, client = Client(), Client()
+    service.ask('register {"slow":true}')
+    service.watch("")
+    client.watch("")
+    bulk = in_batches([largest_registration(i) for i in range(4000)])  # This fills their sockets.
     for _ in range(100):
         in_batches(["register {}"] * 256)[0].close()
-    assert quick.line() == "disappeared 2 1"
 
-    # What it did get has no gaps.
-    notices = slow.until("error too_slow ")
-    assert numbers(notices, "appeared") == list(range(2, len(notices) + 2))
-    assert slow.file.read() == ""
+    # What they did get has no gaps.
+    for notices in [service.until("dropped 1"), client.until("error too_slow ")]:
+        assert numbers(notices, "appeared") == list(range(2, len(notices) + 2))
+    assert client.file.read() == ""
+    assert service.ask("update 1 {}") == ["updated 1"]
     for service in bulk:
         service.close()
 
@@ -332,11 +332,10 @@ def a_watcher_that_stops_reading_is_told_of_every_update():
 
 
 def only_updates_that_alter_something_put_a_watcher_behind():
-    slow, quick, service = Client(), Client(), Client()
+    slow, service = Client(), Client()
     slow.ask('register {"slow":true}')
     service.ask('register {"n":0}')
     slow.watch("")
-    quick.watch("where slow")
     bulk = in_batches([largest_registration(i) for i in range(4000)])  # This fills its socket.
 
     def update(values):
@@ -344,11 +343,15 @@ def only_updates_that_alter_something_put_a_watcher_behind():
             lines = [f'update 2 {{"n":{n}}}' for n in values[start : start + 1000]]
             assert service.ask(*lines) == ["updated 2"] * 1000
 
+    def is_watching():
+        service.send("list")
+        return service.until("end")[-1] == f"watcher 1 {slow.address()}"
+
     update([0] * 51_000)
     update(range(1, 45_001))
-    assert quick.ask("watch n=-1..-1") == ["watching 3"] and quick.line() == "synced 3"
+    assert is_watching()
     update(range(6000))
-    assert quick.line() == "disappeared 2 1"
+    assert not is_watching()
     for service in bulk:
         service.close()
 
