@@ -7,7 +7,7 @@ import multiprocessing
 import selectors
 import time
 
-from harness import Client, in_batches, run
+from harness import Client, allow_many_connections, in_batches, run
 
 
 def exchange(clients, outgoing, seconds):
@@ -110,6 +110,31 @@ def only_a_client_without_a_registration_is_closed_for_falling_behind():
     assert a.line() == "disappeared 1 2"
 
 
+def ordinary_use_keeps_up_with_like():
+    allow_many_connections()
+    text = ("h264,vp9,av1,theora," * 50)[:1000]
+    services = [Client() for _ in range(1000)]
+    for n, service in enumerate(services, 1):
+        assert service.ask(f'register {{"id":{n},"codecs":"{text}"}}') == [f"registered {n}"]
+    clients = [Client(), Client()]
+    assert clients[0].ask("register {}") == ["registered 1001"]
+    for n in range(1, 301):
+        assert len(clients[n % 2].watch(f'where codecs like "%hevc%" or id = {n}')) == 1
+
+    def read_notices(client):
+        assert all(client.line().startswith("changed ") for _ in range(8 * 150))
+
+    with concurrent.futures.ThreadPoolExecutor() as pool:
+        reading, started = pool.map(read_notices, clients), time.monotonic()
+        for sent in range(8000):
+            time.sleep(max(started + sent / 1000 - time.monotonic(), 0))
+            services[sent % 1000].send(f'update {sent % 1000 + 1} {{"sent":{sent}}}')
+        asked = time.monotonic()
+        list(reading)
+    assert clients[0].ask('update 1001 {"n":1}') == ["updated 1001"]
+    assert time.monotonic() - asked < 1
+
+
 def waiting_queries_are_limited_on_the_whole_server():
     name = "a" * 500
     query = f'where {name} in (""{",1" * 254})'
@@ -134,5 +159,6 @@ def waiting_queries_are_limited_on_the_whole_server():
 run(
     a_flood_of_updates_ends_no_registration,
     only_a_client_without_a_registration_is_closed_for_falling_behind,
+    ordinary_use_keeps_up_with_like,
     waiting_queries_are_limited_on_the_whole_server,
 )
