@@ -273,6 +273,40 @@ test "texts are compared as the model says" (word: Word, other: Word) {
   }
 }
 
+test "a pattern agrees with the model on every kind of value" (pattern: Word) {
+  for x in samples() {
+    condition = Condition.compare(:attribute(:x), :like, :value(:text(pattern)))
+    expect_agreement(condition, Offer { x, y: none, z: none })
+  }
+}
+
+// A long text seldom matches a drawn pattern, so this pattern is made from its text.
+type Blot = keep | underscore | percent | insert_percent | replace(Letter)
+type Blotted = List<(Letter, Blot)> where it.size <= 8
+
+test "long patterns that match, or nearly do, agree with the model" (blotted: Blotted) {
+  var word = List<Letter>(), middle = List<Letter>()
+  for (letter, blot) in blotted {
+    word.push(letter)
+    match blot {
+      :keep => middle.push(letter)
+      :underscore => middle.push(:underscore)
+      :percent => middle.push(:percent)
+      :insert_percent => middle += [:percent, letter]
+      :replace(other) => middle.push(other)
+    }
+  }
+
+  for (start, end) in [(0, 0), (0, 1), (1, 0), (1, 1)] {
+    pattern = List.filled(start, Letter.percent) + middle + List.filled(end, Letter.percent)
+    parsed = query.parse("where x like \"{spelled(pattern)}\"")
+    for text in [word, word + [:accent], word.reversed() + word] {
+      offer = descriptor.parse("\{\"x\":\"{spelled(text)}\"}")
+      expect parsed.matches(offer) == is_like(text, pattern)
+    }
+  }
+}
+
 test "drawn queries agree with the model" (spans: Spans, condition: Condition, offers: [Offer; 4]) {
   ranges = spans.map(span => "{span.name.name}={number_text(span.low)}..{number_text(span.high)}")
   text = "{ranges.join(" ")} where {condition.written()}"
@@ -297,5 +331,10 @@ test "the most deeply nested condition still has an answer" {
   offer = Offer { x: Value.number(2), y: none, z: none }
   expect matches("where " + "not ".repeat(100) + `x in ("a", 1)`, offer)
   expect matches("where " + "not ".repeat(99) + `x not in ("a", 1)`, offer)
+  expect matches("where " + "not ".repeat(100) + `x like "%a_"`, Offer {
+    ..offer,
+    x: Value.text([:a, :b]),
+  })
+
   expect matches("where " + "y or x=1 and(".repeat(71) + `x in ("a", 1)` + ")".repeat(71), offer)
 }

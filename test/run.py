@@ -226,6 +226,27 @@ def no_query_takes_far_longer_than_the_longest_pattern():
                 expect_quick([f"{left} {operator} {right}"])
 
 
+def like_rules_out_a_text_about_as_quickly_as_contains():
+    """Each pattern has a word that no text has, wherever its wildcards are."""
+    bulk = in_batches([f'register {{"t":"{"h264,vp9,av1,theora," * 200}"}}'] * 5000)
+
+    def time_for(condition):
+        times = []
+        for _ in range(5):
+            client, started = Client(), time.monotonic()
+            assert client.watch("where " + condition) == []
+            times.append(time.monotonic() - started)
+            client.close()
+        return min(times)
+
+    limit = 5 * time_for('t contains "hevc"')
+    for words in ["hevc", "HEVC", "vp9%hevc", "hevc_av1", "he_vc"]:
+        for start, end in itertools.product(["", "%", "_%", "h264%"], ["", "%", "%_"]):
+            assert time_for(f't like "{start}{words}{end}"') <= limit, start + words + end
+    for service in bulk:
+        service.close()
+
+
 def a_costly_query_does_not_keep_a_crowd_waiting_to_connect():
     bulk = in_batches([largest_registration(i) for i in range(5000)])
     costly = [Client() for _ in range(3)]
@@ -509,6 +530,7 @@ run(
     an_idle_connection_is_probed_by_keepalive,
     a_full_registry_of_the_largest_descriptors,
     no_query_takes_far_longer_than_the_longest_pattern,
+    like_rules_out_a_text_about_as_quickly_as_contains,
     a_costly_query_does_not_keep_a_crowd_waiting_to_connect,
     thousands_of_connections_come_and_go,
     a_prompt_client_with_many_queries_outlasts_bulk_churn,
