@@ -49,6 +49,8 @@
 - The changes that a client has yet to read are kept. If 50,000 of them are updates of the largest
   descriptors, that's about 800 MB, which all such clients share.
 - A thousand services that each update once a second, beside 300 watchers, is ordinary use.
+- `like "%word%"` is as quick as `contains "word"`. So, nearly, is any pattern on a text that lacks one
+  of its three longest words after a `%`. On a text that has them, it takes over ten times as long.
 - A last line with no newline isn't run, since its sender may have crashed partway through it.
 - A line may end in CR LF. A blank line is a `bad_command`.
 - Registrations and watchers are each numbered from 1, and again from 1 after a restart. Two equal

@@ -167,7 +167,7 @@ and the rest are only tested:
 | That a client whose new queries pile up is refused and stays open, and that a query's memory is in proportion to its text | A session on a simulated clock (src/session.tests), examples (src/query.tests), and the built program (test/load.py) |
 | That the server never sleeps while it owes a client a line | Drawn histories with full sockets (src/server.tests) |
 | That descriptors are sent on safe to print | Drawn texts, and every unsafe character (src/descriptor.tests) |
-| That a query's time on one descriptor is bounded, and that costly queries don't keep new connections waiting | The built program |
+| That a query's time on one descriptor is bounded, that `like` rules out a text about as quickly as `contains`, and that costly queries don't keep new connections waiting | The built program |
 | That a prompt client is kept while others come, go or update in bulk, and nobody waits for a slow one, within the bounds in NOTES.md | Rounds on a simulated clock (src/server.tests), and the built program |
 | That a machine which vanishes is dropped | The gate checks that keepalive and the user timeout are set. slow/vanish.py waits for them to act, and is run by hand |
 | 4,000 connections, a full registry of the largest descriptors, and 1,000 updates a second beside 300 watchers | The built program |

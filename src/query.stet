@@ -6,6 +6,12 @@ import ./descriptor { Descriptor, Number }
 
 const max_query_size = 1024
 
+const wildcards = ascii_set("%_")
+
+// How many of a pattern's words are looked for before it's tried. Each takes a copy of the
+// attribute's name, and a pass over its text.
+const max_words_sought = 3
+
 pub data Range { name: Text, low: Number, high: Number }
 
 pub type Query {
@@ -82,7 +88,7 @@ fn parse_condition(text: Str) -> Filter fails BadQuery {
     fail BadQuery { reason: "a text needs quotes, and only <, <=, > and >= compare two attributes" }
   }
 
-  split_mixed_lists(condition)
+  prepare(condition)
 }
 
 // `region = eu` reads as a comparison of two attributes, which is hardly ever what was meant.
@@ -94,23 +100,40 @@ fn lacks_quotes(filter: Filter) -> Bool {
   }
 }
 
-// The library gives up on an `in` at the first value of another kind, so `n in ("a", 1)` would miss
-// a 1. Such a list is tried one kind at a time.
-fn split_mixed_lists(filter: Filter) -> Filter {
+// Puts each comparison in a form that the library answers rightly and quickly.
+fn prepare(filter: Filter) -> Filter {
   match filter {
-    :all_of(parts) => :all_of(parts.map(split_mixed_lists))
-    :any_of(parts) => :any_of(parts.map(split_mixed_lists))
-    :none_of(parts) => :none_of(parts.map(split_mixed_lists))
-    :one_of(operand, values) => {
-      kinds = values.group_by(value => (value is :text(_), value is :bool(_))).values()
-      if kinds.size <= 1 {
-        filter
-      } else {
-        :any_of(kinds.map(kind => Filter.one_of(operand, kind)))
-      }
-    }
+    :all_of(parts) => :all_of(parts.map(prepare))
+    :any_of(parts) => :any_of(parts.map(prepare))
+    :none_of(parts) => :none_of(parts.map(prepare))
+    :one_of(operand, values) => one_of_by_kind(operand, values)
+    :compare(:field(name), :like, :value(:text(pattern))) => quick_like(name.text, pattern)
     :compare(_, _, _) | :is_null(_) | :exists(_, _) => filter
   }
+}
+
+// The library gives up on an `in` at the first value of another kind, so `n in ("a", 1)` would miss
+// a 1. Such a list is tried one kind at a time.
+fn one_of_by_kind(operand: filters.Operand, values: [filters.Value]) -> Filter {
+  kinds = values.group_by(value => (value is :text(_), value is :bool(_))).values()
+  if kinds.size <= 1 { return :one_of(operand, values) }
+  :any_of(kinds.map(kind => Filter.one_of(operand, kind)))
+}
+
+// After a `%`, the library tries a pattern at each character in turn, which takes over ten times as
+// long as a `contains`. So a text is first searched for the longest words that come after one.
+fn quick_like(name: Str, pattern: Str) -> Filter {
+  middle = pattern.trim_chars("%")
+  if pattern.starts_with("%") and pattern.ends_with("%") and middle.find_in(wildcards) is none {
+    return filters.compare(name, :contains, :text(middle))
+  }
+
+  like = filters.compare(name, :like, :text(pattern))
+  (_, rest) = pattern.cut('%')
+  words = (rest else "").split_in(wildcards).filter(word => not word.is_empty())
+  if words.is_empty() { return like }
+  longest = words.sorted_by(word => -word.size).first_items(max_words_sought)
+  :all_of(longest.map(word => filters.compare(name, :contains, :text(word))) + [like])
 }
 
 // A filter can also speak of related rows and of dates. It would then never match, and its client

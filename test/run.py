@@ -13,7 +13,7 @@ import time
 from harness import PORT, Client, allow_many_connections, in_batches, run
 
 KEEPALIVE_TIMER = 2  # as /proc/net/tcp shows it
-COSTLY_QUERY = "where " + " or ".join([f"text like '%{'a' * 200}b'"] * 4)
+COSTLY_QUERY = "where " + " or ".join([f"text not like '%{'a' * 200}'"] * 4)
 
 
 def largest_registration(number):
@@ -216,7 +216,7 @@ def no_query_takes_far_longer_than_the_longest_pattern():
         assert time_per_descriptor(condition) <= limit, comparisons[0]
 
     service = register({"a": "a" * 4060})
-    limit = 10 * time_per_descriptor(f"a like '%{'a' * 1000}b'")
+    limit = 10 * time_per_descriptor(f"a not like '%{'a' * 1000}'")
     service.close()
 
     service = register({"a": "a" * 2700, "b": f"%{'a' * 1340}b"})
@@ -224,6 +224,8 @@ def no_query_takes_far_longer_than_the_longest_pattern():
         for left in ["a", f"'{'a' * 400}'"]:
             for right in ["b", f"'%{'a' * 200}b'", "'%b'"]:
                 expect_quick([f"{left} {operator} {right}"])
+    for pattern in ["%a", f"%{'a' * 200}", f"%{'a_' * 100}a"]:
+        expect_quick([f"a not like '{pattern}'"])
 
 
 def like_rules_out_a_text_about_as_quickly_as_contains():
