@@ -135,6 +135,39 @@ def ordinary_use_keeps_up_with_like():
     assert time.monotonic() - asked < 1
 
 
+def open_watchers(queries):
+    """Returns a service that has these queries."""
+    client = Client()
+    assert client.ask("register {}")[0].startswith("registered ")
+    for query in queries:
+        client.watch(query)
+    return client
+
+
+def time_to_register():
+    service, started = Client(), time.monotonic()
+    for _ in range(256):
+        assert service.ask("register {}")[0].startswith("registered ")
+        if time.monotonic() - started > 3:
+            break
+    return time.monotonic() - started
+
+
+def a_client_with_many_costly_queries_holds_up_nobody():
+    slow = open_watchers(["where " + " or ".join(f"x={n}" for n in range(100))] * 256)
+    with flood(300, "{}"):
+        time.sleep(3)
+        assert time_to_register() < 3
+        assert slow.line() == "dropped 1"
+
+
+def a_prompt_client_with_many_plain_queries_keeps_up_with_a_flood():
+    prompt = open_watchers(['n=0..99 where region = "eu" and slots > 5'] * 256)
+    with flood(300, '{"region":"eu","slots":5}'):
+        time.sleep(5)
+    assert prompt.ask('update 1 {"n":1}') == ["updated 1"]
+
+
 def waiting_queries_are_limited_on_the_whole_server():
     name = "a" * 500
     query = f'where {name} in (""{",1" * 254})'
@@ -160,5 +193,7 @@ run(
     a_flood_of_updates_ends_no_registration,
     only_a_client_without_a_registration_is_closed_for_falling_behind,
     ordinary_use_keeps_up_with_like,
+    a_client_with_many_costly_queries_holds_up_nobody,
+    a_prompt_client_with_many_plain_queries_keeps_up_with_a_flood,
     waiting_queries_are_limited_on_the_whole_server,
 )
