@@ -32,9 +32,9 @@ fn Bench.settle(edit self) {
   while @server.give_turns() == 0s {}
 }
 
-// Connects a service that has 100 queries, which match nothing.
-fn Bench.connect_watcher(edit self) -> Id<Client> {
-  client = @connect("register \{}\n" + "watch n=1..1\n".repeat(100))
+// Connects a service whose queries match nothing.
+fn Bench.connect_watcher(edit self, queries: Size = 100) -> Id<Client> {
+  client = @connect("register \{}\n" + "watch n=1..1\n".repeat(queries))
   @settle()
   client
 }
@@ -115,6 +115,20 @@ test "updates don't wait for a client whose queries are costly, and it loses its
   watcher = bench.connect_watcher()
   expect bench.update_in_bulk() == 50
   expect bench.watchers_left(watcher) == 0
+}
+
+type Queries = Int where 1 <= it <= 256
+type Micros = Int where 1 <= it <= 12
+
+// The 510 changes take 50 rounds, in each of which the client has a turn of its own.
+test "whatever a client's queries cost, others wait for it no longer than 300 µs a change" (
+  queries: Queries,
+  step: Micros,
+) with fake_net, Clock = WorkClock { step: 0s } {
+  var bench = Bench {}
+  _ = bench.connect_watcher(queries)
+  Clock.step = step * 1us
+  expect (bench.update_in_bulk() - 50) * 1ms <= 510 * 300us
 }
 
 test "only registrations and updates wait, and for a second at most"

@@ -9,6 +9,8 @@ import time
 
 from harness import Client, allow_many_connections, in_batches, run
 
+LONG_QUERY = "where " + " or ".join(f"x={n}" for n in range(100))
+
 
 def exchange(clients, outgoing, seconds):
     """Sends each client's bytes as its socket takes them, and returns the lines that each read."""
@@ -46,19 +48,23 @@ def in_background(work):
 
 @contextlib.contextmanager
 def flood(count, descriptor):
-    """Has this many new services update nonstop."""
+    """Has this many new services update nonstop, and goes on once they've made 26,000 changes."""
     services = [Client() for _ in range(count)]
     numbers = [service.ask("register " + descriptor)[0].split()[1] for service in services]
+    under_way = multiprocessing.Event()
 
     def update_nonstop():
         batches = [[f'update {number} {{"n":{n}}}' for n in range(20)] for number in numbers]
         for service, batch in zip(services, batches):
             service.send(*batch)
-        for service, batch in itertools.cycle(zip(services, batches)):
+        for turn, (service, batch) in enumerate(itertools.cycle(zip(services, batches))):
+            if turn * len(batch) == 26_000:
+                under_way.set()
             service.send(*batch)
             assert all(service.line().startswith("updated ") for _ in batch)
 
     with in_background(update_nonstop):
+        assert under_way.wait(60)
         yield
     for service in services:
         service.close()
@@ -154,11 +160,31 @@ def time_to_register():
 
 
 def a_client_with_many_costly_queries_holds_up_nobody():
-    slow = open_watchers(["where " + " or ".join(f"x={n}" for n in range(100))] * 256)
+    slow = open_watchers([LONG_QUERY] * 256)
     with flood(300, "{}"):
         time.sleep(3)
         assert time_to_register() < 3
         assert slow.line() == "dropped 1"
+
+
+def a_slow_client_holds_up_nobody_whatever_makes_it_slow():
+    offer = f'{{"t":"{"a" * 1000}"}}'
+    for queries in [
+        [LONG_QUERY] * 64,
+        ['where t not like "%a"'] * 256,
+        ["n=-1..-1"] * 255 + [f'where t not like "%{"a" * 500}"'],
+        [""] * 256,
+    ]:
+        slow = open_watchers(queries)
+
+        def read_promptly():
+            space = bytearray(1 << 20)
+            while slow.socket.recv_into(space):
+                pass
+
+        with in_background(read_promptly), flood(300, offer):
+            assert time_to_register() < 3, queries[-1][:30]
+        slow.close()
 
 
 def a_prompt_client_with_many_plain_queries_keeps_up_with_a_flood():
@@ -194,6 +220,7 @@ run(
     only_a_client_without_a_registration_is_closed_for_falling_behind,
     ordinary_use_keeps_up_with_like,
     a_client_with_many_costly_queries_holds_up_nobody,
+    a_slow_client_holds_up_nobody_whatever_makes_it_slow,
     a_prompt_client_with_many_plain_queries_keeps_up_with_a_flood,
     waiting_queries_are_limited_on_the_whole_server,
 )
