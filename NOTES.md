@@ -11,7 +11,7 @@
 5. A number matches my range exactly when it lies between the two ends, both included. Of a service
    that doesn't match my query, I only hear `suspended` and `disappeared`, and only if it once
    matched the query that my watcher had then.
-6. A client that is slow or sends nonsense doesn't hold up mine.
+6. A client that is slow, has costly queries or sends nonsense doesn't hold up mine.
 7. If I add a service on `appeared` or `resumed`, replace it on `changed`, and drop it on
    `suspended` or `disappeared`, then once I've caught up I hold exactly the live services that
    match my latest query, with their current descriptors.
@@ -41,11 +41,11 @@
   other client that half-closes gets it once its queries have run for a second with nothing to send.
 - TCP only reports a client's reading in large steps, so one that reads a backlog at just a few KB a
   second may count as not reading.
-- While a client is over 25,000 changes behind through no fault of its own, each `register` or
-  `update` may wait up to a second for it. Nobody waits for a client whose socket is full, or whose
-  queries average over 10 µs a change. A client is as far behind as its furthest
-  watcher. An update that alters a descriptor is one change, though a query is tried on both the old
-  descriptor and the new.
+- A client is as far behind as its rearmost watcher. An update that alters a descriptor is one change,
+  though a query is tried on both the old descriptor and the new.
+- Whether a client is slow goes by the clock, over its last 64 changes or so. So a slower machine
+  waits for fewer clients. One that's waited for can still slow the others: while 300 connections
+  update nonstop, 256 plain queries add about 30 ms to each `register` and `update`.
 - The changes that a client has yet to read are kept. If 50,000 of them are updates of the largest
   descriptors, that's about 800 MB, which all such clients share.
 - A thousand services that each update once a second, beside 300 watchers, is ordinary use.

@@ -79,6 +79,11 @@ closed.
 | A client that's over 50,000 changes behind | has all of its watchers dropped if it has a registration, and otherwise gets `too_slow` |
 | A `register` or an `update` waits | up to 1 s, while a client that isn't slow is 25,000 changes behind |
 
+**Who is waited for.** Only a client that reads promptly, and gets through a change in 10 µs plus 1 µs
+for each of its watchers. That's for all of its queries and their notices together. 256 queries of a
+range and two comparisons take about a third of that. Nobody waits for a client that takes longer, or
+whose socket is full. It falls behind by itself, and at 50,000 changes it loses its watchers.
+
 Other clients can put yours behind, but that never ends your registration. A connection that has one
 gets `dropped W` for each of its watchers, lowest first, and no more notices for W. W leaves the
 listing and frees its quota, and `rewatch W` gets `not_yours`. Every command still gets its reply.
@@ -168,7 +173,7 @@ and the rest are only tested:
 | That the server never sleeps while it owes a client a line | Drawn histories with full sockets (src/server.tests) |
 | That descriptors are sent on safe to print | Drawn texts, and every unsafe character (src/descriptor.tests) |
 | That a query's time on one descriptor is bounded, that `like` rules out a text about as quickly as `contains`, and that costly queries don't keep new connections waiting | The built program |
-| That a prompt client is kept while others come, go or update in bulk, and nobody waits for a slow one, within the bounds in NOTES.md | Rounds on a simulated clock (src/server.tests), and the built program |
+| That a prompt client is kept while others come, go or update in bulk, and nobody waits for a slow one, within the bounds in NOTES.md | Rounds on a simulated clock (src/server.tests, src/pace.tests), and the built program (test/load.py) |
 | That a machine which vanishes is dropped | The gate checks that keepalive and the user timeout are set. slow/vanish.py waits for them to act, and is run by hand |
 | 4,000 connections, a full registry of the largest descriptors, and 1,000 updates a second beside 300 watchers | The built program |
 

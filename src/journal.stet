@@ -78,6 +78,9 @@ pub fn Feed.latest_query(self) -> read Query {
   if @rewatches.last() is some(rewatch) { rewatch.query } else { @view.query }
 }
 
+// Its position, less the registrations that it has to get through before it reads on from there.
+pub fn Feed.place(self) -> Int { @position - @present.size - @view.uncompared.size }
+
 pub fn Journal.new() -> Journal { Journal {} }
 
 pub fn Journal.end(self) -> Size { @start + @changes.size }

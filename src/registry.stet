@@ -586,6 +586,11 @@ pub fn Registry.has_read(self, client: Id<Client>, count: Int) -> Bool {
   })
 }
 
+// Returns none if the client has no watchers.
+pub fn Registry.rearmost_place(self, client: Id<Client>) -> Int? {
+  @opened_by.members_of(client).map(id => @watchers.at(id).feed.place()).min()
+}
+
 // Whether one of a client's watchers has a new query that it has yet to reach.
 fn Registry.has_query_waiting(self, client: Id<Client>) -> Bool {
   @opened_by.members_of(client).any(id => not @watchers.at(id).feed.rewatches.is_empty())

@@ -117,8 +117,8 @@ fn Server.give_turns(edit self) -> Duration {
       :busy => {
         patience = 0s
 
-        // Nobody waits for a costly query, or for a client whose socket is full, which is `idle`.
-        if not open.is_costly and @registry.is_lagging(client, @max_lag / 2) { must_hold = true }
+        // Nobody waits for a slow client, or for one whose socket is full, which is `idle`.
+        if not open.is_slow() and @registry.is_lagging(client, @max_lag / 2) { must_hold = true }
       }
       :ended => ended.push(client)
     }

@@ -3,13 +3,13 @@
 import fake_net
 import ./descriptor
 
-// Each reading takes `step`, and a session reads the clock once for each step of a watcher.
-shared type WorkClock { step: Duration, elapsed: Duration = 0s }
+// Each reading takes `step_ns`, and a session reads the clock once for each step of a watcher.
+shared type WorkClock { step_ns: Int, elapsed_ns: Int = 0 }
 
 WorkClock is Clock {
   fn monotonic(edit self) -> MonotonicTime {
-    @elapsed += @step
-    MonotonicTime.distant_past() + @elapsed
+    @elapsed_ns += @step_ns
+    MonotonicTime.distant_past() + @elapsed_ns / 1000 * 1us
   }
 
   forward now, monotonic_micros
@@ -60,20 +60,20 @@ fn Bench.churn(edit self) -> Int {
 }
 
 test "registrations wait for a client whose queries are cheap, so it keeps its watchers"
-    with fake_net, Clock = WorkClock { step: 5us } {
+    with fake_net, Clock = WorkClock { step_ns: 900 } {
   var bench = Bench {}
-  watcher = bench.connect_watcher()
+  watcher = bench.connect_watcher(256)
   for _ in 0..5 { _ = bench.churn() }
 
   bench.settle()
-  expect bench.watchers_left(watcher) == 100
+  expect bench.watchers_left(watcher) == 256
   expect bench.server.registry.change_count() == 501
   expect bench.server.registry.has_read(watcher, 501)
 }
 
 test "a client whose queries are costly holds up nobody, and loses its watchers"
-    with fake_net, Clock = WorkClock { step: 20us } {
-  var bench = Bench {}
+    with fake_net, Clock = WorkClock { step_ns: 20_000 } {
+  var bench = Bench { server: Server { max_lag: 400 } }
   watcher = bench.connect_watcher()
   for _ in 0..5 { expect bench.churn() == 6 }
 
@@ -100,17 +100,17 @@ fn Bench.update_in_bulk(edit self) -> Int {
 }
 
 test "updates wait for a client whose queries are cheap, so it keeps its watchers"
-    with fake_net, Clock = WorkClock { step: 5us } {
+    with fake_net, Clock = WorkClock { step_ns: 900 } {
   var bench = Bench {}
-  watcher = bench.connect_watcher()
+  watcher = bench.connect_watcher(256)
   _ = bench.update_in_bulk()
   bench.settle()
-  expect bench.watchers_left(watcher) == 100
+  expect bench.watchers_left(watcher) == 256
   expect bench.server.registry.has_read(watcher, 511)
 }
 
 test "updates don't wait for a client whose queries are costly, and it loses its watchers"
-    with fake_net, Clock = WorkClock { step: 20us } {
+    with fake_net, Clock = WorkClock { step_ns: 20_000 } {
   var bench = Bench {}
   watcher = bench.connect_watcher()
   expect bench.update_in_bulk() == 50
@@ -124,15 +124,15 @@ type Micros = Int where 1 <= it <= 12
 test "whatever a client's queries cost, others wait for it no longer than 300 µs a change" (
   queries: Queries,
   step: Micros,
-) with fake_net, Clock = WorkClock { step: 0s } {
+) with fake_net, Clock = WorkClock { step_ns: 0 } {
   var bench = Bench {}
   _ = bench.connect_watcher(queries)
-  Clock.step = step * 1us
+  Clock.step_ns = step * 1000
   expect (bench.update_in_bulk() - 50) * 1ms <= 510 * 300us
 }
 
 test "only registrations and updates wait, and for a second at most"
-    with fake_net, Clock = WorkClock { step: 9us } {
+    with fake_net, Clock = WorkClock { step_ns: 900 } {
   command = each("register \{}\n", "update 1 \{\"a\":1}\n")
   var bench = Bench { server: Server { max_lag: 10_000 } }
   service = bench.connect("register \{}\n")
@@ -145,7 +145,7 @@ test "only registrations and updates wait, and for a second at most"
   }
 
   _ = bench.server.give_turns()
-  started = Clock.elapsed
+  started = Clock.monotonic()
   changes_before = bench.server.registry.change_count()
   bench.server.handle(:data(service, copy command.bytes))
   other = bench.connect("watch\n")
@@ -153,9 +153,12 @@ test "only registrations and updates wait, and for a second at most"
   expect bench.server.registry.watchers_of(other).size == 1
   bench.server.end_session(other)
 
-  while bench.server.registry.change_count() == changes_before { _ = bench.server.give_turns() }
+  while bench.server.registry.change_count() == changes_before {
+    Clock.elapsed_ns += 7_000_000  // The rest of each round takes this long.
+    _ = bench.server.give_turns()
+  }
 
-  expect 990ms <= Clock.elapsed - started <= 1010ms
+  expect 990ms <= Clock.monotonic() - started <= 1010ms
   expect bench.server.registry.is_lagging(watcher, 5000)
 }
 
@@ -298,12 +301,12 @@ fn expect_service_stays(events: [Event]) {
 
 test "a service stays whatever others do, gets every reply, and misses no notice unawares" (
   events: List<Event>,
-) with fake_net, Clock = WorkClock { step: 600us } {
+) with fake_net, Clock = WorkClock { step_ns: 600_000 } {
   expect_service_stays(events)
 }
 
 test "a service may fall too far behind at any point of a reply"
-    with fake_net, Clock = WorkClock { step: 600us } {
+    with fake_net, Clock = WorkClock { step_ns: 600_000 } {
   start = [Event.watch, Event.watch] + List.filled(8, Event.read)
   command = each(Event.watch, Event.rewatch(0), Event.rewatch(1), Event.list)
   reads = List.filled(each(0..8), Event.read)

@@ -3,16 +3,11 @@
 import idmap { Id }
 import ./descriptor { BadDescriptor }
 import ./journal { Registration, Step }
+import ./pace { Pace, batch_size, turn_length }
 import ./query { BadQuery }
 import ./registry { Client, NotYours, OverQuota, Registry, Watcher }
 
 const max_line_size = 4096
-const turn_length = 1ms
-const batch_size = 64  // how many steps a watcher takes before its client's next one does
-
-// A client's queries are costly if a whole turn goes on fewer steps than this. That's 10 µs a step,
-// where a range takes about 0.1 µs.
-const min_steps_per_turn = 100
 
 // A client whose input has ended may have crashed, which only a write would show. So it isn't kept
 // for longer than this with nothing to write, and a service isn't kept for longer at all.
@@ -35,11 +30,11 @@ pub type Session {
   input_ended_at: MonotonicTime? = none,
   out_of_touch_since: MonotonicTime? = none,
   listing: Deque<ListingLine> = Deque(),
-  next_watcher: Size = 0,  // where the last turn left off among this client's watchers
-  command_follows: Size? = none,  // how many changes came before the next command
+  next_watcher: Size = 0,           // where the last turn left off among this client's watchers
+  command_follows: Size? = none,    // how many changes came before the next command
   unanswered_rewatch: Int? = none,  // the watcher whose `watching` has yet to be written
-  dropped: List<Int> = [],  // the watchers whose `dropped` has yet to be written
-  pub readonly is_costly: Bool = false,  // as its last turn found
+  dropped: List<Int> = [],          // the watchers whose `dropped` has yet to be written
+  pace: Pace? = none,               // since its watchers last caught up
   pub output: Text = "",
 }
 
@@ -53,6 +48,8 @@ pub fn Session.receive(edit self, bytes: [u8]) { @input.extend(bytes) }
 pub fn Session.end_input(edit self) { @input_ended_at = Clock.monotonic() }
 
 pub fn Session.has_room_for_input(self) -> Bool { @input.size < buffer_size }
+
+pub fn Session.is_slow(self) -> Bool { @pace is some(pace) and pace.is_slow() }
 
 // How much longer the connection may stay open, whether or not its client is reading.
 pub fn Session.time_left(self, registry: Registry) -> Duration {
@@ -78,8 +75,8 @@ pub fn Session.take_turn(edit self, edit registry: Registry, may_change: Bool = 
   claim before Registry.update(_, client, _, _) { client == old @client }
   claim before Registry.rewatch(_, client, _, _) { client == old @client }
 
-  @is_costly = false
-  turn_end = Clock.monotonic() + turn_length
+  turn_began = Clock.monotonic()
+  turn_end = turn_began + turn_length
   while @listing.pop_front() is some(line) {
     @write_listing_line(registry, line)
     if @must_yield(turn_end) { return :busy }
@@ -88,6 +85,7 @@ pub fn Session.take_turn(edit self, edit registry: Registry, may_change: Bool = 
   for number in replace(edit @dropped, []) { @say("dropped {number}") }
 
   has_caught_up = @write_notices(edit registry, turn_end)
+  if has_caught_up { @pace = none } else { @count_turn(registry, Clock.monotonic() - turn_began) }
 
   if has_caught_up or @is_command_due(registry) {
     return @run_next_command(edit registry, may_change)
@@ -110,15 +108,17 @@ fn Session.write_notices(edit self, edit registry: Registry, turn_end: Monotonic
   watchers = copy registry.watchers_of(@client)
   var caught_up_in_a_row = 0, steps_in_turn = 0
   while caught_up_in_a_row < watchers.size {
-    watcher = watchers[@next_watcher]
-    @next_watcher = (@next_watcher + 1) % watchers.size
+    at = @next_watcher
+    watcher = watchers[at]
+    @next_watcher = (at + 1) % watchers.size
     number = registry.watcher(watcher)?.number else panic("a client's watchers are all live")
     var steps = 0
     while steps < batch_size and registry.advance(watcher) is some(step) {
       steps += 1
       @write_step(number, step)
       if @must_yield(turn_end) {
-        @is_costly = steps_in_turn + steps < min_steps_per_turn and @output.size < buffer_size
+        // One that only had the end of this turn begins the next, or it could trail the others.
+        if steps_in_turn > 0 { @next_watcher = at }
         return false
       }
     }
@@ -129,6 +129,16 @@ fn Session.write_notices(edit self, edit registry: Registry, turn_end: Monotonic
 
   @next_watcher = 0
   true
+}
+
+fn Session.count_turn(edit self, registry: Registry, took: Duration) {
+  watchers = registry.watchers_of(@client).size
+  place = registry.rearmost_place(@client) else panic("a client with no watchers has caught up")
+  if edit @pace is some(pace) {
+    pace.count_turn(took, place, watchers)
+  } else {
+    @pace = Pace(place, watchers)
+  }
 }
 
 // A command only waits for the changes that came before it, since later ones may never stop.

@@ -551,19 +551,20 @@ test "a half-closed client is answered in full for as long as its query finds ma
   expect session.output == ""
 }
 
-test "a turn is costly if it runs out of time, and not if it fills the output or catches up"
+test "a client is slow once its turns keep running out of time, and until it has caught up"
     with Clock = FakeClock { step: 10 } {
   var world = World.new()
   for action in busy_start() { world.act(action) }
 
-  world.act(:short_turn(0))
-  expect not world.peers[0].session.is_costly
-
-  for _ in 0..2 { world.act(:ask(2, :register(0))) }
-
-  world.act(:turn(0))
-  expect world.peers[0].session.is_costly
   while world.give_turn(0, buffer_size) is :busy {}
 
-  expect not world.peers[0].session.is_costly
+  for _ in 0..4 { world.act(:ask(2, :register(0))) }
+
+  world.act(:turn(0))
+  expect not world.peers[0].session.is_slow()
+  world.act(:turn(0))
+  expect world.peers[0].session.is_slow()
+  while world.give_turn(0, buffer_size) is :busy {}
+
+  expect not world.peers[0].session.is_slow()
 }
