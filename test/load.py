@@ -47,21 +47,20 @@ def in_background(work):
 
 
 @contextlib.contextmanager
-def flood(count, descriptor):
-    """Has this many new services update nonstop, and goes on once they've made 26,000 changes."""
+def flood(count, descriptor, at_once=20, head_start=26_000):
+    """Has this many new services update nonstop, and goes on after `head_start` changes."""
     services = [Client() for _ in range(count)]
     numbers = [service.ask("register " + descriptor)[0].split()[1] for service in services]
     under_way = multiprocessing.Event()
 
     def update_nonstop():
-        batches = [[f'update {number} {{"n":{n}}}' for n in range(20)] for number in numbers]
-        for service, batch in zip(services, batches):
-            service.send(*batch)
-        for turn, (service, batch) in enumerate(itertools.cycle(zip(services, batches))):
-            if turn * len(batch) == 26_000:
+        for turn, (service, number) in enumerate(itertools.cycle(zip(services, numbers))):
+            if turn * at_once == head_start:
                 under_way.set()
-            service.send(*batch)
-            assert all(service.line().startswith("updated ") for _ in batch)
+            if turn >= count:
+                assert all(service.line() == f"updated {number}" for _ in range(at_once))
+            values = range(turn // count * at_once, (turn // count + 1) * at_once)
+            service.send(*[f'update {number} {{"n":{n % 100}}}' for n in values])
 
     with in_background(update_nonstop):
         assert under_way.wait(60)
@@ -167,6 +166,14 @@ def a_client_with_many_costly_queries_holds_up_nobody():
         assert slow.line() == "dropped 1"
 
 
+def a_busy_server_still_hears_from_many_connections():
+    """These wait for each reply, so the slow client isn't far behind yet when they're timed."""
+    slow = open_watchers([LONG_QUERY] * 256)
+    with flood(300, "{}", at_once=1, head_start=1000):
+        assert time_to_register() < 3
+    slow.close()
+
+
 def a_slow_client_holds_up_nobody_whatever_makes_it_slow():
     offer = f'{{"t":"{"a" * 1000}"}}'
     for queries in [
@@ -220,6 +227,7 @@ run(
     only_a_client_without_a_registration_is_closed_for_falling_behind,
     ordinary_use_keeps_up_with_like,
     a_client_with_many_costly_queries_holds_up_nobody,
+    a_busy_server_still_hears_from_many_connections,
     a_slow_client_holds_up_nobody_whatever_makes_it_slow,
     a_prompt_client_with_many_plain_queries_keeps_up_with_a_flood,
     waiting_queries_are_limited_on_the_whole_server,
