@@ -9,6 +9,10 @@ import ./session { Progress, Session }
 
 const drain_timeout = 2s
 
+// The runtime seldom asks the system which sockets are ready unless this task is asleep. So a
+// server that always has work rests this often, for as short a time as it can.
+const max_time_without_rest = 1ms
+
 // A client can fall behind through no fault of its own, when others make changes faster than its
 // turns can deliver them. So once it's halfway to `max_lag`, registrations and updates wait for it,
 // though never for longer than this. The other half is room for the disappearances, which can't
@@ -44,39 +48,45 @@ type Server {
   held_since: MonotonicTime? = none,  // when registrations and updates began to wait
 }
 
+// The most that a wait brought.
+type News = nothing | input | connection
+
 // Serves the clients that connect to `listener`, until this task is canceled.
 pub fn run(take listener: net.Conn) {
-  var server = Server {}, patience: Duration = forever, turns_took = 0s
+  var server = Server {}, patience: Duration = forever, busy_for = 0s
   while not tasks.is_canceled() {
-    // A wait accepts just one connection. So that costly turns don't keep a crowd of them waiting,
-    // accepting goes on for up to as long as the last turns took. It doesn't while changes are
-    // held, since each connection adds one to those that the hold has to let through.
-    var has_accepted = server.take_in(listener, patience)
-    accept_until = Clock.monotonic() + turns_took
-    while has_accepted and server.held_since is none and Clock.monotonic() < accept_until {
-      has_accepted = server.take_in(listener, 0s)
+    // A wait accepts just one connection, and hears from about 64. So that costly turns don't keep
+    // a crowd waiting, this goes on for up to as long as the turns took. It doesn't while changes
+    // are held, since each connection adds one to those that the hold has to let through.
+    must_rest = patience == 0s and busy_for >= max_time_without_rest
+    var news = server.take_in(listener, patience, must_rest)
+    until = Clock.monotonic() + busy_for
+    while news is :connection or (news is :input and must_rest) {
+      if server.held_since is not none or Clock.monotonic() >= until { break }
+      news = server.take_in(listener, 0s, must_rest)
     }
 
+    if must_rest or patience > 0s { busy_for = 0s }
     turns_began = Clock.monotonic()
     patience = server.give_turns()
-    turns_took = Clock.monotonic() - turns_began
+    busy_for += Clock.monotonic() - turns_began
   }
 
   Net.close(listener)
   tasks.uncanceled(drain_timeout, () => server.drain())
 }
 
-// Waits for the sockets, and handles what they have. Returns whether that included a new
-// connection.
-fn Server.take_in(edit self, listener: net.Conn, patience: Duration) -> Bool {
+// Waits for the sockets, and handles what they have.
+fn Server.take_in(edit self, listener: net.Conn, patience: Duration, must_rest: Bool) -> News {
+  if must_rest { _ = Timer.sleep(1us) }  // A wait with so short a limit would take a millisecond.
   tasks.limit_waits(patience, () => @sockets.wait_and_accept([listener.id()]))
-  var has_accepted = false
+  var news = News.nothing
   while @sockets.next() is some(event) {
-    if event is :accepted(_, _) { has_accepted = true }
+    if event is :accepted(_, _) { news = :connection } else if news is :nothing { news = :input }
     @handle(event)
   }
 
-  has_accepted
+  news
 }
 
 fn Server.handle(edit self, take event: conns.Event<Id<Client>>) {
