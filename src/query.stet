@@ -1,6 +1,7 @@
 // A standing query: any number of ranges, and then a condition.
 //
 //     width=1280..3840 fps=29.97..60 where codec = "h264" and region in ("eu", "us")
+import decimal
 import filters { Filter }
 import ./descriptor { Descriptor, Number }
 
@@ -106,10 +107,21 @@ fn prepare(filter: Filter) -> Filter {
     :all_of(parts) => :all_of(parts.map(prepare))
     :any_of(parts) => :any_of(parts.map(prepare))
     :none_of(parts) => :none_of(parts.map(prepare))
-    :one_of(operand, values) => one_of_by_kind(operand, values)
+    :one_of(operand, values) => one_of_by_kind(operand, values.map(as_stored))
     :compare(:field(name), :like, :value(:text(pattern))) => quick_like(name.text, pattern)
-    :compare(_, _, _) | :is_null(_) | :exists(_, _) => filter
+    :compare(left, comparison, right) =>
+      :compare(prepare_side(left), comparison, prepare_side(right))
+    :is_null(_) | :exists(_, _) => filter
   }
+}
+
+fn prepare_side(side: filters.Operand) -> filters.Operand {
+  if side is :value(value) { :value(as_stored(value)) } else { side }
+}
+
+// A descriptor's numbers are decimals, and the library would convert an int for each comparison.
+fn as_stored(value: filters.Value) -> filters.Value {
+  if value is :int(number) { :decimal(decimal.Unbounded.of_int(number)) } else { value }
 }
 
 // The library gives up on an `in` at the first value of another kind, so `n in ("a", 1)` would miss

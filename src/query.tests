@@ -16,6 +16,14 @@ test "a number just outside a range isn't rounded into it" {
   expect not is_in_range(each("1e-999", "-1e-999", "1e999"), "0..0")
 }
 
+test "a whole number in a condition is compared exactly" {
+  number =
+    each("0", "-5", "1000", "9007199254740993", "9223372036854775807", "-9223372036854775808")
+  offer = "\{\"n\":{number}.0,\"m\":{number}.00000000000000000001}"
+  expect matches("where n = {number} and {number} = n and n in (7, {number})", offer)
+  expect matches("where m != {number} and m not in (7, {number})", offer)
+}
+
 test "only a number is in a range" {
   expect not is_in_range(each(`"1"`, "true"), "0..2")
   expect not matches("n=0..2", `{"m":1}`)
