@@ -498,9 +498,21 @@ pub fn Registry.drop_watchers(edit self, client: Id<Client>) -> List<Int> {
   numbers = @opened_by.members_of(client).map(id => @watchers.at(id).number).sorted()
   while @opened_by.members_of(client).last() is some(id) {
     invariant only_drops_from(client, old @opened_by, @opened_by)
+    invariant every kept: Id<Watcher> {
+      if @watchers.has(kept) { identical(@watchers.get(kept), (old @watchers).get(kept)) }
+    }
 
     _ = @opened_by.remove_member(id)
     _ = @watchers.remove(id)
+  }
+
+  // Each watcher that's left is one that was there, though it may have moved.
+  prove every at in 0..@watchers.values.size {
+    (old @watchers).has(@watchers.id_at(at))
+      and identical(
+        @watchers.values[at],
+        (old @watchers).values[(old @watchers).position_of(@watchers.id_at(at))],
+      )
   }
 
   numbers
@@ -633,6 +645,10 @@ pub fn Registry.watcher_ids(self) -> List<Id<Watcher>> {
 }
 
 pub fn Registry.is_service(self, client: Id<Client>) -> Bool {
+  claim result == any id: Id<Registration> {
+    @registrations.has(id) and @registered_by.owner_of(id) == client
+  }
+
   not @registered_by.members_of(client).is_empty()
 }
 
