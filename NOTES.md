@@ -1,5 +1,11 @@
 # Notes
 
+## Open questions
+- **Is a service that reads under about 4 KB a second still "reading"?** TCP only reports a client's
+  reading in large steps, so one that slow can look as if it hasn't read for 60 s, and is closed.
+  It's other clients' changes that give it the backlog, so that's a gap in rule 1. The alternative
+  is to drop a service's watchers at 60 s too, but the ticket says to close it.
+
 ## Rules that must always hold
 1. My registration lasts exactly as long as my connection. It goes when I close or crash. While I
    keep reading, nothing that other clients do ends it.
@@ -29,28 +35,27 @@
   the registry, and 4,096 silent ones shut everyone else out. Each client with the costliest queries
   adds 4 to 8 ms to every other client's commands, or up to twice that while it reads updates or
   compares two such queries. 4,000 connections that list a full registry at once and don't read hold
-  everyone up for 6 s, and take 1.9 GB until they're dropped.
-- Under overload, rule 6 gives way to bounded memory. A client that's slow itself loses its watchers,
-  and for any other, `register` and `update` wait a little. That isn't always enough. With 3,900
-  connections registering and leaving nonstop, a client that had 256 queries of 45 `like`s each lost
-  them in 14 s, though one with 256 ranges kept them.
-- A service whose machine or network vanishes, so that no close arrives, is dropped about 100 to 200
+  everyone up for 6 s, and take 1.9 GB until they're disconnected.
+- Under overload, rule 6 gives way to bounded memory. A client that's slow itself loses its
+  watchers, and for any other, `register` and `update` wait a little. That may not be enough, since
+  each connection still makes a change a second. With 3,900 connections updating, or registering and
+  leaving, nonstop, a client with 256 plain queries keeps them.
+- A service whose machine or network vanishes, so that no close arrives, is removed about 100 to 200
   seconds after its machine last answered, which an idle one is asked to do every 20 seconds. A
   client's silence alone never ends a connection.
 - A service that half-closes has a second for its remaining answers, and then gets `too_slow`. Any
   other client that half-closes gets it once its queries have run for a second with nothing to send.
-- TCP only reports a client's reading in large steps, so one that reads a backlog at just a few KB a
-  second may count as not reading.
-- A client is as far behind as its rearmost watcher. An update that alters a descriptor is one change,
-  though a query is tried on both the old descriptor and the new.
+- A client is as far behind as its rearmost watcher. An update that alters a descriptor is one
+  change, though a query is tried on both the old descriptor and the new.
 - Whether a client is slow goes by the clock, over its last 64 changes or so. So a slower machine
   waits for fewer clients. One that's waited for can still slow the others: while 300 connections
   update nonstop, 256 plain queries add about 30 ms to each `register` and `update`.
 - The changes that a client has yet to read are kept. If 50,000 of them are updates of the largest
   descriptors, that's about 800 MB, which all such clients share.
 - A thousand services that each update once a second, beside 300 watchers, is ordinary use.
-- `like "%word%"` is as quick as `contains "word"`. So, nearly, is any pattern on a text that lacks one
-  of its three longest words after a `%`. On a text that has them, it takes over ten times as long.
+- `like "%word%"` is as quick as `contains "word"`. So, nearly, is any pattern on a text that lacks
+  one of its three longest words after a `%`. On a text that has them, it takes over ten times as
+  long.
 - A last line with no newline isn't run, since its sender may have crashed partway through it.
 - A line may end in CR LF. A blank line is a `bad_command`.
 - Registrations and watchers are each numbered from 1, and again from 1 after a restart. Two equal
@@ -73,7 +78,8 @@
   the new query, after their `synced`. A listing has the new query from when it was run.
 - A suspended service that a `rewatch` brings back is `resumed`, since it has already appeared.
 - A new query is waiting from when its `rewatch` is run until its watcher starts on the differences.
-  A connection can only have more than one waiting if its commands were run early.
+  A connection can only have more than one waiting if its commands were run early. 300 connections
+  that pile up the largest queries over a full registry take about 110 MB, and 4,000 about 1 GB.
 - A `rewatch` isn't a change, so it doesn't wait for other clients, and puts none of them behind.
 - An update is judged by its result, even if it alters nothing. Escaping can make a registered
   descriptor over 4,096 bytes as it's sent on, and then even `update R {}` gets `bad_descriptor`.

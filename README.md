@@ -48,8 +48,8 @@ digits and `_`, and don't begin with a digit.
 They take effect together. Attributes keep their places, and new ones go at the end. R has to be
 written just as `registered` gave it, on the same connection.
 
-A **query** is any number of ranges, and then optionally `where` and a condition. All of them have to
-hold, so a bare `watch` matches everything.
+A **query** is any number of ranges, and then optionally `where` and a condition. All of them have
+to hold, so a bare `watch` matches everything.
 - A range, such as `fps=29.97..60`, includes both ends. Numbers are compared exactly.
 - A condition has `=`, `!=`, `<`, `<=`, `>`, `>=`, `in ("eu", "us")`, `contains`, `starts_with` and
   `like`, joined by `and`, `or`, `not` and parentheses. `region = null` means that it's missing.
@@ -63,9 +63,9 @@ before, and `suspended` for each that only matches the old. Earlier changes are 
 query, ahead of the differences. The watcher keeps its number and its place in a listing, uses no
 more quota, and no other watcher hears of it.
 
-A refusal is `error CODE REASON`. After `bad_descriptor`, `bad_query`, `not_yours` or `full`, nothing
-has changed and the connection stays open. After `bad_command`, `too_long` or `too_slow`, it's
-closed.
+A refusal is `error CODE REASON`. After `bad_descriptor`, `bad_query`, `not_yours` or `full`,
+nothing has changed and the connection stays open. After `bad_command`, `too_long` or `too_slow`,
+it's closed.
 
 | Limit | |
 |-|-|
@@ -79,10 +79,11 @@ closed.
 | A client that's over 50,000 changes behind | has all of its watchers dropped if it has a registration, and otherwise gets `too_slow` |
 | A `register` or an `update` waits | up to 1 s, while a client that isn't slow is 25,000 changes behind |
 
-**Who is waited for.** Only a client that reads promptly, and gets through a change in 10 µs plus 1 µs
-for each of its watchers. That's for all of its queries and their notices together. 256 queries of a
-range and two comparisons take about a third of that. Nobody waits for a client that takes longer, or
-whose socket is full. It falls behind by itself, and at 50,000 changes it loses its watchers.
+**Who is waited for.** Only a client that reads promptly, and gets through a change in 10 µs plus 1
+µs for each of its watchers. That's for all of its queries and their notices together. 256 queries
+of a range and two comparisons take about a third of that. Nobody waits for a client that takes
+longer, or whose socket is full. It falls behind by itself, and at 50,000 changes it loses its
+watchers.
 
 Other clients can put yours behind, but that never ends your registration. A connection that has one
 gets `dropped W` for each of its watchers, lowest first, and no more notices for W. W leaves the
@@ -123,19 +124,20 @@ in src/registry.stet, src/journal.stet, src/view.stet, src/query.stet and src/se
 Registrations and watchers:
 - Within the quotas, `register` and `watch` succeed, and each adds just one. Nothing else adds any.
 - Each belongs to one connected client, and has that client's address. Disconnecting the client
-  removes all of its own. Nothing else removes a registration, and only dropping all of a client's
-  watchers removes any others.
-- A client that's too far behind is only marked for disconnection if it has no registration. If it has
-  one, a `dropped` is queued for each watcher that ends. Writing those out is only tested.
+  removes all of its own. Nothing else removes a registration. A watcher also goes if all of its
+  client's are dropped.
+- A client that's too far behind is marked for disconnection exactly when it has no registration. If
+  it has one, a `dropped` is queued for each watcher that ends. Acting on the mark, and writing
+  those lines, are only tested.
 - No number is given to two registrations, or to two watchers, until a restart.
 - Only its own client's `update` changes a registration, and only its own client's `rewatch` changes
   a watcher's query. Each keeps its number and its address, and no other is changed.
-- The owner's valid `update` is accepted, however full the registry is. Its valid `rewatch` is refused
-  exactly when 1,000 new queries are waiting and it has one waiting itself. One that's refused changes
-  nothing, and nor does an update that alters nothing.
+- The owner's valid `update` is accepted, however full the registry is. Its valid `rewatch` is
+  refused exactly when 1,000 new queries are waiting and it has one waiting itself. One that's
+  refused changes nothing, and nor does an update that alters nothing.
 - A listing starts from just the live registrations and watchers, each once, oldest first.
 
-What a watcher is told:
+What a watcher is told, for as long as it lasts:
 - A query matches exactly when its condition and all of its ranges do. A range matches exactly when
   the attribute is a number between its ends, both included.
 - A watcher misses no change. For each, it gets just the notice in the table above, if any, with the
@@ -155,10 +157,10 @@ What a watcher is told:
   update that alters something is one change, even if it doesn't match. So a flood from others can
   end the watchers of a client that reads promptly.
 
-The proofs don't cover the connections. They don't say when the server disconnects a client, or that
-a notice reaches it. They also take as given what a query's text means, an attribute's value, which
-of two numbers is larger, whether a condition holds, and what an update makes of a descriptor. Those
-and the rest are only tested:
+The proofs don't cover the connections. They don't say when the server disconnects a client, who is
+waited for, or that a notice reaches it. They also take as given what a query's text means, an
+attribute's value, which of two numbers is larger, whether a condition holds, and what an update
+makes of a descriptor. Those and the rest are only tested:
 
 | What | How |
 |-|-|
@@ -172,10 +174,10 @@ and the rest are only tested:
 | That a client whose new queries pile up is refused and stays open, and that a query's memory is in proportion to its text | A session on a simulated clock (src/session.tests), examples (src/query.tests), and the built program (test/load.py) |
 | That the server never sleeps while it owes a client a line | Drawn histories with full sockets (src/server.tests) |
 | That descriptors are sent on safe to print | Drawn texts, and every unsafe character (src/descriptor.tests) |
-| That a query's time on one descriptor is bounded, that `like` rules out a text about as quickly as `contains`, and that costly queries don't keep new connections waiting | The built program |
-| That a prompt client is kept while others come, go or update in bulk, and nobody waits for a slow one, within the bounds in NOTES.md | Rounds on a simulated clock (src/server.tests, src/pace.tests), and the built program (test/load.py) |
-| That a machine which vanishes is dropped | The gate checks that keepalive and the user timeout are set. slow/vanish.py waits for them to act, and is run by hand |
-| 4,000 connections, a full registry of the largest descriptors, and 1,000 updates a second beside 300 watchers | The built program |
+| That a query's time on one descriptor is bounded, that `like` rules out a text about as quickly as `contains`, and that costly queries don't keep a crowd of connections waiting | The built program |
+| That a prompt client keeps its watchers while others come, go or update in bulk, and nobody waits for a slow one, within the bounds in NOTES.md | Rounds on a simulated clock (src/server.tests, src/pace.tests), and the built program (test/load.py) |
+| That a machine which vanishes is disconnected | The gate checks that keepalive and the user timeout are set. slow/vanish.py waits for them to act, and is run by hand |
+| 4,000 connections, a full registry of the largest descriptors, and 1,000 updates a second beside 300 watchers, with ranges and with `like` | The built program |
 
 It isn't proved that the server never panics. Indexes, sums and the registry's `require` lines are
 checked at run time wherever the compiler couldn't prove them.
