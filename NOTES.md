@@ -24,8 +24,8 @@
 8. Only my own connection can change my registration, or my query.
 9. Once watchers have caught up, memory doesn't grow with the number of past updates, or of services
    that have gone.
-10. My watcher never misses a notice unawares: I get the notice, or `dropped`, or my connection ends.
-    The rules above about its notices hold until then.
+10. My watcher never misses a notice unawares: I get the notice, or `dropped`, or my connection
+    ends. The rules above about its notices hold until then.
 
 ## Other rules
 - Anyone may list, which shows them other clients' queries and addresses.

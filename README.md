@@ -79,8 +79,8 @@ it's closed.
 | A client that's over 50,000 changes behind | has all of its watchers dropped if it has a registration, and otherwise gets `too_slow` |
 | A `register` or an `update` waits | up to 1 s, while a client that isn't slow is 25,000 changes behind |
 
-**Who is waited for.** Only a client that reads promptly, and gets through a change in 10 µs plus 1
-µs for each of its watchers. That's for all of its queries and their notices together. 256 queries
+**Who is waited for.** Only a client that reads promptly, and gets through a change in 10 µs plus
+1 µs for each of its watchers. That's for all of its queries and their notices together. 256 queries
 of a range and two comparisons take about a third of that. Nobody waits for a client that takes
 longer, or whose socket is full. It falls behind by itself, and at 50,000 changes it loses its
 watchers.

@@ -223,7 +223,7 @@ fn Reader.follow(edit self, line: Str) {
   words = line.words().list()
   expect not @is_in_listing or words[0] is "registration" | "watcher" | "end"
   @is_in_listing = words[0] is "registration" | "watcher"
-  if words[0] is "watching" | "end" or line.starts_with("error not_yours ") { @replies += 1 }
+  if words[0] is "watching" | "end" | "error" { @replies += 1 }
   match words {
     ["watching", watcher] => {
       expect not @dropped.any(number => "{number}" == watcher)
@@ -240,6 +240,7 @@ fn Reader.follow(edit self, line: Str) {
       @dropped.push(watcher.to_int() else panic("a watcher has a number"))
     }
     ["synced" | "watcher", watcher, ..] => expect @latest.has(watcher)
+    ["error", "full", ..] => expect @latest.size == 256
     else => expect words[0] is "registration" | "end" or line.starts_with("error not_yours ")
   }
 }
@@ -303,6 +304,11 @@ test "a service stays whatever others do, gets every reply, and misses no notice
   events: List<Event>,
 ) with fake_net, Clock = WorkClock { step_ns: 600_000 } {
   expect_service_stays(events)
+}
+
+test "dropped watchers free their quota" with fake_net, Clock = WorkClock { step_ns: 0 } {
+  watches = List.filled_by(3 * 258, i => if i % 3 == 0 { Event.watch } else { Event.read })
+  expect_service_stays(watches + [:others_update(1), :others_update(9), :watch])
 }
 
 test "a service may fall too far behind at any point of a reply"
