@@ -6,6 +6,8 @@ import server/scenarios { checkpoint, close, host, partition, send_sigterm, wait
 
 with scenarios
 
+// ## Helpers
+
 fn with_server(scenario: fn()) {
   scenarios.run(main, settings: ["--listen", "127.0.0.1:8090"], scenario)
 }
@@ -30,6 +32,130 @@ fn listing(connection: Str = "operator") -> List<Text> {
     words.join(" ")
   })
 }
+
+// Sends an update that has to be accepted.
+fn update(connection: Str, number: Int, changes: Str) {
+  expect ask(connection, "update {number} {changes}") == ["updated {number}"]
+}
+
+fn expect_refusal(connection: Str, line: Str, code: Str) {
+  replies = ask(connection, line)
+  expect replies.size == 1 and replies[0].starts_with("error {code} ")
+}
+
+fn letters(count: Size) -> Text { "\"{"x".repeat(count)}\"" }
+
+// Registers 400 KB, which is more than the buffers on the way to a client hold.
+fn register_bulk(connection: Str) {
+  padding = "x".repeat(4000)
+  for _ in 0..100 { _ = ask(connection, "register \{\"padding\":\"{padding}\"}") }
+}
+
+// Follows a watcher's notices as README.md says to, and returns the services that it ends up with.
+fn usable_services(lines: [Text]) -> Map<Text, Text> {
+  var seen = Set<Text>(), gone = Set<Text>(), usable = Map<Text, Text>()
+  for line in lines {
+    words = line.words().list()
+    [kind, _, number, ..] = words else continue
+    expect seen.add(number) == (kind == "appeared") and not gone.has(number)
+    expect kind == "disappeared" or usable.has(number) == (kind == "changed" or kind == "suspended")
+    if kind == "disappeared" { gone.add(number) }
+    if words.get(3) is some(json) { usable[number] = json } else { usable.swap_remove(number) }
+  }
+
+  usable
+}
+
+// ## Lines
+
+test "a line that isn't a command ends the connection, and nothing after it is run" {
+  with_server(() => {
+    lines: List<List<u8>> = [copy "POST / HTTP/1.1".bytes, [], [255, 0]]
+    line = lines[each(0..3)]
+    reply = write_bytes("a", concat([line, "\nregister \{}\n"]), 1s)
+    expect reply.bytes().starts_with("error bad_command ") and reply.is_closed()
+    expect ask("b", "register \{}") == ["registered 1"]
+  })
+}
+
+test "the refusal of an unknown command names each of them" {
+  with_server(() => {
+    expect ask("a", "updates")
+      == ["error bad_command expected register, update, watch, rewatch or list"]
+  })
+}
+
+test "a line may have 4096 bytes and no more" {
+  with_server(() => {
+    expect send("a", "register \{}".pad_end(4096) + "\r\n") == "registered 1\n"
+    reply = write_bytes("a", "register \{}".pad_end(4097), 1s)
+    expect reply.bytes() == "error too_long a line is at most 4096 bytes\n" and reply.is_closed()
+  })
+}
+
+// ## Registering and listing
+
+test "each registration gets a number of its own" {
+  with_server(() => {
+    expect ask("a", `register {"codec":"h264"}`) == ["registered 1"]
+    close("a")
+    expect send("b", "register \{}\r\nregister \{}\nregis") == "registered 2\nregistered 3\n"
+    expect ask("b", "ter \{}") == ["registered 4"]
+  })
+}
+
+test "a bad descriptor is refused, and the connection stays open" {
+  with_server(() => {
+    expect ask("a", "register []") == ["error bad_descriptor it isn't an object"]
+    expect ask("a", "register \{}") == ["registered 1"]
+  })
+}
+
+test "a connection may have 256 registrations" {
+  with_server(() => {
+    expect send("a", "register \{}\n".repeat(256)).ends_with("registered 256\n")
+    expect ask("a", "register \{}") == ["error full this connection has too many registrations"]
+    expect ask("b", "register \{}") == ["registered 257"]
+  })
+}
+
+test "a descriptor can't pass for other lines, or reach a terminal as a command" {
+  with_server(() => {
+    _ = ask("client", "watch")
+    offer = `{"a":"\u2028disappeared 1 7\u0085\u009b2J"}`
+    _ = ask("service", "register {offer}")
+    expect receive("client") == ["appeared 1 1 {offer}"]
+    expect ask("operator", "list")[0].ends_with(offer)
+  })
+}
+
+test "a registration is listed for as long as its connection is open" {
+  with_server(() => {
+    expect listing() == ["end"]
+    _ = ask("a", `register {"n":1}`)
+    _ = ask("b", `register {"n":2}`)
+    _ = ask("a", `register {"n":3}`)
+    _ = ask("c", `register {"n":4}`)
+    close("b")
+    wait(48h)
+    expect listing()
+      == [`registration 1 {"n":1}`, `registration 3 {"n":3}`, `registration 4 {"n":4}`, "end"]
+
+    _ = ask("a", "nonsense")
+    expect listing() == [`registration 4 {"n":4}`, "end"]
+  })
+}
+
+test "a listing that's larger than the buffers arrives whole, before the next reply" {
+  with_server(() => {
+    register_bulk("a")
+    lines = ask("operator", "list\nregister \{}")
+    expect lines.size == 102 and lines[100..] == ["end", "registered 101"]
+    for i, line in lines[..100] { expect line.starts_with("registration {i + 1} ") }
+  })
+}
+
+// ## Watching
 
 test "a watcher is told once as each matching service comes and goes" {
   with_server(() => {
@@ -77,6 +203,33 @@ test "one connection can register and hold several queries" {
   })
 }
 
+test "a text without its quotes is refused, and two attributes can still be put in order" {
+  with_server(() => {
+    _ = ask("p", `register {"region":"eu","slots":2}` + "\n" + `register {"region":"us","slots":3}`)
+    _ = ask("a", `watch where region = "us"`)
+    for (connection, line) in [
+      ("d", "watch where region = eu"),
+      ("d", "watch where region != eu"),
+      ("d", "watch where slots > 0 and not (region contains eu)"),
+      ("d", "watch where region starts_with e"),
+      ("d", "watch where region like eu"),
+      ("a", "rewatch 1 where region = eu"),
+    ] {
+      expect ask(connection, line)
+        == ["error bad_query a text needs quotes, and only <, <=, > and >= compare two attributes"]
+    }
+
+    expect listing("d")[2..] == [`watcher 1 where region = "us"`, "end"]
+
+    updated = `{"region":"us","slots":3,"used":1}`
+    expect ask("d", "watch where used < slots") == ["watching 2", "synced 2"]
+    update("p", 2, `{"used":1}`)
+    expect receive("a") == ["changed 1 2 {updated}"] and receive("d") == ["appeared 2 2 {updated}"]
+    expect ask("d", `watch where "us" = region and gpu = null`)
+      == ["watching 3", "appeared 3 2 {updated}", "synced 3"]
+  })
+}
+
 test "watchers that open while services come and go are each told once" {
   with_server(() => {
     told = simulate(only: [], () => tasks.map_index(6, i => {
@@ -91,40 +244,22 @@ test "watchers that open while services come and go are each told once" {
     }))
 
     for i in [0, 3] {
-      var seen = Set<Text>(), present = Map<Text, Text>()
-      for line in told[i] + receive("client-{i}") {
+      lines = told[i] + receive("client-{i}")
+      expect usable_services(lines).values() == [`{"stays":true}`, `{"stays":true}`]
+
+      // Besides those two appearances, it only hears of the two that come and go.
+      expect lines.count(line => line.ends_with(`{"stays":true}`)) == 2
+      for line in lines {
         match line.words().list() {
-          ["appeared", _, number, json] => {
-            expect seen.add(number)
-            present[number] = json
-          }
-          ["disappeared", _, number] => expect present.swap_remove(number) == "\{}"
-          else => expect line.starts_with("watching ") or line.starts_with("synced ")
+          ["appeared", _, _, json] => expect json == `{"stays":true}` or json == `{}`
+          words => expect words[0] is "watching" | "synced" | "disappeared"
         }
       }
-
-      expect present.values() == [`{"stays":true}`, `{"stays":true}`]
     }
   })
 }
 
-// Registers 400 KB, which is more than the buffers on the way to a client hold.
-fn register_bulk(connection: Str) {
-  padding = "x".repeat(4000)
-  for _ in 0..100 { _ = ask(connection, "register \{\"padding\":\"{padding}\"}") }
-}
-
-// Sends an update that has to be accepted.
-fn update(connection: Str, number: Int, changes: Str) {
-  expect ask(connection, "update {number} {changes}") == ["updated {number}"]
-}
-
-fn expect_refusal(connection: Str, line: Str, code: Str) {
-  replies = ask(connection, line)
-  expect replies.size == 1 and replies[0].starts_with("error {code} ")
-}
-
-fn letters(count: Size) -> Text { "\"{"x".repeat(count)}\"" }
+// ## Updating
 
 test "services change their attributes, and each watcher is told by what it matched" {
   with_server(() => {
@@ -235,6 +370,26 @@ test "an update names its registration just as this connection was given it" {
     expect listing() == [`registration 2 {}`, `registration 3 {"n":1}`, `registration 4 {}`, "end"]
   })
 }
+
+test "watchers that open while services update end up with just those that match" {
+  with_server(() => {
+    for i in 1..=3 { _ = ask("client-{i}", `register {"slots":0}`) }
+
+    // One service ends up matching, one ends up suspended, and one is disconnected.
+    told = simulate(only: [], () => tasks.map_index(5, i => {
+      if i == 0 or i == 4 { return ask("client-{i}", "watch slots=1..8") }
+      updates = [1, 0, 2, 3, 0, 9 - i % 2].map(slots => "update {i} \{\"slots\":{slots}}")
+      _ = ask("client-{i}", updates.join("\n") + if i == 3 { "\nbye" } else { "" })
+      []
+    }))
+
+    for i in [0, 4] {
+      expect usable_services(told[i] + receive("client-{i}")).into_list() == [("1", `{"slots":8}`)]
+    }
+  })
+}
+
+// ## Replacing a query
 
 test "clients replace their queries, and are told the differences" {
   with_server(() => {
@@ -358,73 +513,6 @@ test "a rewatch names its watcher just as this connection was given it, and read
   })
 }
 
-test "a text without its quotes is refused, and two attributes can still be put in order" {
-  with_server(() => {
-    _ = ask("p", `register {"region":"eu","slots":2}` + "\n" + `register {"region":"us","slots":3}`)
-    _ = ask("a", `watch where region = "us"`)
-    for (connection, line) in [
-      ("d", "watch where region = eu"),
-      ("d", "watch where region != eu"),
-      ("d", "watch where slots > 0 and not (region contains eu)"),
-      ("d", "watch where region starts_with e"),
-      ("d", "watch where region like eu"),
-      ("a", "rewatch 1 where region = eu"),
-    ] {
-      expect ask(connection, line)
-        == ["error bad_query a text needs quotes, and only <, <=, > and >= compare two attributes"]
-    }
-
-    expect listing("d")[2..] == [`watcher 1 where region = "us"`, "end"]
-
-    updated = `{"region":"us","slots":3,"used":1}`
-    expect ask("d", "watch where used < slots") == ["watching 2", "synced 2"]
-    update("p", 2, `{"used":1}`)
-    expect receive("a") == ["changed 1 2 {updated}"] and receive("d") == ["appeared 2 2 {updated}"]
-    expect ask("d", `watch where "us" = region and gpu = null`)
-      == ["watching 3", "appeared 3 2 {updated}", "synced 3"]
-  })
-}
-
-test "the refusal of an unknown command names each of them" {
-  with_server(() => {
-    expect ask("a", "updates")
-      == ["error bad_command expected register, update, watch, rewatch or list"]
-  })
-}
-
-// Follows a watcher's notices as README.md says to, and returns the services that it ends up with.
-fn usable_services(lines: [Text]) -> Map<Text, Text> {
-  var seen = Set<Text>(), gone = Set<Text>(), usable = Map<Text, Text>()
-  for line in lines {
-    words = line.words().list()
-    [kind, _, number, ..] = words else continue
-    expect seen.add(number) == (kind == "appeared") and not gone.has(number)
-    expect kind == "disappeared" or usable.has(number) == (kind == "changed" or kind == "suspended")
-    if kind == "disappeared" { gone.add(number) }
-    if words.get(3) is some(json) { usable[number] = json } else { usable.swap_remove(number) }
-  }
-
-  usable
-}
-
-test "watchers that open while services update end up with just those that match" {
-  with_server(() => {
-    for i in 1..=3 { _ = ask("client-{i}", `register {"slots":0}`) }
-
-    // One service ends up matching, one ends up suspended, and one is disconnected.
-    told = simulate(only: [], () => tasks.map_index(5, i => {
-      if i == 0 or i == 4 { return ask("client-{i}", "watch slots=1..8") }
-      updates = [1, 0, 2, 3, 0, 9 - i % 2].map(slots => "update {i} \{\"slots\":{slots}}")
-      _ = ask("client-{i}", updates.join("\n") + if i == 3 { "\nbye" } else { "" })
-      []
-    }))
-
-    for i in [0, 4] {
-      expect usable_services(told[i] + receive("client-{i}")).into_list() == [("1", `{"slots":8}`)]
-    }
-  })
-}
-
 test "watchers that change their queries while services update end up with the latest matches" {
   with_server(() => {
     for i in 1..=3 { _ = ask("client-{i}", `register {"slots":0}`) }
@@ -448,6 +536,8 @@ test "watchers that change their queries while services update end up with the l
     }
   })
 }
+
+// ## Clients that are slow to read
 
 test "a watcher that pauses holds up nobody, and misses nothing" {
   with_server(() => {
@@ -492,6 +582,8 @@ test "a client that stops reading is dropped after a minute, along with its regi
     expect receive("client") == ["disappeared 2 1"]
   })
 }
+
+// ## How connections end
 
 test "a client that crashes while it's behind is dropped at once" {
   with_server(() => {
@@ -548,84 +640,6 @@ test "a service that's cut off stays until the network gives up on it, and then 
     wait(15m)  // The simulated network always takes this long.
     expect receive("client") == ["disappeared 1 1"]
     Net.close(service)
-  })
-}
-
-test "a registration is listed for as long as its connection is open" {
-  with_server(() => {
-    expect listing() == ["end"]
-    _ = ask("a", `register {"n":1}`)
-    _ = ask("b", `register {"n":2}`)
-    _ = ask("a", `register {"n":3}`)
-    _ = ask("c", `register {"n":4}`)
-    close("b")
-    wait(48h)
-    expect listing()
-      == [`registration 1 {"n":1}`, `registration 3 {"n":3}`, `registration 4 {"n":4}`, "end"]
-
-    _ = ask("a", "nonsense")
-    expect listing() == [`registration 4 {"n":4}`, "end"]
-  })
-}
-
-test "a listing that's larger than the buffers arrives whole, before the next reply" {
-  with_server(() => {
-    register_bulk("a")
-    lines = ask("operator", "list\nregister \{}")
-    expect lines.size == 102 and lines[100..] == ["end", "registered 101"]
-    for i, line in lines[..100] { expect line.starts_with("registration {i + 1} ") }
-  })
-}
-
-test "a descriptor can't pass for other lines, or reach a terminal as a command" {
-  with_server(() => {
-    _ = ask("client", "watch")
-    offer = `{"a":"\u2028disappeared 1 7\u0085\u009b2J"}`
-    _ = ask("service", "register {offer}")
-    expect receive("client") == ["appeared 1 1 {offer}"]
-    expect ask("operator", "list")[0].ends_with(offer)
-  })
-}
-
-test "each registration gets a number of its own" {
-  with_server(() => {
-    expect ask("a", `register {"codec":"h264"}`) == ["registered 1"]
-    close("a")
-    expect send("b", "register \{}\r\nregister \{}\nregis") == "registered 2\nregistered 3\n"
-    expect ask("b", "ter \{}") == ["registered 4"]
-  })
-}
-
-test "a bad descriptor is refused, and the connection stays open" {
-  with_server(() => {
-    expect ask("a", "register []") == ["error bad_descriptor it isn't an object"]
-    expect ask("a", "register \{}") == ["registered 1"]
-  })
-}
-
-test "a line that isn't a command ends the connection, and nothing after it is run" {
-  with_server(() => {
-    lines: List<List<u8>> = [copy "POST / HTTP/1.1".bytes, [], [255, 0]]
-    line = lines[each(0..3)]
-    reply = write_bytes("a", concat([line, "\nregister \{}\n"]), 1s)
-    expect reply.bytes().starts_with("error bad_command ") and reply.is_closed()
-    expect ask("b", "register \{}") == ["registered 1"]
-  })
-}
-
-test "a line may have 4096 bytes and no more" {
-  with_server(() => {
-    expect send("a", "register \{}".pad_end(4096) + "\r\n") == "registered 1\n"
-    reply = write_bytes("a", "register \{}".pad_end(4097), 1s)
-    expect reply.bytes() == "error too_long a line is at most 4096 bytes\n" and reply.is_closed()
-  })
-}
-
-test "a connection may have 256 registrations" {
-  with_server(() => {
-    expect send("a", "register \{}\n".repeat(256)).ends_with("registered 256\n")
-    expect ask("a", "register \{}") == ["error full this connection has too many registrations"]
-    expect ask("b", "register \{}") == ["registered 257"]
   })
 }
 
