@@ -45,6 +45,22 @@ fn expect_refusal(connection: Str, line: Str, code: Str) {
 
 fn letters(count: Size) -> Text { "\"{"x".repeat(count)}\"" }
 
+const eu_offer = `{"region":"eu","slots":2}`
+const us_offer = `{"region":"us","slots":4}`
+const full_eu_offer = `{"region":"eu","slots":0}`
+
+const listed_offers: List<Text> = [
+  "registration 1 {eu_offer}",
+  "registration 2 {us_offer}",
+  "registration 3 {full_eu_offer}",
+]
+
+// Registers those three, on a server that has had no others.
+fn register_offers(connection: Str) {
+  expect ask(connection, "register {eu_offer}\nregister {us_offer}\nregister {full_eu_offer}")
+    == ["registered 1", "registered 2", "registered 3"]
+}
+
 // Registers 400 KB, which is more than the buffers on the way to a client hold.
 fn register_bulk(connection: Str) {
   padding = "x".repeat(4000)
@@ -261,7 +277,7 @@ test "watchers that open while services come and go are each told once" {
 
 // ## Updating
 
-test "services change their attributes, and each watcher is told by what it matched" {
+test "a watcher is sent the whole new descriptor, but only if an update alters it" {
   with_server(() => {
     expect ask("s", `register {"codec":"h264","slots":2,"region":"eu"}`) == ["registered 1"]
     expect ask("a", "watch slots=1..8")
@@ -269,29 +285,78 @@ test "services change their attributes, and each watcher is told by what it matc
     update("s", 1, `{"gpu":true,"slots":1,"region":null}`)
     expect receive("a") == [`changed 1 1 {"codec":"h264","slots":1,"gpu":true}`]
 
-    // Nobody hears of an update that alters nothing, or of one to a suspended service.
     update("s", 1, `{}`)
     update("s", 1, `{"slots":1,"zone":null}`)
     expect receive("a") == []
+
+    // It's the same number, but it would be sent on differently.
+    update("s", 1, `{"slots":1.0}`)
+    expect receive("a") == [`changed 1 1 {"codec":"h264","slots":1.0,"gpu":true}`]
+  })
+}
+
+test "a service that stops matching is suspended, and isn't heard of until it matches again" {
+  with_server(() => {
+    _ = ask("s", `register {"codec":"h264","slots":1}`)
+    _ = ask("a", "watch slots=1..8")
     update("s", 1, `{"slots":0}`)
     expect receive("a") == ["suspended 1 1"]
     update("s", 1, `{"codec":"av1"}`)
     expect receive("a") == []
     update("s", 1, `{"slots":8}`)
-    expect receive("a") == [`resumed 1 1 {"codec":"av1","slots":8,"gpu":true}`]
+    expect receive("a") == [`resumed 1 1 {"codec":"av1","slots":8}`]
     update("s", 1, `{"slots":8.0}`)
-    expect receive("a") == [`changed 1 1 {"codec":"av1","slots":8.0,"gpu":true}`]
+    expect receive("a") == [`changed 1 1 {"codec":"av1","slots":8.0}`]
+  })
+}
 
-    // What matched before a query opened counts for nothing.
+test "what a service matched before a query opened counts for nothing" {
+  with_server(() => {
+    _ = ask("s", `register {"slots":8}`)
+    _ = ask("early", "watch slots=1..8")
     update("s", 1, `{"slots":9}`)
-    expect receive("a") == ["suspended 1 1"]
-    expect ask("b", "watch slots=1..8") == ["watching 2", "synced 2"]
+    expect receive("early") == ["suspended 1 1"]
+    expect ask("late", "watch slots=1..8") == ["watching 2", "synced 2"]
     update("s", 1, `{"slots":3}`)
-    expect receive("a") == [`resumed 1 1 {"codec":"av1","slots":3,"gpu":true}`]
-    expect receive("b") == [`appeared 2 1 {"codec":"av1","slots":3,"gpu":true}`]
+    expect receive("early") == [`resumed 1 1 {"slots":3}`]
+    expect receive("late") == [`appeared 2 1 {"slots":3}`]
+  })
+}
 
-    // A refusal changes nothing.
+test "an update's changes take effect together" {
+  with_server(() => {
+    _ = ask("s", `register {"codec":"av1","slots":3}`)
+    _ = ask("a", "watch slots=1..8")
+    expect ask("a", `watch where slots = 0 and codec = "av1"`) == ["watching 2", "synced 2"]
+    update("s", 1, `{"slots":0,"codec":"vp9"}`)
+    expect receive("a") == ["suspended 1 1"]
+    close("s")
+    expect receive("a") == ["disappeared 1 1"]
+  })
+}
+
+test "a suspended service still disappears, and one that never matched doesn't" {
+  with_server(() => {
+    _ = ask("s", `register {"slots":3}`)
+    _ = ask("never", `register {"slots":0}`)
+    for client in ["a", "b"] { _ = ask(client, "watch slots=1..8") }
+
+    update("s", 1, `{"slots":0}`)
+    update("never", 2, `{"slots":9}`)
+    expect receive("a") == ["suspended 1 1"] and receive("b") == ["suspended 2 1"]
+    close("s")
+    expect receive("a") == ["disappeared 1 1"] and receive("b") == ["disappeared 2 1"]
+    close("never")
+    expect receive("a") == [] and receive("b") == []
+  })
+}
+
+test "an update that's refused changes nothing" {
+  with_server(() => {
+    _ = ask("s", `register {"slots":2}`)
+    update("s", 1, `{"slots":3}`)
     expect ask("t", `register {"slots":0}`) == ["registered 2"]
+    _ = ask("a", "watch slots=1..8")
     for line in [`update 1 {"slots":0}`, `update 99 {}`, `update 02 {}`, "update x nonsense"] {
       expect_refusal("t", line, "not_yours")
     }
@@ -300,44 +365,43 @@ test "services change their attributes, and each watcher is told by what it matc
       expect_refusal("s", line, "bad_descriptor")
     }
 
-    expect listing("s") == [
-      `registration 1 {"codec":"av1","slots":3,"gpu":true}`,
-      `registration 2 {"slots":0}`,
-      "watcher 1 slots=1..8",
-      "watcher 2 slots=1..8",
-      "end",
-    ]
+    expect receive("a") == []
+    expect listing("s")
+      == [`registration 1 {"slots":3}`, `registration 2 {"slots":0}`, "watcher 1 slots=1..8", "end"]
+  })
+}
 
-    // The limits are on the result.
-    update("t", 2, "\{{List.filled_by(63, i => "\"a{i + 1}\":1").join(",")}}")
-    expect_refusal("t", `update 2 {"a64":1}`, "bad_descriptor")
-    update("t", 2, `{"a64":1,"a1":null}`)
-    expect ask("t", "register \{\"t\":{letters(4000)}}") == ["registered 3"]
-    expect_refusal("t", "update 3 \{\"u\":{letters(82)}}", "bad_descriptor")
-    update("t", 3, "\{\"u\":{letters(81)}}")
+test "an update may leave 64 attributes and no more" {
+  with_server(() => {
+    _ = ask("s", `register {"slots":0}`)
+    update("s", 1, "\{{List.filled_by(63, i => "\"a{i + 1}\":1").join(",")}}")
+    expect_refusal("s", `update 1 {"a64":1}`, "bad_descriptor")
+    update("s", 1, `{"a64":1,"a1":null}`)
+  })
+}
 
-    // An update's changes take effect together, and a suspended service still disappears.
-    expect ask("b", `watch where slots = 0 and codec = "av1"`) == ["watching 3", "synced 3"]
-    update("s", 1, `{"slots":0,"codec":"vp9"}`)
-    expect receive("a") == ["suspended 1 1"] and receive("b") == ["suspended 2 1"]
-    close("s")
-    expect receive("a") == ["disappeared 1 1"] and receive("b") == ["disappeared 2 1"]
-    close("t")
-    expect receive("a") == [] and receive("b") == []
-    close("b")
+test "an update may leave 4096 bytes and no more" {
+  with_server(() => {
+    expect ask("s", "register \{\"t\":{letters(4000)}}") == ["registered 1"]
+    expect_refusal("s", "update 1 \{\"u\":{letters(82)}}", "bad_descriptor")
+    update("s", 1, "\{\"u\":{letters(81)}}")
+  })
+}
 
-    // A watcher that's behind is told of every step. test/run.py has 5,000 pairs of them.
-    expect ask("u", "register \{\"slots\":1,\"t\":{letters(3000)}}") == ["registered 4"]
-    expect receive("a") == ["appeared 1 4 \{\"slots\":1,\"t\":{letters(3000)}}"]
+test "a watcher that's behind is told of every update, with the descriptor as it was then" {
+  with_server(() => {
+    _ = ask("a", "watch slots=1..8")
+    expect ask("s", "register \{\"slots\":1,\"t\":{letters(3000)}}") == ["registered 1"]
+    expect receive("a") == ["appeared 1 1 \{\"slots\":1,\"t\":{letters(3000)}}"]
     var expected = List<Text>()
     for n in 1..=150 {
-      expect ask("u", "update 4 \{\"slots\":0}\nupdate 4 \{\"slots\":1,\"n\":{n}}")
-        == ["updated 4", "updated 4"]
-      expected += ["suspended 1 4", "resumed 1 4 \{\"slots\":1,\"t\":{letters(3000)},\"n\":{n}}"]
+      expect ask("s", "update 1 \{\"slots\":0}\nupdate 1 \{\"slots\":1,\"n\":{n}}")
+        == ["updated 1", "updated 1"]
+      expected += ["suspended 1 1", "resumed 1 1 \{\"slots\":1,\"t\":{letters(3000)},\"n\":{n}}"]
     }
 
-    close("u")
-    expect receive("a") == expected + ["disappeared 1 4"]
+    close("s")
+    expect receive("a") == expected + ["disappeared 1 1"]
   })
 }
 
@@ -391,75 +455,96 @@ test "watchers that open while services update end up with just those that match
 
 // ## Replacing a query
 
-test "clients replace their queries, and are told the differences" {
+test "a rewatch is answered with just the differences, which no other watcher hears of" {
   with_server(() => {
-    // Four registrations and two watchers have come and gone.
-    expect ask("a", "watch slots=1..8") == ["watching 1", "synced 1"]
-    _ = send("earlier", "register \{}\n".repeat(4) + "watch\nwatch\n")
-    close("earlier")
+    expect ask("other", "watch slots=1..8") == ["watching 1", "synced 1"]
+    register_offers("s")
+    expect receive("other") == ["appeared 1 1 {eu_offer}", "appeared 1 2 {us_offer}"]
+    expect ask("a", `watch where region = "eu"`)
+      == ["watching 2", "appeared 2 1 {eu_offer}", "appeared 2 3 {full_eu_offer}", "synced 2"]
 
-    five = `{"region":"eu","slots":2}`
-    six = `{"region":"us","slots":4}`
-    seven = `{"region":"eu","slots":0}`
-    expect ask("p", "register {five}\nregister {six}\nregister {seven}")
-      == ["registered 5", "registered 6", "registered 7"]
-    expect receive("a") == ["appeared 1 5 {five}", "appeared 1 6 {six}"]
-    expect ask("c", `watch where region = "eu"`)
-      == ["watching 4", "appeared 4 5 {five}", "appeared 4 7 {seven}", "synced 4"]
-    expect ask("c", "rewatch 4 slots=1..8")
-      == ["watching 4", "appeared 4 6 {six}", "suspended 4 7", "synced 4"]
+    expect ask("a", "rewatch 2 slots=1..8")
+      == ["watching 2", "appeared 2 2 {us_offer}", "suspended 2 3", "synced 2"]
+    expect ask("a", "rewatch 2 slots=1..8") == ["watching 2", "synced 2"]
+    expect receive("other") == []
+  })
+}
 
-    // Later changes are told by the new query.
+test "changes after a rewatch are told by the new query" {
+  with_server(() => {
+    register_offers("s")
+    _ = ask("other", "watch slots=1..8")
+    _ = ask("a", `watch where region = "eu"`)
+    _ = ask("a", "rewatch 2 slots=1..8")
+
     updated = `{"region":"us","slots":3}`
-    eight = `{"region":"eu","slots":9}`
-    update("p", 6, `{"slots":3}`)
-    expect receive("a") == ["changed 1 6 {updated}"] and receive("c") == ["changed 4 6 {updated}"]
-    expect ask("q", "register {eight}") == ["registered 8"]
-    expect receive("a") == [] and receive("c") == []
+    update("s", 2, `{"slots":3}`)
+    expect receive("other") == ["changed 1 2 {updated}"]
+    expect receive("a") == ["changed 2 2 {updated}"]
 
-    expect ask("c", "rewatch 4 slots=1..8") == ["watching 4", "synced 4"]
-    expect ask("c", "rewatch 4 slots=1..9") == ["watching 4", "appeared 4 8 {eight}", "synced 4"]
+    // The old query would have matched this one.
+    late = `{"region":"eu","slots":9}`
+    expect ask("t", "register {late}") == ["registered 4"]
+    expect receive("other") == [] and receive("a") == []
+    expect ask("a", "rewatch 2 slots=1..9") == ["watching 2", "appeared 2 4 {late}", "synced 2"]
+    close("t")
+    expect receive("other") == [] and receive("a") == ["disappeared 2 4"]
+  })
+}
 
-    // A refusal changes nothing.
-    for rest in [" 1 slots=1..9", " 99", " 04", " 5 slots=9..1", ""] {
-      expect_refusal("c", "rewatch{rest}", "not_yours")
+test "a rewatch that's refused changes nothing" {
+  with_server(() => {
+    register_offers("s")
+    _ = ask("other", "watch slots=1..8")
+    _ = ask("a", "watch slots=1..9")
+    for rest in [" 1 slots=1..9", " 99", " 02", " 3 slots=9..1", ""] {
+      expect_refusal("a", "rewatch{rest}", "not_yours")
     }
 
-    expect_refusal("c", "rewatch 4 slots=9..1", "bad_query")
-    registrations: List<Text> = [
-      "registration 5 {five}",
-      "registration 6 {updated}",
-      "registration 7 {seven}",
-      "registration 8 {eight}",
-    ]
+    expect_refusal("a", "rewatch 2 slots=9..1", "bad_query")
+    expect listing("a") == listed_offers + ["watcher 1 slots=1..8", "watcher 2 slots=1..9", "end"]
+  })
+}
 
-    expect listing("c") == registrations + ["watcher 1 slots=1..8", "watcher 4 slots=1..9", "end"]
-
-    // A query may be empty, and its watcher keeps its place.
+test "a new query may be empty, and its watcher keeps its place in a listing" {
+  with_server(() => {
+    register_offers("s")
+    _ = ask("t", `register {"slots":9}`)
+    _ = ask("a", "watch slots=1..8")
+    _ = ask("other", "watch slots=1..9")
     expect ask("a", "rewatch 1")
-      == ["watching 1", "appeared 1 7 {seven}", "appeared 1 8 {eight}", "synced 1"]
-    expect listing() == registrations + ["watcher 1", "watcher 4 slots=1..9", "end"]
-    close("q")
-    expect receive("a") == ["disappeared 1 8"] and receive("c") == ["disappeared 4 8"]
+      == ["watching 1", "appeared 1 3 {full_eu_offer}", `appeared 1 4 {"slots":9}`, "synced 1"]
+    expect listing()
+      == listed_offers + [`registration 4 {"slots":9}`, "watcher 1", "watcher 2 slots=1..9", "end"]
+    close("t")
+    expect receive("a") == ["disappeared 1 4"] and receive("other") == ["disappeared 2 4"]
+  })
+}
 
-    // It uses no quota.
-    expect send("c", "watch where gpu\n".repeat(255))
-      == List.filled_by(255, i => "watching {i + 5}\nsynced {i + 5}\n").join("")
-    expect_refusal("c", "watch where gpu", "full")
-    expect ask("c", `rewatch 259 where region = "us"`)
-      == ["watching 259", "appeared 259 6 {updated}", "synced 259"]
-    close("c")
+test "a connection may have 256 watchers, and a rewatch uses none of that quota" {
+  with_server(() => {
+    register_offers("s")
+    expect send("a", "watch where gpu\n".repeat(256))
+      == List.filled_by(256, i => "watching {i + 1}\nsynced {i + 1}\n").join("")
+    expect_refusal("a", "watch where gpu", "full")
+    expect ask("a", `rewatch 256 where region = "us"`)
+      == ["watching 256", "appeared 256 2 {us_offer}", "synced 256"]
+  })
+}
 
-    // A watcher that's behind is told the earlier changes first. test/run.py has 5,000 of them.
+test "a watcher that's behind is told the earlier changes by its old query, before the differences" {
+  with_server(() => {
+    register_offers("s")
+    _ = ask("a", "watch")
     var expected = List<Text>()
     for n in 1..=150 {
       changes = "\"t\":{letters(3000)},\"n\":{n}"
-      update("p", 5, "\{{changes}}")
-      expected.push("changed 1 5 \{\"region\":\"eu\",\"slots\":2,{changes}}")
+      update("s", 1, "\{{changes}}")
+      expected.push("changed 1 1 \{\"region\":\"eu\",\"slots\":2,{changes}}")
     }
 
     expect ask("a", `rewatch 1 where region = "us"`)
-      == expected + ["watching 1", "suspended 1 5", "suspended 1 7", "synced 1"]
+      == expected + ["watching 1", "suspended 1 1", "suspended 1 3", "synced 1"]
   })
 }
 
