@@ -24,13 +24,23 @@ fn ask(connection: Str, line: Str) -> List<Text> {
 
 fn receive(connection: Str) -> List<Text> { send(connection, "").lines().map(line => copy line) }
 
+// Returns all that arrives until the server closes the connection.
+fn read_to_end(connection: net.Conn) -> Text {
+  var read = List<u8>()
+  while connection.next() is some(bytes) { read.extend(bytes) }
+
+  read.utf8_lossy()
+}
+
 // Asks for a listing, and leaves out the addresses.
 fn listing(connection: Str = "operator") -> List<Text> {
-  ask(connection, "list").map(line => {
-    var words = line.words().list()
-    if words.size > 2 { _ = words.remove(2) }
-    words.join(" ")
-  })
+  ask(connection, "list").map(line => without_address(line))
+}
+
+fn without_address(line: Str) -> Text {
+  var words = line.words().list()
+  if words[0] is "registration" | "watcher" { _ = words.remove(2) }
+  words.join(" ")
 }
 
 // Sends an update that has to be accepted.
@@ -41,6 +51,17 @@ fn update(connection: Str, number: Int, changes: Str) {
 fn expect_refusal(connection: Str, line: Str, code: Str) {
   replies = ask(connection, line)
   expect replies.size == 1 and replies[0].starts_with("error {code} ")
+}
+
+// Opens a query, and returns the numbers of the registrations that it reports as already there.
+fn matches_of(connection: Str, query: Str) -> List<Text> {
+  lines = ask(connection, "watch {query}")
+  watcher = lines[0].strip_prefix("watching ") else panic("refused: {lines[0]}")
+  expect lines.last() == "synced {watcher}"
+  lines[1..lines.size - 1].map(line => {
+    notice = line.strip_prefix("appeared {watcher} ") else panic("not an appearance: {line}")
+    copy notice.cut(' ').0
+  })
 }
 
 fn letters(count: Size) -> Text { "\"{"x".repeat(count)}\"" }
@@ -101,11 +122,52 @@ test "the refusal of an unknown command names each of them" {
   })
 }
 
+test "a command is its exact word, up to a space or the end of the line" {
+  with_server(() => {
+    expect_refusal("a", "register", "bad_descriptor")
+    expect ask("a", "list  ") == ["end"]
+    for i, line in ["list all", " list", "LIST", "watch\tn=1..1"] {
+      reply = write_bytes("client-{i}", "{line}\n", 1s)
+      expect reply.is_closed()
+        and reply.bytes() == "error bad_command expected register, update, watch, rewatch or list\n"
+    }
+  })
+}
+
 test "a line may have 4096 bytes and no more" {
   with_server(() => {
     expect send("a", "register \{}".pad_end(4096) + "\r\n") == "registered 1\n"
     reply = write_bytes("a", "register \{}".pad_end(4097), 1s)
     expect reply.bytes() == "error too_long a line is at most 4096 bytes\n" and reply.is_closed()
+  })
+}
+
+test "a command is refused for what it says before it's refused for the quota" {
+  with_server(() => {
+    _ = send("s", "register \{}\n".repeat(256) + "watch where gpu\n".repeat(256))
+    expect_refusal("s", "register []", "bad_descriptor")
+    expect_refusal("s", "register \{}", "full")
+    expect_refusal("s", "watch where region = eu", "bad_query")
+    expect_refusal("s", "watch", "full")
+  })
+}
+
+test "commands that are sent together are each answered after the notices of the one before" {
+  with_server(() => {
+    _ = ask("s", `register {"n":1}` + "\nwatch n=1..1")
+    commands = [`update 1 {"n":2}`, "rewatch 1 n=2..2", `update 1 {"n":2.0}`, "list"]
+    expect ask("s", commands.join("\n")).map(line => without_address(line)) == [
+      "updated 1",
+      "suspended 1 1",
+      "watching 1",
+      `resumed 1 1 {"n":2}`,
+      "synced 1",
+      "updated 1",
+      `changed 1 1 {"n":2.0}`,
+      `registration 1 {"n":2.0}`,
+      "watcher 1 n=2..2",
+      "end",
+    ]
   })
 }
 
@@ -243,6 +305,29 @@ test "a text without its quotes is refused, and two attributes can still be put 
     expect receive("a") == ["changed 1 2 {updated}"] and receive("d") == ["appeared 2 2 {updated}"]
     expect ask("d", `watch where "us" = region and gpu = null`)
       == ["watching 3", "appeared 3 2 {updated}", "synced 3"]
+  })
+}
+
+test "like only has an answer for a text or a missing attribute, and ignores case" {
+  with_server(() => {
+    for offer in [`{"t":"H264,HEVC"}`, `{"t":""}`, `{"t":7}`, `{}`] {
+      _ = ask("s", "register {offer}")
+    }
+
+    expect matches_of("a", `where t like "%%"`) == ["1", "2"]
+    expect matches_of("a", `where t like "h264_%vc"`) == ["1"]
+    expect matches_of("a", `where not (t like "%hevc%")`) == ["2", "4"]
+  })
+}
+
+test "two attributes aren't in order if one is missing, and have no order if their kinds differ" {
+  with_server(() => {
+    for offer in [`{"used":1,"slots":2}`, `{"used":1}`, `{"used":"1","slots":2}`] {
+      _ = ask("s", "register {offer}")
+    }
+
+    expect matches_of("a", "where used < slots") == ["1"]
+    expect matches_of("a", "where not (used < slots)") == ["2"]
   })
 }
 
@@ -680,6 +765,21 @@ test "a client that crashes while it's behind is dropped at once" {
   })
 }
 
+test "a service that half-closes has its whole lines run, and not a last one with no newline" {
+  with_server(() => {
+    _ = ask("client", "watch")
+    service = net.connect("127.0.0.1", 8090)
+    service.add(`register {"n":1}` + "\n")
+    expect receive("client") == [`appeared 1 1 {"n":1}`]
+
+    service.add(`update 1 {"n":2}` + "\n" + `update 1 {"n":3}`)
+    Net.shutdown(service)
+    expect read_to_end(service)
+      == "registered 1\nupdated 1\nerror bad_command the last line has no newline\n"
+    expect receive("client") == [`changed 1 1 {"n":2}`, "disappeared 1 1"]
+  })
+}
+
 test "a service that half-closes and doesn't read is dropped after a second" {
   with_server(() => {
     _ = ask("client", "watch n=1..1")
@@ -693,9 +793,7 @@ test "a service that half-closes and doesn't read is dropped after a second" {
     expect write_bytes("client", "", 900ms).bytes().is_empty()
     expect write_bytes("client", "", 200ms).bytes() == "disappeared 1 101\n"
 
-    var read = List<u8>()
-    while service.next() is some(bytes) { read.extend(bytes) }
-
+    read = read_to_end(service)
     expect read.ends_with("}\nerror too_slow a service has 1s to finish once it stops sending\n")
   })
 }
