@@ -6,16 +6,15 @@ type Seat = Int where 0 <= it < 3
 type Level = Int where 0 <= it < 3
 type Count = Int where 0 <= it < 4
 
-// A seat holds one client at a time, and `leave` puts a new one there. An update is of the `back`th
-// newest number, whoever has it. With `change`, its owner sends it, if it's still there. `rewatch`
-// and `requery` are the same for a watcher.
+// A seat holds one client at a time, and `leave` puts a new one there. An update or a rewatch names
+// the `back`th newest number, whoever has it, so one from a given seat is often refused.
 type Action =
   | register(Seat, Level)
   | watch(Seat, low: Level, span: Level)
-  | update(Seat, back: Count, Level)
-  | change(back: Count, Level)
-  | rewatch(Seat, back: Count, low: Level, span: Level)
-  | requery(back: Count, low: Level, span: Level)
+  | update_from(Seat, back: Count, Level)
+  | update_from_owner(back: Count, Level)
+  | rewatch_from(Seat, back: Count, low: Level, span: Level)
+  | rewatch_from_owner(back: Count, low: Level, span: Level)
   | drop_watchers(Seat)
   | leave(Seat)
   | read(Seat, Count)
@@ -91,6 +90,164 @@ fn read_step(edit registry: Registry, watcher: Id<Watcher>, edit told: List<Text
 
 fn offer(level: Int) -> Descriptor { descriptor.parse("\{\"level\":{level}}") }
 
+// A registry, beside the model of what it should hold.
+type World {
+  registry: Registry = Registry.new(),
+  clients: List<Id<Client>> = [],
+  services: List<Service> = [],
+  listeners: Map<Id<Watcher>, Listener> = Map(),
+  last_service: Int = 0,
+}
+
+fn compare_with_model(actions: [Action]) {
+  var world = World {}
+  for _ in 0..3 { world.clients.push(world.registry.connect("here")) }
+
+  for action in actions {
+    world.act(action)
+    world.registry.trim()
+    world.expect_same_entries()
+  }
+
+  world.expect_all_told()
+}
+
+fn World.act(edit self, action: Action) {
+  match action {
+    :register(seat, level) => @register(seat, level)
+    :watch(seat, low, span) => @watch(seat, low, low + span)
+    :update_from(seat, back, level) => @update(seat, @last_service - back, level)
+    :update_from_owner(back, level) => {
+      number = @last_service - back
+      @update(@owner_of_service(number) else 0, number, level)
+    }
+    :rewatch_from(seat, back, low, span) =>
+      @rewatch(seat, @registry.last_watcher - back, low, low + span)
+    :rewatch_from_owner(back, low, span) => {
+      number = @registry.last_watcher - back
+      @rewatch(@owner_of_listener(number) else 0, number, low, low + span)
+    }
+    :drop_watchers(seat) => @drop_watchers(seat)
+    :leave(seat) => @leave(seat)
+    :read(seat, steps) => @read(seat, steps)
+  }
+}
+
+fn World.owner_of_service(self, number: Int) -> Seat? {
+  @services.first_where(service => service.number == number)?.seat
+}
+
+fn World.owner_of_listener(self, number: Int) -> Seat? {
+  @listeners.values().first_where(listener => listener.number == number)?.seat
+}
+
+fn World.register(edit self, seat: Seat, level: Level) {
+  if @services.count(service => service.seat == seat) == 256 {
+    expect @registry.register(@clients[seat], offer(level)) fails OverQuota.client
+    return
+  }
+
+  @last_service += 1
+  expect @registry.register(@clients[seat], offer(level)) == @last_service
+  @services.push(Service { seat, number: @last_service, level })
+  for _, edit listener in @listeners { listener.hear(@last_service, none, level) }
+}
+
+fn World.update(edit self, seat: Seat, number: Int, level: Level) {
+  if @owner_of_service(number) != seat {
+    expect @registry.update(@clients[seat], number, offer(level).json) fails NotYours {}
+    return
+  }
+
+  changes_before = @registry.change_count()
+  @registry.update(@clients[seat], number, offer(level).json)
+  edit service = @services.first_where(each => each.number == number) else panic("it has an owner")
+  before = replace(edit service.level, level)
+  expect @registry.change_count() == changes_before + Int(before != level)
+  if before != level {
+    for _, edit listener in @listeners { listener.hear(number, before, level) }
+  }
+}
+
+fn World.watch(edit self, seat: Seat, low: Int, high: Int) {
+  if @listeners.count((_, listener) => listener.seat == seat) == 256 {
+    expect @registry.watch(@clients[seat], query.parse("")) fails OverQuota.client
+    return
+  }
+
+  number = @registry.watch(@clients[seat], query.parse("level={low}..{high}"))
+  var listener = Listener { seat, number, low, high, due: [] }
+  for service in @services { listener.hear(service.number, none, service.level) }
+
+  listener.due.push("synced")
+  @listeners[@registry.watchers_of(@clients[seat]).last() else panic("no watcher")] = listener
+}
+
+fn World.rewatch(edit self, seat: Seat, number: Int, low: Int, high: Int) {
+  text = "level={low}..{high}"
+  if @owner_of_listener(number) != seat {
+    expect @registry.rewatch(@clients[seat], number, text) fails NotYours {}
+    return
+  }
+
+  expect @registry.rewatch(@clients[seat], number, "where") fails BadQuery { .. }
+  @registry.rewatch(@clients[seat], number, text)
+  for _, edit listener in @listeners {
+    if listener.number == number { listener.rewatch(low, high, @services) }
+  }
+}
+
+fn World.drop_watchers(edit self, seat: Seat) {
+  numbers = @listeners.values().filter(each => each.seat == seat).map(each => each.number)
+  expect @registry.drop_watchers(@clients[seat]) == numbers
+  @listeners.retain((_, listener) => listener.seat != seat)
+}
+
+fn World.leave(edit self, seat: Seat) {
+  @registry.disconnect(@clients[seat])
+  @clients[seat] = @registry.connect("here")
+  @listeners.retain((_, listener) => listener.seat != seat)
+  for service in @services.filter(service => service.seat == seat).reversed() {
+    for _, edit listener in @listeners { listener.hear_gone(service.number) }
+  }
+
+  @services.retain(service => service.seat != seat)
+}
+
+fn World.read(edit self, seat: Seat, steps: Count) {
+  for id, edit listener in @listeners {
+    if listener.seat != seat { continue }
+    for _ in 0..steps { _ = read_step(edit @registry, id, edit listener.told) }
+  }
+}
+
+fn World.expect_same_entries(self) {
+  listed = @registry.registration_ids().filter_map(id => @registry.registration(id)?.number)
+  expect listed == @services.map(service => service.number)
+  expect @registry.watchers.size() == @listeners.size
+  for id, listener in @listeners {
+    latest = @registry.watchers.at(id).feed.latest_query()
+    expect latest.text == "level={listener.low}..{listener.high}"
+  }
+}
+
+// Lets each watcher catch up, and checks all that it has been told.
+fn World.expect_all_told(edit self) {
+  for id, edit listener in @listeners {
+    while read_step(edit @registry, id, edit listener.told) {}
+
+    expect listener.told == listener.due
+
+    // It remembers no more than the services that are there and have stopped matching.
+    suspended = @services.filter(service => {
+      listener.ever_matched.has(service.number)
+        and not listener.low <= service.level <= listener.high
+    })
+
+    expect @registry.watchers.at(id).feed.view.suspended.count() == suspended.size
+  }
+}
+
 test "watchers that read at any pace are told what a plain model says" (actions: List<Action>) {
   compare_with_model(actions)
   compare_with_model([:register(0, 0), :watch(1, 0, 0), :watch(2, 1, 1), :register(1, 1)] + actions)
@@ -100,110 +257,6 @@ test "the model also holds at a client's quotas" {
   watches = List.filled(257, Action.watch(0, 0, 1))
   registrations = List.filled(257, Action.register(1, 1))
   compare_with_model(registrations + [:leave(1)] + watches + [:register(1, 0), :leave(1)])
-}
-
-fn compare_with_model(actions: [Action]) {
-  var registry = Registry.new(), clients = List.filled_by(3, _ => registry.connect("here"))
-  var services = List<Service>(), listeners = Map<Id<Watcher>, Listener>(), count = 0
-  for action in actions {
-    match action {
-      :register(seat, level) if services.count(service => service.seat == seat) == 256 => {
-        expect registry.register(clients[seat], offer(level)) fails OverQuota.client
-      }
-      :register(seat, level) => {
-        count += 1
-        expect registry.register(clients[seat], offer(level)) == count
-        service = Service { seat, number: count, level }
-        services.push(service)
-        for _, edit listener in listeners { listener.hear(count, none, level) }
-      }
-      :update(_, back, level) | :change(back, level) => {
-        number = count - back
-        at = services.find_where(service => service.number == number)
-        owner = at.map(found => services[found].seat)
-        seat = if action is :update(sender, _, _) { sender } else { owner else 0 }
-        changes_before = registry.change_count()
-        if owner == seat and at is some(found) {
-          registry.update(clients[seat], number, offer(level).json)
-          before = replace(edit services[found].level, level)
-          expect registry.change_count() == changes_before + Int(before != level)
-          if before != level {
-            for _, edit listener in listeners { listener.hear(number, before, level) }
-          }
-        } else {
-          expect registry.update(clients[seat], number, offer(level).json) fails NotYours {}
-        }
-      }
-      :watch(seat, _, _) if listeners.count((_, listener) => listener.seat == seat) == 256 => {
-        expect registry.watch(clients[seat], query.parse("")) fails OverQuota.client
-      }
-      :watch(seat, low, span) => {
-        number = registry.watch(clients[seat], query.parse("level={low}..{low + span}"))
-        var listener = Listener { seat, number, low, high: low + span, due: [] }
-        for service in services { listener.hear(service.number, none, service.level) }
-
-        listener.due.push("synced")
-        listeners[registry.watchers_of(clients[seat]).last() else panic("no watcher")] = listener
-      }
-      :rewatch(_, back, low, span) | :requery(back, low, span) => {
-        number = registry.last_watcher - back
-        owner = listeners.values().first_where(listener => listener.number == number)?.seat
-        seat = if action is :rewatch(sender, _, _, _) { sender } else { owner else 0 }
-        text = "level={low}..{low + span}"
-        if owner == seat {
-          expect registry.rewatch(clients[seat], number, "where") fails BadQuery { .. }
-          registry.rewatch(clients[seat], number, text)
-          for _, edit listener in listeners {
-            if listener.number == number { listener.rewatch(low, low + span, services) }
-          }
-        } else {
-          expect registry.rewatch(clients[seat], number, text) fails NotYours {}
-        }
-      }
-      :drop_watchers(seat) => {
-        numbers = listeners.values().filter(each => each.seat == seat).map(each => each.number)
-        expect registry.drop_watchers(clients[seat]) == numbers
-        listeners.retain((_, listener) => listener.seat != seat)
-      }
-      :leave(seat) => {
-        registry.disconnect(clients[seat])
-        clients[seat] = registry.connect("here")
-        listeners.retain((_, listener) => listener.seat != seat)
-        for service in services.filter(service => service.seat == seat).reversed() {
-          for _, edit listener in listeners { listener.hear_gone(service.number) }
-        }
-
-        services.retain(service => service.seat != seat)
-      }
-      :read(seat, steps) => for id, edit listener in listeners {
-        if listener.seat != seat { continue }
-        for _ in 0..steps { _ = read_step(edit registry, id, edit listener.told) }
-      }
-    }
-
-    registry.trim()
-    listed = registry.registration_ids().filter_map(id => registry.registration(id)?.number)
-    expect listed == services.map(service => service.number)
-    expect registry.watchers.size() == listeners.size
-    for id, listener in listeners {
-      latest = registry.watchers.at(id).feed.latest_query()
-      expect latest.text == "level={listener.low}..{listener.high}"
-    }
-  }
-
-  for id, edit listener in listeners {
-    while read_step(edit registry, id, edit listener.told) {}
-
-    expect listener.told == listener.due
-
-    // It remembers no more than the services that are there and have stopped matching.
-    suspended = services.filter(service => {
-      listener.ever_matched.has(service.number)
-        and not listener.low <= service.level <= listener.high
-    })
-
-    expect registry.watchers.at(id).feed.view.suspended.count() == suspended.size
-  }
 }
 
 test "changes are kept just until the slowest watcher has read them, or has left" {
@@ -250,31 +303,36 @@ test "a service isn't taken for a suspended one that had its slot" {
   compare_with_model([
     :watch(1, 0, 0),
     :register(0, 0),
-    :update(0, 0, 1),
+    :update_from(0, 0, 1),
     pause,
     :leave(0),
     :register(0, 1),
     pause,
-    :update(0, 0, each(0, 2)),
+    :update_from(0, 0, each(0, 2)),
     :leave(0),
   ])
 }
 
 test "a new query is compared with the services as they were, however late its watcher gets there" {
   pause = Action.read(1, each(0..4))
-  meanwhile = each(Action.change(1, 2), Action.change(0, 1), Action.leave(0), Action.leave(2))
+  meanwhile = each(
+    Action.update_from_owner(1, 2),
+    Action.update_from_owner(0, 1),
+    Action.leave(0),
+    Action.leave(2),
+  )
   compare_with_model([
     :register(0, 0),
     :register(2, 1),
     :watch(1, 0, 0),
     pause,
     :register(0, 2),
-    :requery(0, 1, 1),
+    :rewatch_from_owner(0, 1, 1),
     pause,
     meanwhile,
     :register(0, 1),  // This may take the slot of one that has gone.
-    :requery(0, 0, 1),
-    :requery(0, 2, 0),
+    :rewatch_from_owner(0, 0, 1),
+    :rewatch_from_owner(0, 2, 0),
     pause,
     :leave(0),
   ])
