@@ -1,5 +1,6 @@
 """What the scripts here share: the built server, and clients of it."""
 import contextlib
+import json
 import os
 import resource
 import socket
@@ -10,8 +11,8 @@ PORT = int(os.environ["PORT"])
 
 
 class Client:
-    def __init__(self):
-        self.socket = socket.create_connection(("127.0.0.1", PORT), timeout=60)
+    def __init__(self, timeout=60):
+        self.socket = socket.create_connection(("127.0.0.1", PORT), timeout)
         self.file = self.socket.makefile("r")
 
     def send(self, *lines):
@@ -59,14 +60,32 @@ def server():
             process.kill()
 
 
-def in_batches(lines):
-    """Sends commands on as few connections as the quota allows, and returns those."""
+@contextlib.contextmanager
+def registered(lines):
+    """Sends these `register`s on as few connections as the quota allows, and gives those.
+
+    A registration goes with its connection, so they're held open until the block ends.
+    """
     clients = []
     for start in range(0, len(lines), 256):
         clients.append(Client())
         replies = clients[-1].ask(*lines[start : start + 256])
         assert not any(reply.startswith("error") for reply in replies), replies
-    return clients
+    yield clients
+    for client in clients:
+        client.close()
+
+
+def largest_registration(number):
+    """Returns a `register` with the most attributes and bytes. Its `n` is `number`."""
+    attributes = {"n": number} | {f"a{i}": i for i in range(62)} | {"text": ""}
+    size = len("register " + json.dumps(attributes))
+    return "register " + json.dumps(attributes | {"text": "a" * (4096 - size)})
+
+
+def largest_services(count):
+    """Keeps this many of the largest registrations for a block. Their `n`s count from 0."""
+    return registered([largest_registration(n) for n in range(count)])
 
 
 def allow_many_connections():

@@ -7,7 +7,7 @@ import multiprocessing
 import selectors
 import time
 
-from harness import Client, allow_many_connections, in_batches, run
+from harness import Client, allow_many_connections, registered, run
 
 LONG_QUERY = "where " + " or ".join(f"x={n}" for n in range(100))
 
@@ -204,22 +204,20 @@ def a_prompt_client_with_many_plain_queries_keeps_up_with_a_flood():
 def waiting_queries_are_limited_on_the_whole_server():
     name = "a" * 500
     query = f'where {name} in (""{",1" * 254})'
-    services = in_batches([f'register {{"{name}":2}}'] * 10_000)
-    crowd = [Client() for _ in range(300)]
-    for client in crowd:
-        client.send("watch " + query)
-    numbers = [client.line().removeprefix("watching ") for client in crowd]
-    outgoing = [f"rewatch {number} {query}\n".encode() * 400 for number in numbers]
-    with concurrent.futures.ThreadPoolExecutor() as pool:
-        exchanging = pool.submit(exchange, crowd, outgoing, 8)
-        newcomer = Client()
-        assert newcomer.watch("n=1..1") == []
-        replies = [line for lines in exchanging.result() for line in lines]
-    refusals = {line for line in replies if line.startswith("error ")}
-    assert refusals == {"error full the registry has too many new queries waiting"}, refusals
-    assert newcomer.ask("rewatch 301 n=2..2") == ["watching 301"]
-    for service in services:
-        service.close()
+    with registered([f'register {{"{name}":2}}'] * 10_000):
+        crowd = [Client() for _ in range(300)]
+        for client in crowd:
+            client.send("watch " + query)
+        numbers = [client.line().removeprefix("watching ") for client in crowd]
+        outgoing = [f"rewatch {number} {query}\n".encode() * 400 for number in numbers]
+        with concurrent.futures.ThreadPoolExecutor() as pool:
+            exchanging = pool.submit(exchange, crowd, outgoing, 8)
+            newcomer = Client()
+            assert newcomer.watch("n=1..1") == []
+            replies = [line for lines in exchanging.result() for line in lines]
+        refusals = {line for line in replies if line.startswith("error ")}
+        assert refusals == {"error full the registry has too many new queries waiting"}, refusals
+        assert newcomer.ask("rewatch 301 n=2..2") == ["watching 301"]
 
 
 run(

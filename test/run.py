@@ -10,16 +10,12 @@ import subprocess
 import sys
 import time
 
-from harness import PORT, Client, allow_many_connections, in_batches, run
+from harness import (
+    PORT, Client, allow_many_connections, largest_registration, largest_services, registered, run,
+)
 
 KEEPALIVE_TIMER = 2  # as /proc/net/tcp shows it
 COSTLY_QUERY = "where " + " or ".join([f"text not like '%{'a' * 200}'"] * 4)
-
-
-def largest_registration(number):
-    attributes = {"n": number} | {f"a{i}": i for i in range(62)} | {"text": ""}
-    size = len("register " + json.dumps(attributes))
-    return "register " + json.dumps(attributes | {"text": "a" * (4096 - size)})
 
 
 def numbers(notices, kind):
@@ -86,59 +82,53 @@ def a_crash_is_noticed_when_both_directions_are_backed_up():
 
 
 def a_crash_is_noticed_while_the_service_has_a_costly_query():
-    bulk = in_batches([largest_registration(i) for i in range(9999)])
-    watcher, service = Client(), Client()
-    service.ask('register {"doomed":true}')
-    assert len(watcher.watch("where doomed")) == 1
-    assert service.ask("watch " + COSTLY_QUERY) == ["watching 2"]
-    service.close()
-    watcher.socket.settimeout(5)
-    assert watcher.line() == "disappeared 1 10000"
-    for service in bulk:
+    with largest_services(9999):
+        watcher, service = Client(), Client()
+        service.ask('register {"doomed":true}')
+        assert len(watcher.watch("where doomed")) == 1
+        assert service.ask("watch " + COSTLY_QUERY) == ["watching 2"]
         service.close()
+        watcher.socket.settimeout(5)
+        assert watcher.line() == "disappeared 1 10000"
 
 
 def a_crash_is_noticed_while_the_server_neither_reads_nor_writes():
-    bulk = in_batches([largest_registration(i) for i in range(9999)])
-    watcher = Client()
-    watcher.watch("where doomed")
-    watcher.socket.settimeout(5)
+    with largest_services(9999):
+        watcher = Client()
+        watcher.watch("where doomed")
+        watcher.socket.settimeout(5)
 
-    # With the first backlog, the close reaches the server's machine. With the second, it can't.
-    for number, backlog in [(10_000, 150_000), (10_001, 100_000_000)]:
-        service = Client()
-        service.ask('register {"doomed":true}', "watch " + COSTLY_QUERY)
-        assert watcher.line().startswith(f"appeared 1 {number} ")
-        service.socket.settimeout(0.2)
-        with contextlib.suppress(TimeoutError):
-            service.socket.sendall(b"watch bad\n" * (backlog // 10))
-        service.close()
-        assert watcher.line() == f"disappeared 1 {number}"
-    for service in bulk:
-        service.close()
+        # With the first backlog, the close reaches the server's machine. With the second, it can't.
+        for number, backlog in [(10_000, 150_000), (10_001, 100_000_000)]:
+            service = Client()
+            service.ask('register {"doomed":true}', "watch " + COSTLY_QUERY)
+            assert watcher.line().startswith(f"appeared 1 {number} ")
+            service.socket.settimeout(0.2)
+            with contextlib.suppress(TimeoutError):
+                service.socket.sendall(b"watch bad\n" * (backlog // 10))
+            service.close()
+            assert watcher.line() == f"disappeared 1 {number}"
 
 
 def a_closed_client_that_only_watches_is_dropped_despite_its_costly_query():
-    bulk = in_batches([largest_registration(i) for i in range(9999)])
-    operator = Client()
+    with largest_services(9999):
+        operator = Client()
 
-    # The server has read all of the first one's input, and has stopped reading the second's.
-    for backlog in [0, 15_000]:
-        client = Client()
-        assert client.ask("watch " + COSTLY_QUERY)[0].startswith("watching ")
-        client.send(*["watch bad"] * backlog, "register {}")
-        client.close()
-        deadline = time.monotonic() + 5
-        while True:
-            operator.send("list")
-            if len(operator.until("end")) == 9999:
-                break
-            assert time.monotonic() < deadline, "its watcher is still listed"
+        # The server has read all of the first one's input, and has stopped reading the second's.
+        for backlog in [0, 15_000]:
+            client = Client()
+            assert client.ask("watch " + COSTLY_QUERY)[0].startswith("watching ")
+            client.send(*["watch bad"] * backlog, "register {}")
+            client.close()
+            deadline = time.monotonic() + 5
+            while True:
+                operator.send("list")
+                if len(operator.until("end")) == 9999:
+                    break
+                assert time.monotonic() < deadline, "its watcher is still listed"
 
-    # What they left waiting was never registered.
-    assert operator.ask("register {}") == ["registered 10000"]
-    for service in bulk:
-        service.close()
+        # What they left waiting was never registered.
+        assert operator.ask("register {}") == ["registered 10000"]
 
 
 def an_idle_connection_is_probed_by_keepalive():
@@ -162,25 +152,22 @@ def a_full_registry_of_the_largest_descriptors():
     everything = list(range(1, 10_001))
     early = Client()
     early.watch("n=0..9999")
-    services = in_batches([largest_registration(i) for i in range(10_000)])
-    assert Client().ask("register {}") == ["error full the registry has too many registrations"]
-    assert numbers([early.line() for _ in everything], "appeared") == everything
+    with largest_services(10_000):
+        assert Client().ask("register {}") == ["error full the registry has too many registrations"]
+        assert numbers([early.line() for _ in everything], "appeared") == everything
 
-    late = Client()
-    assert numbers(late.watch("n=100..199"), "appeared") == list(range(101, 201))
-    late.send("list")
-    assert len(late.until("end")) == 10_002
+        late = Client()
+        assert numbers(late.watch("n=100..199"), "appeared") == list(range(101, 201))
+        late.send("list")
+        assert len(late.until("end")) == 10_002
 
-    # This query takes far longer to answer than the next is allowed to wait.
-    costly = Client()
-    assert costly.ask("watch " + COSTLY_QUERY) == ["watching 3"]
-    started = time.monotonic()
-    assert len(Client().watch("n=5..5")) == 1
-    assert time.monotonic() - started < 5
-    costly.close()
-
-    for service in services:
-        service.close()
+        # This query takes far longer to answer than the next is allowed to wait.
+        costly = Client()
+        assert costly.ask("watch " + COSTLY_QUERY) == ["watching 3"]
+        started = time.monotonic()
+        assert len(Client().watch("n=5..5")) == 1
+        assert time.monotonic() - started < 5
+        costly.close()
     assert numbers([early.line() for _ in everything], "disappeared") == everything
 
 
@@ -230,7 +217,6 @@ def no_query_takes_far_longer_than_the_longest_pattern():
 
 def like_rules_out_a_text_about_as_quickly_as_contains():
     """Each pattern has a word that no text has, wherever its wildcards are."""
-    bulk = in_batches([f'register {{"t":"{"h264,vp9,av1,theora," * 200}"}}'] * 5000)
 
     def time_for(condition):
         times = []
@@ -241,30 +227,27 @@ def like_rules_out_a_text_about_as_quickly_as_contains():
             client.close()
         return min(times)
 
-    limit = 5 * time_for('t contains "hevc"')
-    for words in ["hevc", "HEVC", "vp9%hevc", "hevc_av1", "he_vc"]:
-        for start, end in itertools.product(["", "%", "_%", "h264%"], ["", "%", "%_"]):
-            assert time_for(f't like "{start}{words}{end}"') <= limit, start + words + end
-    for service in bulk:
-        service.close()
+    with registered([f'register {{"t":"{"h264,vp9,av1,theora," * 200}"}}'] * 5000):
+        limit = 5 * time_for('t contains "hevc"')
+        for words in ["hevc", "HEVC", "vp9%hevc", "hevc_av1", "he_vc"]:
+            for start, end in itertools.product(["", "%", "_%", "h264%"], ["", "%", "%_"]):
+                assert time_for(f't like "{start}{words}{end}"') <= limit, start + words + end
 
 
 def a_costly_query_does_not_keep_a_crowd_waiting_to_connect():
-    bulk = in_batches([largest_registration(i) for i in range(5000)])
-    costly = [Client() for _ in range(3)]
-    for client in costly:
-        assert client.ask("watch " + COSTLY_QUERY)[0].startswith("watching ")
+    with largest_services(5000):
+        costly = [Client() for _ in range(3)]
+        for client in costly:
+            assert client.ask("watch " + COSTLY_QUERY)[0].startswith("watching ")
 
-    # This client registers once in each round, so the numbers show how many the others waited.
-    pacer = Client()
-    pacer.send(*["register {}"] * 100)
-    crowd = [Client() for _ in range(300)]
-    for service in crowd:
-        service.send("register {}")
-    last = max(int(service.line().removeprefix("registered ")) for service in crowd)
-    assert last < 5400, "the crowd waited for 100 rounds"
-    for service in bulk:
-        service.close()
+        # This client registers once in each round, so the numbers show how many the others waited.
+        pacer = Client()
+        pacer.send(*["register {}"] * 100)
+        crowd = [Client() for _ in range(300)]
+        for service in crowd:
+            service.send("register {}")
+        last = max(int(service.line().removeprefix("registered ")) for service in crowd)
+        assert last < 5400, "the crowd waited for 100 rounds"
 
 
 def thousands_of_connections_come_and_go():
@@ -275,14 +258,14 @@ def thousands_of_connections_come_and_go():
     services = [Client() for _ in range(3000)]
     for i, service in enumerate(services):
         service.send(f'register {{"n":{i}}}')
-    registered = [int(service.line().split()[1]) for service in services]
+    given = [int(service.line().split()[1]) for service in services]
     for watcher in watchers:
         assert watcher.line().startswith("watching ")
     for service in services:
         service.close()
     for i, watcher in enumerate(watchers):
         notices = [line for line in (watcher.line() for _ in range(7)) if "synced" not in line]
-        expected = sorted(registered[3 * i : 3 * i + 3])
+        expected = sorted(given[3 * i : 3 * i + 3])
         assert numbers(notices[:3], "appeared") == numbers(notices[3:], "disappeared") == expected
         watcher.close()
 
@@ -326,17 +309,16 @@ def a_watcher_that_falls_too_far_behind_is_told_so():
     service.ask('register {"slow":true}')
     service.watch("")
     client.watch("")
-    bulk = in_batches([largest_registration(i) for i in range(4000)])  # This fills their sockets.
-    for _ in range(100):
-        in_batches(["register {}"] * 256)[0].close()
+    with largest_services(4000):  # This fills their sockets.
+        for _ in range(100):
+            with registered(["register {}"] * 256):
+                pass  # They come and go.
 
-    # What they did get has no gaps.
-    for notices in [service.until("dropped 1"), client.until("error too_slow ")]:
-        assert numbers(notices, "appeared") == list(range(2, len(notices) + 2))
-    assert client.file.read() == ""
-    assert service.ask("update 1 {}") == ["updated 1"]
-    for service in bulk:
-        service.close()
+        # What they did get has no gaps.
+        for notices in [service.until("dropped 1"), client.until("error too_slow ")]:
+            assert numbers(notices, "appeared") == list(range(2, len(notices) + 2))
+        assert client.file.read() == ""
+        assert service.ask("update 1 {}") == ["updated 1"]
 
 
 def a_watcher_that_stops_reading_is_told_of_every_update():
@@ -359,7 +341,6 @@ def only_updates_that_alter_something_put_a_watcher_behind():
     slow.ask('register {"slow":true}')
     service.ask('register {"n":0}')
     slow.watch("")
-    bulk = in_batches([largest_registration(i) for i in range(4000)])  # This fills its socket.
 
     def update(values):
         for start in range(0, len(values), 1000):
@@ -370,28 +351,27 @@ def only_updates_that_alter_something_put_a_watcher_behind():
         service.send("list")
         return service.until("end")[-1] == f"watcher 1 {slow.address()}"
 
-    update([0] * 51_000)
-    update(range(1, 45_001))
-    assert is_watching()
-    update(range(6000))
-    assert not is_watching()
-    for service in bulk:
-        service.close()
+    with largest_services(4000):  # This fills its socket.
+        update([0] * 51_000)
+        update(range(1, 45_001))
+        assert is_watching()
+        update(range(6000))
+        assert not is_watching()
 
 
 def a_full_registry_of_the_largest_descriptors_is_updated():
-    services = in_batches([largest_registration(i) for i in range(10_000)])
-    watcher = Client()
-    assert watcher.watch("n=-10000..-1") == []
+    with largest_services(10_000) as services:
+        watcher = Client()
+        assert watcher.watch("n=-10000..-1") == []
 
-    # Each line is about as long as it may be, and sets every attribute.
-    for i, service in enumerate(services):
-        owned = range(256 * i + 1, min(256 * i + 256, 10_000) + 1)
-        changes = [largest_registration(-n).removeprefix("register ") for n in owned]
-        lines = [f"update {n} {each}".replace(": ", ":", 4) for n, each in zip(owned, changes)]
-        assert service.ask(*lines) == [f"updated {n}" for n in owned]
-        for n, each in zip(owned, changes):
-            assert watcher.line() == f"appeared 1 {n} {each.replace(' ', '')}"
+        # Each line is about as long as it may be, and sets every attribute.
+        for i, service in enumerate(services):
+            owned = range(256 * i + 1, min(256 * i + 256, 10_000) + 1)
+            changes = [largest_registration(-n).removeprefix("register ") for n in owned]
+            lines = [f"update {n} {each}".replace(": ", ":", 4) for n, each in zip(owned, changes)]
+            assert service.ask(*lines) == [f"updated {n}" for n in owned]
+            for n, each in zip(owned, changes):
+                assert watcher.line() == f"appeared 1 {n} {each.replace(' ', '')}"
 
 
 def a_thousand_services_update_each_second_beside_300_watchers():
@@ -437,7 +417,6 @@ def a_watcher_that_stops_reading_is_told_of_earlier_changes_by_its_old_query():
 
 
 def the_longest_queries_are_swapped_over_a_full_registry_of_the_largest_descriptors():
-    services = in_batches([largest_registration(i) for i in range(10_000)])
     watcher, first, second = Client(), range(1, 5001), range(5001, 10_001)
 
     def rewatch(ends):
@@ -449,35 +428,32 @@ def the_longest_queries_are_swapped_over_a_full_registry_of_the_largest_descript
     def notices(kind, services):
         return [f"{kind} 1 {number}" for number in services]
 
-    assert watcher.watch("n=-1..-1") == []
-    assert rewatch("0..4999") == notices("appeared", first)
-    assert rewatch("5000..9999") == notices("suspended", first) + notices("appeared", second)
-    assert rewatch("0..4999") == notices("resumed", first) + notices("suspended", second)
-    for service in services:
-        service.close()
+    with largest_services(10_000):
+        assert watcher.watch("n=-1..-1") == []
+        assert rewatch("0..4999") == notices("appeared", first)
+        assert rewatch("5000..9999") == notices("suspended", first) + notices("appeared", second)
+        assert rewatch("0..4999") == notices("resumed", first) + notices("suspended", second)
     assert numbers([watcher.line() for _ in range(10_000)], "disappeared") == [*first, *second]
 
 
 def a_costly_new_query_holds_up_nobody_and_hides_no_crash():
-    bulk = in_batches([largest_registration(i) for i in range(9999)])
-    watcher = Client()
-    watcher.watch("where doomed")
-    watcher.socket.settimeout(5)
-    for turn, backlog in enumerate([0, 150_000, 100_000_000]):
-        service, line = Client(), f"rewatch {turn + 2} {COSTLY_QUERY}\n".encode()
-        service.ask('register {"doomed":true}')
-        service.watch("n=-1..-1")
-        assert watcher.line().startswith(f"appeared 1 {10_000 + turn} ")
-        assert service.ask(line.decode().strip()) == [f"watching {turn + 2}"]
-        assert watcher.ask("rewatch 1 where doomed") == ["watching 1"]
-        assert watcher.line() == "synced 1"
-        service.socket.settimeout(0.2)
-        with contextlib.suppress(TimeoutError):
-            service.socket.sendall(line * (backlog // len(line)))
-        service.close()
-        assert watcher.line() == f"disappeared 1 {10_000 + turn}"
-    for service in bulk:
-        service.close()
+    with largest_services(9999):
+        watcher = Client()
+        watcher.watch("where doomed")
+        watcher.socket.settimeout(5)
+        for turn, backlog in enumerate([0, 150_000, 100_000_000]):
+            service, line = Client(), f"rewatch {turn + 2} {COSTLY_QUERY}\n".encode()
+            service.ask('register {"doomed":true}')
+            service.watch("n=-1..-1")
+            assert watcher.line().startswith(f"appeared 1 {10_000 + turn} ")
+            assert service.ask(line.decode().strip()) == [f"watching {turn + 2}"]
+            assert watcher.ask("rewatch 1 where doomed") == ["watching 1"]
+            assert watcher.line() == "synced 1"
+            service.socket.settimeout(0.2)
+            with contextlib.suppress(TimeoutError):
+                service.socket.sendall(line * (backlog // len(line)))
+            service.close()
+            assert watcher.line() == f"disappeared 1 {10_000 + turn}"
 
 
 def queries_are_replaced_while_services_update():
