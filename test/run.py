@@ -171,15 +171,13 @@ def a_full_registry_of_the_largest_descriptors():
     assert numbers([early.line() for _ in everything], "disappeared") == everything
 
 
-def time_per_descriptor(condition):
-    """Times a query over four descriptors. It's 0 if the query is refused."""
+def time_to_rule_out(condition, tries):
+    """Returns the best time to try it on all the services. It has to be valid, and match none."""
     times = []
-    for _ in range(3):
+    for _ in range(tries):
         client, started = Client(), time.monotonic()
-        if client.ask("watch where " + condition)[0].startswith("error bad_query "):
-            return 0
-        client.until("synced ")
-        times.append((time.monotonic() - started) / 4)
+        assert client.watch("where " + condition) == [], condition
+        times.append(time.monotonic() - started)
         client.close()
     return min(times)
 
@@ -187,51 +185,41 @@ def time_per_descriptor(condition):
 def no_query_takes_far_longer_than_the_longest_pattern():
     """Nobody else is served while a query is tried on one descriptor."""
 
-    def register(attributes):
-        service = Client()
-        replies = service.ask(*["register " + json.dumps(attributes)] * 4)
-        assert all(reply.startswith("registered ") for reply in replies), replies
-        return service
+    def four_services(attributes):
+        return registered(["register " + json.dumps(attributes)] * 4)
 
-    def expect_quick(comparisons):
-        """Tries as many of these as fit. None is true, so each has to be worked out."""
+    def expect_quick(comparison):
+        """Tries as many copies of it as fit. It isn't true, so each has to be worked out."""
         condition = "false"
-        for comparison in itertools.cycle(comparisons):
-            if len(f"where {condition} or {comparison}") > 1024:
-                break
+        while len(f"where {condition} or {comparison}") <= 1024:
             condition += f" or {comparison}"
-        assert time_per_descriptor(condition) <= limit, comparisons[0]
+        assert time_to_rule_out(condition, tries=3) <= limit, comparison
 
-    service = register({"a": "a" * 4060})
-    limit = 10 * time_per_descriptor(f"a not like '%{'a' * 1000}'")
-    service.close()
+    with four_services({"a": "a" * 4060}):
+        limit = 10 * time_to_rule_out(f"a not like '%{'a' * 1000}'", tries=3)
 
-    service = register({"a": "a" * 2700, "b": f"%{'a' * 1340}b"})
-    for operator in ["=", "<", "<=", "contains", "starts_with", "like"]:
-        for left in ["a", f"'{'a' * 400}'"]:
-            for right in ["b", f"'%{'a' * 200}b'", "'%b'"]:
-                expect_quick([f"{left} {operator} {right}"])
-    for pattern in ["%a", f"%{'a' * 200}", f"%{'a_' * 100}a"]:
-        expect_quick([f"a not like '{pattern}'"])
+    with four_services({"a": "a" * 2700, "b": f"%{'a' * 1340}b"}):
+        operators = ["=", "<", "<=", "contains", "starts_with", "like"]
+        lefts, rights = ["a", f"'{'a' * 400}'"], ["b", f"'%{'a' * 200}b'", "'%b'"]
+        for left, operator, right in itertools.product(lefts, operators, rights):
+            comparison = f"{left} {operator} {right}"
+            if (left, right) == ("a", "b") and operator not in ["<", "<="]:
+                # Two attributes can only be put in order, so there's nothing to time.
+                assert Client().ask("watch where " + comparison)[0].startswith("error bad_query ")
+            else:
+                expect_quick(comparison)
+        for pattern in ["%a", f"%{'a' * 200}", f"%{'a_' * 100}a"]:
+            expect_quick(f"a not like '{pattern}'")
 
 
 def like_rules_out_a_text_about_as_quickly_as_contains():
     """Each pattern has a word that no text has, wherever its wildcards are."""
-
-    def time_for(condition):
-        times = []
-        for _ in range(5):
-            client, started = Client(), time.monotonic()
-            assert client.watch("where " + condition) == []
-            times.append(time.monotonic() - started)
-            client.close()
-        return min(times)
-
     with registered([f'register {{"t":"{"h264,vp9,av1,theora," * 200}"}}'] * 5000):
-        limit = 5 * time_for('t contains "hevc"')
+        limit = 5 * time_to_rule_out('t contains "hevc"', tries=5)
         for words in ["hevc", "HEVC", "vp9%hevc", "hevc_av1", "he_vc"]:
             for start, end in itertools.product(["", "%", "_%", "h264%"], ["", "%", "%_"]):
-                assert time_for(f't like "{start}{words}{end}"') <= limit, start + words + end
+                condition = f't like "{start}{words}{end}"'
+                assert time_to_rule_out(condition, tries=5) <= limit, condition
 
 
 def a_costly_query_does_not_keep_a_crowd_waiting_to_connect():
