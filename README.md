@@ -168,14 +168,14 @@ makes of a descriptor. Those and the rest are only tested:
 | Reading R and W, applying changes to a descriptor, and the limits on the result | Examples, and drawn changes against a plain list (src/descriptor.tests, src/main.tests) |
 | That old changes are freed, and that a watcher's memory for suspended services is used again | Examples (src/registry.tests). The process's memory was only measured by hand |
 | That watchers do catch up, and that replies, notices and listings are written out whole and in order | Drawn histories against a model that sees only the lines (src/session.tests) |
-| That a close, a half-close or a crash leads to a disconnection, even while the server isn't reading | The server on a simulated network (src/main.tests), and the built program (test/run.py) |
-| That a client is disconnected after 60 s without reading, or once it's 50,000 changes behind with no registration | The server on a simulated network (src/main.tests), and the built program (test/run.py, test/load.py) |
-| That a service outlasts others' changes, gets every reply, and gets each notice or else `dropped` | Drawn histories (src/server.tests), and the built program (test/load.py) |
-| That a client whose new queries pile up is refused and stays open, and that a query's memory is in proportion to its text | A session on a simulated clock (src/session.tests), examples (src/query.tests), and the built program (test/load.py) |
+| That a close, a half-close or a crash leads to a disconnection, even while the server isn't reading | The server on a simulated network (src/main.tests), and the built program (test/connections.py) |
+| That a client is disconnected after 60 s without reading, or once it's 50,000 changes behind with no registration | The server on a simulated network (src/main.tests), and the built program (test/overload.py) |
+| That a service outlasts others' changes, gets every reply, and gets each notice or else `dropped` | Drawn histories (src/server.tests), and the built program (test/overload.py) |
+| That a client whose new queries pile up is refused and stays open, and that a query's memory is in proportion to its text | A session on a simulated clock (src/session.tests), examples (src/query.tests), and the built program (test/capacity.py) |
 | That the server never sleeps while it owes a client a line | Drawn histories with full sockets (src/server.tests) |
 | That descriptors are sent on safe to print | Drawn texts, and every unsafe character (src/descriptor.tests) |
 | That a query's time on one descriptor is bounded, that `like` rules out a text about as quickly as `contains`, and that costly queries don't keep a crowd of connections waiting | The built program |
-| That a prompt client keeps its watchers while others come, go or update in bulk, and nobody waits for a slow one, within the bounds in NOTES.md | Rounds on a simulated clock (src/server.tests, src/pace.tests), and the built program (test/load.py) |
+| That a prompt client keeps its watchers while others come, go or update in bulk, and nobody waits for a slow one, within the bounds in NOTES.md | Rounds on a simulated clock (src/server.tests, src/pace.tests), and the built program (test/overload.py) |
 | That a machine which vanishes is disconnected | The gate checks that keepalive and the user timeout are set. slow/vanish.py waits for them to act, and is run by hand |
 | 4,000 connections, a full registry of the largest descriptors, and 1,000 updates a second beside 300 watchers, with ranges and with `like` | The built program |
 

@@ -9,6 +9,9 @@ import time
 
 PORT = int(os.environ["PORT"])
 
+# This takes milliseconds to rule out one of `largest_services`.
+COSTLY_QUERY = "where " + " or ".join([f"text not like '%{'a' * 200}'"] * 4)
+
 
 class Client:
     def __init__(self, timeout=60):
@@ -86,6 +89,11 @@ def largest_registration(number):
 def largest_services(count):
     """Keeps this many of the largest registrations for a block. Their `n`s count from 0."""
     return registered([largest_registration(n) for n in range(count)])
+
+
+def numbers(notices, kind):
+    assert all(notice.startswith(kind + " ") for notice in notices)
+    return sorted(int(notice.split(" ", 3)[2]) for notice in notices)
 
 
 def allow_many_connections():
