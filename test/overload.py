@@ -175,6 +175,24 @@ def only_a_client_without_a_registration_is_closed_for_falling_behind():
     assert a.line() == "disappeared 1 2"
 
 
+def a_service_that_loses_its_watcher_still_has_its_waiting_commands_answered():
+    busy, service, text = Client(), Client(), "x" * 1000
+    assert busy.ask('register {"n":0}') == ["registered 1"]
+    assert service.ask("register {}") == ["registered 2"]
+    assert service.watch("n=0..99999") == ['appeared 1 1 {"n":0}']
+    for start in range(1, 70_001, 1000):
+        lines = [f'update 1 {{"n":{n},"t":"{text}"}}' for n in range(start, start + 1000)]
+        assert busy.ask(*lines) == ["updated 1"] * 1000
+        if start + 999 == 20_000:
+            service.send("rewatch 1 n=0..0", 'update 2 {"k":1}')
+
+    told = service.until("dropped 1")
+    assert 0 < len(told) < 20_000
+    assert told == [f'changed 1 1 {{"n":{n},"t":"{text}"}}' for n in range(1, len(told) + 1)]
+    assert service.line().startswith("error not_yours ") and service.line() == "updated 2"
+    assert service.ask("update 2 {}") == ["updated 2"]
+
+
 def a_flood_of_updates_ends_no_registration():
     service = Client()
     assert service.ask("register {}") == ["registered 1"]
@@ -272,6 +290,7 @@ run(
     only_updates_that_alter_something_put_a_watcher_behind,
     a_watcher_that_falls_too_far_behind_is_told_so,
     only_a_client_without_a_registration_is_closed_for_falling_behind,
+    a_service_that_loses_its_watcher_still_has_its_waiting_commands_answered,
     a_flood_of_updates_ends_no_registration,
     a_client_with_many_costly_queries_holds_up_nobody,
     a_busy_server_still_hears_from_many_connections,
