@@ -1,5 +1,7 @@
 #!/usr/bin/env python3
-"""Checks that a machine that vanishes is dropped. It takes over three minutes, and needs Linux.
+"""Checks that a machine that vanishes is disconnected.
+
+It takes over three minutes, and needs Linux:
 
     stet build && PROGRAM=tmp/main PORT=7400 slow/vanish.py
 """
@@ -25,7 +27,7 @@ def connect(*commands):
 
 
 def vanish(client):
-    """Has this one socket drop every packet, so that it answers nothing and never closes."""
+    """Has this one socket discard every packet, so that it answers nothing and never closes."""
     program = ctypes.create_string_buffer(struct.pack("HBBI", BPF_RETURN, 0, 0, 0))
     description = struct.pack("HP", 1, ctypes.addressof(program))
     client.socket.setsockopt(socket.SOL_SOCKET, SO_ATTACH_FILTER, description)

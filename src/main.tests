@@ -741,7 +741,7 @@ test "a watcher hears at once of a registration whose reply finds its socket ful
   })
 }
 
-test "a client that stops reading is dropped after a minute, along with its registration" {
+test "a client that stops reading is disconnected after a minute, and its registration goes" {
   with_server(() => {
     _ = ask("stuck", `register {"n":1}` + "\nwatch")
     _ = ask("client", "watch n=1..1")
@@ -755,7 +755,7 @@ test "a client that stops reading is dropped after a minute, along with its regi
 
 // ## How connections end
 
-test "a client that crashes while it's behind is dropped at once" {
+test "a client that crashes while it's behind is disconnected at once" {
   with_server(() => {
     _ = ask("stuck", `register {"n":1}` + "\nwatch")
     _ = ask("client", "watch n=1..1")
@@ -780,7 +780,7 @@ test "a service that half-closes has its whole lines run, and not a last one wit
   })
 }
 
-test "a service that half-closes and doesn't read is dropped after a second" {
+test "a service that half-closes and doesn't read is disconnected after a second" {
   with_server(() => {
     _ = ask("client", "watch n=1..1")
     register_bulk("bulk")

@@ -22,13 +22,13 @@ const max_hold = 1s
 const limits = conns.Limits {
   max_unsent_bytes: session.buffer_size,
   max_connections: 4096,
-  idle_timeout: forever,  // A service may have no more to say. TCP keepalive drops a dead one.
+  idle_timeout: forever,  // A service may have no more to say. TCP keepalive finds a dead one.
   write_timeout: 60s,
 }
 
-// A machine that has vanished is dropped once it has answered nothing for 100 s. Keepalive only
-// probes a connection that has nothing in flight, so the user timeout covers one that has. If a
-// notice is sent just before keepalive would give up, the two add up to 200 s.
+// A machine that has vanished is disconnected once it has answered nothing for 100 s. Keepalive
+// only probes a connection that has nothing in flight, so the user timeout covers one that has. If
+// a notice is sent just before keepalive would give up, the two add up to 200 s.
 const liveness_options: List<(sockets.SocketOption, sockets.OptionValue)> = [
   (:keepalive_idle, :time(20s)),
   (:keepalive_interval, :time(10s)),

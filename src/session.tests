@@ -447,7 +447,7 @@ test "only a client that can't be read from has a command run ahead of its `sync
 }
 
 // Only a write would show that such a client has crashed.
-test "a client that isn't being read from is written to or dropped, whatever it has asked for"
+test "a client that isn't being read from is written to or disconnected, whatever it asked for"
     with Clock = FakeClock { step: 10 } {
   first = each("", "register \{}\n", "list\n")
   last = each("", "register \{}\n", "list\n", "watch n=2..2\n", "rewatch 1 n=2..2\n", "regis")

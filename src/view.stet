@@ -7,14 +7,20 @@ import ./story {
   standing,
 }
 
-// A watcher has been told of a registration just when that matches or is suspended. So only the
-// suspended ones have to be remembered, and only until they go. It reads of that before it reads of
-// the next one in the same slot.
+// A watcher's query, and what it has to remember in order to choose its notices.
+//
+// A watcher has been told of a live registration exactly when that registration matches or is
+// suspended. The query says which ones match, so only the suspended ones are remembered, by their
+// slots. A slot is reused once its registration has gone, but the two can't be confused: a watcher
+// reads the changes in order, so it clears the slot at the old one's disappearance, before it comes
+// to the new one's appearance.
 pub type View {
   pub readonly query: Query,
-  // After a new query, these still stand as the old one left them. The last is compared first.
+  // After a `rewatch`, the registrations that have yet to be tried on both the old query and the
+  // new. The oldest is at the end, and is tried first.
   pub readonly uncompared: List<Registration> = [],
-  // not inline, since each round reads every watcher
+  // The query that a `rewatch` replaced, until `uncompared` is empty. `Frozen` puts it behind a
+  // pointer, which keeps a View small. That matters since every round visits every watcher.
   pub readonly old_query: Frozen<Query>? = none,
   // the slots of the registrations that it was told of, and that no longer match
   pub readonly suspended: BitSet = BitSet.new(),
@@ -105,7 +111,7 @@ pub fn View.compare_next(edit self) -> Step? {
   }
 
   old_query = try @old_query
-  r = @uncompared.pop() else panic("the old query is dropped with the last of them")
+  r = @uncompared.pop() else panic("the old query is cleared with the last of them")
   did_match = old_query.matches(r.descriptor)
   if @uncompared.is_empty() {
     @old_query = none

@@ -41,7 +41,7 @@ time.sleep(60)"""
     assert watcher.ask("list") == [f"watcher 1 {watcher.address()}"]
 
 
-def a_half_closed_client_is_answered_and_then_dropped():
+def a_half_closed_client_is_answered_and_then_disconnected():
     client = Client()
     client.socket.sendall(b"register {}\nwatch\nregister {}")
     client.socket.shutdown(socket.SHUT_WR)
@@ -136,7 +136,7 @@ def a_costly_new_query_holds_up_nobody_and_hides_no_crash():
             assert watcher.line() == f"disappeared 1 {10_000 + turn}"
 
 
-def a_closed_client_that_only_watches_is_dropped_despite_its_costly_query():
+def a_closed_client_that_only_watches_is_disconnected_despite_its_costly_query():
     with largest_services(9999):
         operator = Client()
 
@@ -160,11 +160,11 @@ def a_closed_client_that_only_watches_is_dropped_despite_its_costly_query():
 run(
     a_listing_has_the_address_of_each_owner,
     a_killed_service_disappears,
-    a_half_closed_client_is_answered_and_then_dropped,
+    a_half_closed_client_is_answered_and_then_disconnected,
     an_idle_connection_is_probed_by_keepalive,
     a_crash_is_noticed_when_both_directions_are_backed_up,
     a_crash_is_noticed_while_the_service_has_a_costly_query,
     a_crash_is_noticed_while_the_server_neither_reads_nor_writes,
     a_costly_new_query_holds_up_nobody_and_hides_no_crash,
-    a_closed_client_that_only_watches_is_dropped_despite_its_costly_query,
+    a_closed_client_that_only_watches_is_disconnected_despite_its_costly_query,
 )
