@@ -147,62 +147,14 @@ pub type Registry {
   }
   claim every method { @last_watcher >= old @last_watcher }
 
-spec fn keeps_clients(before: IdMap<Client>, after: IdMap<Client>, leaving: Id<Client>?) -> Bool {
-  every id: Id<Client> {
-    if before.has(id) and id != leaving { identical(after.get(id), before.get(id)) }
-  }
-}
-
-spec fn keeps_stories(before: Registry, after: Registry) -> Bool {
-  every id: Id<Watcher> {
-    if before.watchers.get(id) is some(was) and after.watchers.get(id) is some(now) {
-      every change: Change {
-        times(after.journal.story(now.feed), change)
-          >= times(before.journal.story(was.feed), change)
-      }
-    }
-  }
-}
-
-// The changes are sound, so no two registrations in them share a number. They leave just the live
-// registrations, as those are now.
-spec fn is_true_account(changes: [Change], live: IdMap<Registration>, last_number: Int) -> Bool {
-  is_sound(changes)
-    and every id: Id<Registration> {
-      if live.has(id) { is_live(changes, live.at(id)) }
-    }
-    and every number: Int {
-      match life(changes, number) {
-        :unborn => true
-        :live(_) => has_number(live, number)
-        :gone => number <= last_number
-      }
-    }
-}
-
-proof fn snapshot_is_a_true_account(
-  changes: [Change],
-  live: IdMap<Registration>,
-  last_number: Int,
-) {
-  require is_snapshot_of(changes, live.values)
-  claim is_true_account(changes, live, last_number)
-
-  prove every i in 0..live.values.size { identical(live.values[i], live.at(live.id_at(i))) }
-}
-
-proof fn true_account_leaves(changes: [Change], live: IdMap<Registration>, last_number: Int) {
-  require is_true_account(changes, live, last_number)
-  claim story.leaves(changes, live.values)
-
-  prove every i in 0..live.values.size { identical(live.values[i], live.at(live.id_at(i))) }
-}
-
-spec fn has_number(live: IdMap<Registration>, number: Int) -> Bool {
-  any id: Id<Registration> { live.has(id) and live.at(id).number == number }
-}
-
 pub fn Registry.new() -> Registry { Registry {} }
+
+fn check_quota(client_has: Size, server_has: Size) fails OverQuota {
+  if client_has >= max_per_client { fail :client }
+  if server_has >= max_per_server { fail :server }
+}
+
+// ## Clients
 
 pub fn Registry.connect(edit self, address: Str) -> Id<Client> {
   claim not (old @clients).has(result) and @clients.get(result)?.address == address
@@ -210,10 +162,41 @@ pub fn Registry.connect(edit self, address: Str) -> Id<Client> {
   @clients.add(Client { address })
 }
 
-fn check_quota(client_has: Size, server_has: Size) fails OverQuota {
-  if client_has >= max_per_client { fail :client }
-  if server_has >= max_per_server { fail :server }
+// Forgets a client, along with all that it registered and was watching.
+pub fn Registry.disconnect(edit self, client: Id<Client>) {
+  claim not @clients.has(client) and keeps_clients(old @clients, @clients, client)
+  claim every id: Id<Registration> {
+    @registrations.has(id)
+      == ((old @registrations).has(id) and (old @registered_by).owner_of(id) != client)
+  }
+
+  claim every id: Id<Watcher> {
+    @watchers.has(id) == ((old @watchers).has(id) and (old @opened_by).owner_of(id) != client)
+  }
+
+  _ = @drop_watchers(client)
+  while @registered_by.members_of(client).last() is some(id) {
+    invariant only_drops_from(client, old @registered_by, @registered_by)
+
+    @withdraw(id)
+  }
+
+  _ = @clients.remove(client)
 }
+
+pub fn Registry.is_service(self, client: Id<Client>) -> Bool {
+  claim result == any id: Id<Registration> {
+    @registrations.has(id) and @registered_by.owner_of(id) == client
+  }
+
+  not @registered_by.members_of(client).is_empty()
+}
+
+pub fn Registry.watchers_of(self, client: Id<Client>) -> [Id<Watcher>] {
+  @opened_by.members_of(client)
+}
+
+// ## Registrations
 
 // Returns the new registration's number.
 pub fn Registry.register(edit self, client: Id<Client>, take descriptor: Descriptor) -> Int
@@ -303,9 +286,29 @@ pub fn Registry.update(edit self, client: Id<Client>, number: Int, changes: Str)
   @registrations.at(id) = @journal.update(before, changed)
 }
 
-spec fn Registry.owns(self, client: Id<Client>, id: Id<Registration>, number: Int) -> Bool {
-  @registered_by.owner_of(id) == client and @registrations.get(id)?.number == number
+fn Registry.withdraw(edit self, id: Id<Registration>) {
+  require @registrations.has(id)
+
+  @journal.remove(@registrations.at(id))
+  _ = @registered_by.remove_member(id)
+  _ = @registrations.remove(id)
 }
+
+// Returns the live registrations, oldest first.
+pub fn Registry.registration_ids(self) -> List<Id<Registration>> {
+  claim every id: Id<Registration> { result.has(id) == @registrations.has(id) }
+  claim every at in 1..result.size {
+    @registrations.at(result[at - 1]).number < @registrations.at(result[at]).number
+  }
+
+  @registrations.ids().sorted_by(id => @registrations.at(id).number)
+}
+
+pub fn Registry.registration(self, id: Id<Registration>) -> read Registration? {
+  @registrations.get(id)
+}
+
+// ## Watchers
 
 // Returns the new watcher's number.
 pub fn Registry.watch(edit self, client: Id<Client>, take query: Query) -> Int fails OverQuota {
@@ -388,17 +391,13 @@ pub fn Registry.rewatch(edit self, client: Id<Client>, number: Int, text: Str)
   @journal.rewatch(edit @watchers.at(id).feed, parsed)
 }
 
-pub spec fn Registry.has_opened(self, client: Id<Client>, id: Id<Watcher>, number: Int) -> Bool {
-  @opened_by.owner_of(id) == client and @watchers.get(id)?.number == number
+// Whether one of a client's watchers has a new query that it has yet to reach.
+fn Registry.has_query_waiting(self, client: Id<Client>) -> Bool {
+  @opened_by.members_of(client).any(id => not @watchers.at(id).feed.rewatches.is_empty())
 }
 
-spec fn Registry.is_out_of_room_for_queries(self, client: Id<Client>) -> Bool {
-  @watchers.values.sum(watcher => watcher.feed.rewatches.size) >= max_waiting_queries
-    and any id: Id<Watcher> {
-      @opened_by.owner_of(id) == client
-        and @watchers.get(id) is some(watcher)
-        and not watcher.feed.rewatches.is_empty()
-    }
+fn Registry.waiting_queries(self) -> Int {
+  @watchers.values.sum(watcher => watcher.feed.rewatches.size)
 }
 
 // Moves a watcher on by one step, or returns none if it has caught up.
@@ -439,51 +438,6 @@ pub fn Registry.advance(edit self, watcher: Id<Watcher>) -> Step? {
   step
 }
 
-// Its client holds exactly the live registrations that match, as they are now. It has been told
-// `disappeared` of each one that it ever heard of and that has gone, and the view has forgotten
-// them.
-spec fn is_up_to_date(view: View, live: IdMap<Registration>) -> Bool {
-  every id: Id<Registration> {
-    if live.get(id) is some(r) {
-      if view.query.matches(r.descriptor) {
-        standing(view.told, r.number) is :usable(held) and identical(held, r)
-      } else {
-        standing(view.told, r.number) is :untold | :set_aside
-      }
-    }
-  }
-    and every number: Int {
-      has_number(live, number) or standing(view.told, number) is :untold | :forgotten
-    }
-    and every slot: Int {
-      if view.suspended.has(slot) {
-        any id: Id<Registration> { live.get(id)?.slot == slot }
-      }
-    }
-}
-
-// Forgets a client, along with all that it registered and was watching.
-pub fn Registry.disconnect(edit self, client: Id<Client>) {
-  claim not @clients.has(client) and keeps_clients(old @clients, @clients, client)
-  claim every id: Id<Registration> {
-    @registrations.has(id)
-      == ((old @registrations).has(id) and (old @registered_by).owner_of(id) != client)
-  }
-
-  claim every id: Id<Watcher> {
-    @watchers.has(id) == ((old @watchers).has(id) and (old @opened_by).owner_of(id) != client)
-  }
-
-  _ = @drop_watchers(client)
-  while @registered_by.members_of(client).last() is some(id) {
-    invariant only_drops_from(client, old @registered_by, @registered_by)
-
-    @withdraw(id)
-  }
-
-  _ = @clients.remove(client)
-}
-
 // Ends all of a client's watchers, and returns their numbers, lowest first.
 pub fn Registry.drop_watchers(edit self, client: Id<Client>) -> List<Int> {
   claim identical(self, Registry { ..old self, watchers: @watchers, opened_by: @opened_by })
@@ -518,23 +472,43 @@ pub fn Registry.drop_watchers(edit self, client: Id<Client>) -> List<Int> {
   numbers
 }
 
-spec fn only_drops_from<T>(
-  client: Id<Client>,
-  before: Groups<Client, T>,
-  after: Groups<Client, T>,
-) -> Bool {
-  every id: Id<T> {
-    after.owner_of(id) == before.owner_of(id)
-      or (after.owner_of(id) is none and before.owner_of(id) == client)
+// Returns the live watchers, oldest first.
+pub fn Registry.watcher_ids(self) -> List<Id<Watcher>> {
+  claim every id: Id<Watcher> { result.has(id) == @watchers.has(id) }
+  claim every at in 1..result.size {
+    @watchers.at(result[at - 1]).number < @watchers.at(result[at]).number
   }
+
+  @watchers.ids().sorted_by(id => @watchers.at(id).number)
 }
 
-fn Registry.withdraw(edit self, id: Id<Registration>) {
-  require @registrations.has(id)
+pub fn Registry.watcher(self, id: Id<Watcher>) -> read Watcher? { @watchers.get(id) }
 
-  @journal.remove(@registrations.at(id))
-  _ = @registered_by.remove_member(id)
-  _ = @registrations.remove(id)
+// ## How far the watchers have read
+
+// How many appearances, updates and disappearances there have ever been.
+pub fn Registry.change_count(self) -> Size { @journal.end() }
+
+// Whether each of a client's watchers has read its latest query's `synced`, and the first `count`
+// changes.
+pub fn Registry.has_read(self, client: Id<Client>, count: Int) -> Bool {
+  claim result == every id: Id<Watcher> {
+    if @opened_by.owner_of(id) == client and @watchers.get(id) is some(watcher) {
+      watcher.feed.is_synced
+        and watcher.feed.rewatches.is_empty()
+        and watcher.feed.position >= count
+    }
+  }
+
+  @opened_by.members_of(client).all(id => {
+    feed = @watchers.at(id).feed
+    feed.is_synced and feed.rewatches.is_empty() and feed.position >= count
+  })
+}
+
+// Returns none if the client has no watchers.
+pub fn Registry.rearmost_place(self, client: Id<Client>) -> Int? {
+  @opened_by.members_of(client).map(id => @watchers.at(id).feed.place()).min()
 }
 
 // Whether this client has a watcher with more than `max_lag` changes left to read.
@@ -570,48 +544,6 @@ pub fn Registry.lagging_clients(self, max_lag: Int) -> List<Id<Client>> {
   lagging
 }
 
-spec fn Registry.has_watcher_behind(self, client: Id<Client>, max_lag: Int) -> Bool {
-  any id: Id<Watcher> {
-    @opened_by.owner_of(id) == client
-      and @watchers.get(id) is some(watcher)
-      and @journal.unread(watcher.feed).size > max_lag
-  }
-}
-
-// How many appearances, updates and disappearances there have ever been.
-pub fn Registry.change_count(self) -> Size { @journal.end() }
-
-// Whether each of a client's watchers has read its latest query's `synced`, and the first `count`
-// changes.
-pub fn Registry.has_read(self, client: Id<Client>, count: Int) -> Bool {
-  claim result == every id: Id<Watcher> {
-    if @opened_by.owner_of(id) == client and @watchers.get(id) is some(watcher) {
-      watcher.feed.is_synced
-        and watcher.feed.rewatches.is_empty()
-        and watcher.feed.position >= count
-    }
-  }
-
-  @opened_by.members_of(client).all(id => {
-    feed = @watchers.at(id).feed
-    feed.is_synced and feed.rewatches.is_empty() and feed.position >= count
-  })
-}
-
-// Returns none if the client has no watchers.
-pub fn Registry.rearmost_place(self, client: Id<Client>) -> Int? {
-  @opened_by.members_of(client).map(id => @watchers.at(id).feed.place()).min()
-}
-
-// Whether one of a client's watchers has a new query that it has yet to reach.
-fn Registry.has_query_waiting(self, client: Id<Client>) -> Bool {
-  @opened_by.members_of(client).any(id => not @watchers.at(id).feed.rewatches.is_empty())
-}
-
-fn Registry.waiting_queries(self) -> Int {
-  @watchers.values.sum(watcher => watcher.feed.rewatches.size)
-}
-
 // Frees the changes that every watcher has read.
 pub fn Registry.trim(edit self) {
   var oldest = @journal.end()
@@ -620,40 +552,120 @@ pub fn Registry.trim(edit self) {
   @journal.forget_before(oldest)
 }
 
-// Returns the live registrations, oldest first.
-pub fn Registry.registration_ids(self) -> List<Id<Registration>> {
-  claim every id: Id<Registration> { result.has(id) == @registrations.has(id) }
-  claim every at in 1..result.size {
-    @registrations.at(result[at - 1]).number < @registrations.at(result[at]).number
+// ## Terms for claims
+
+spec fn Registry.owns(self, client: Id<Client>, id: Id<Registration>, number: Int) -> Bool {
+  @registered_by.owner_of(id) == client and @registrations.get(id)?.number == number
+}
+
+pub spec fn Registry.has_opened(self, client: Id<Client>, id: Id<Watcher>, number: Int) -> Bool {
+  @opened_by.owner_of(id) == client and @watchers.get(id)?.number == number
+}
+
+spec fn Registry.is_out_of_room_for_queries(self, client: Id<Client>) -> Bool {
+  @watchers.values.sum(watcher => watcher.feed.rewatches.size) >= max_waiting_queries
+    and any id: Id<Watcher> {
+      @opened_by.owner_of(id) == client
+        and @watchers.get(id) is some(watcher)
+        and not watcher.feed.rewatches.is_empty()
+    }
+}
+
+spec fn Registry.has_watcher_behind(self, client: Id<Client>, max_lag: Int) -> Bool {
+  any id: Id<Watcher> {
+    @opened_by.owner_of(id) == client
+      and @watchers.get(id) is some(watcher)
+      and @journal.unread(watcher.feed).size > max_lag
   }
-
-  @registrations.ids().sorted_by(id => @registrations.at(id).number)
 }
 
-pub fn Registry.registration(self, id: Id<Registration>) -> read Registration? {
-  @registrations.get(id)
-}
-
-// Returns the live watchers, oldest first.
-pub fn Registry.watcher_ids(self) -> List<Id<Watcher>> {
-  claim every id: Id<Watcher> { result.has(id) == @watchers.has(id) }
-  claim every at in 1..result.size {
-    @watchers.at(result[at - 1]).number < @watchers.at(result[at]).number
+spec fn keeps_clients(before: IdMap<Client>, after: IdMap<Client>, leaving: Id<Client>?) -> Bool {
+  every id: Id<Client> {
+    if before.has(id) and id != leaving { identical(after.get(id), before.get(id)) }
   }
-
-  @watchers.ids().sorted_by(id => @watchers.at(id).number)
 }
 
-pub fn Registry.is_service(self, client: Id<Client>) -> Bool {
-  claim result == any id: Id<Registration> {
-    @registrations.has(id) and @registered_by.owner_of(id) == client
+spec fn keeps_stories(before: Registry, after: Registry) -> Bool {
+  every id: Id<Watcher> {
+    if before.watchers.get(id) is some(was) and after.watchers.get(id) is some(now) {
+      every change: Change {
+        times(after.journal.story(now.feed), change)
+          >= times(before.journal.story(was.feed), change)
+      }
+    }
   }
-
-  not @registered_by.members_of(client).is_empty()
 }
 
-pub fn Registry.watchers_of(self, client: Id<Client>) -> [Id<Watcher>] {
-  @opened_by.members_of(client)
+spec fn only_drops_from<T>(
+  client: Id<Client>,
+  before: Groups<Client, T>,
+  after: Groups<Client, T>,
+) -> Bool {
+  every id: Id<T> {
+    after.owner_of(id) == before.owner_of(id)
+      or (after.owner_of(id) is none and before.owner_of(id) == client)
+  }
 }
 
-pub fn Registry.watcher(self, id: Id<Watcher>) -> read Watcher? { @watchers.get(id) }
+spec fn has_number(live: IdMap<Registration>, number: Int) -> Bool {
+  any id: Id<Registration> { live.has(id) and live.at(id).number == number }
+}
+
+// Its client holds exactly the live registrations that match, as they are now. It has been told
+// `disappeared` of each one that it ever heard of and that has gone, and the view has forgotten
+// them.
+spec fn is_up_to_date(view: View, live: IdMap<Registration>) -> Bool {
+  every id: Id<Registration> {
+    if live.get(id) is some(r) {
+      if view.query.matches(r.descriptor) {
+        standing(view.told, r.number) is :usable(held) and identical(held, r)
+      } else {
+        standing(view.told, r.number) is :untold | :set_aside
+      }
+    }
+  }
+    and every number: Int {
+      has_number(live, number) or standing(view.told, number) is :untold | :forgotten
+    }
+    and every slot: Int {
+      if view.suspended.has(slot) {
+        any id: Id<Registration> { live.get(id)?.slot == slot }
+      }
+    }
+}
+
+// The changes are sound, so no two registrations in them share a number. They leave just the live
+// registrations, as those are now.
+spec fn is_true_account(changes: [Change], live: IdMap<Registration>, last_number: Int) -> Bool {
+  is_sound(changes)
+    and every id: Id<Registration> {
+      if live.has(id) { is_live(changes, live.at(id)) }
+    }
+    and every number: Int {
+      match life(changes, number) {
+        :unborn => true
+        :live(_) => has_number(live, number)
+        :gone => number <= last_number
+      }
+    }
+}
+
+// ## Proofs
+
+proof fn snapshot_is_a_true_account(
+  changes: [Change],
+  live: IdMap<Registration>,
+  last_number: Int,
+) {
+  require is_snapshot_of(changes, live.values)
+  claim is_true_account(changes, live, last_number)
+
+  prove every i in 0..live.values.size { identical(live.values[i], live.at(live.id_at(i))) }
+}
+
+proof fn true_account_leaves(changes: [Change], live: IdMap<Registration>, last_number: Int) {
+  require is_true_account(changes, live, last_number)
+  claim story.leaves(changes, live.values)
+
+  prove every i in 0..live.values.size { identical(live.values[i], live.at(live.id_at(i))) }
+}
