@@ -85,6 +85,9 @@ pub fn Journal.new() -> Journal { Journal {} }
 
 pub fn Journal.end(self) -> Size { @start + @changes.size }
 
+// How many changes a feed has left to read.
+pub fn Journal.lag(self, feed: Feed) -> Int { @end() - feed.position }
+
 // Makes a registration, and records that it has appeared.
 pub fn Journal.add(edit self, address: Str, take descriptor: Descriptor) -> Registration {
   claim result.number == @last_number and @last_number == old @last_number + 1

@@ -244,14 +244,18 @@ pub fn Registry.register(edit self, client: Id<Client>, take descriptor: Descrip
 }
 
 // Changes one of this client's registrations. If it would be sent on as it is, nobody is told.
+//
+// Unlike `register`, this takes text. A client is told `NotYours` even if its changes are bad too,
+// and whether they're good depends on the descriptor, so they can't be judged until that's found.
 pub fn Registry.update(edit self, client: Id<Client>, number: Int, changes: Str)
     fails NotYours | BadDescriptor {
   claim if fails { identical(self, old self) }
-  claim (fails NotYours) == not any id: Id<Registration> { (old self).owns(client, id, number) }
+  claim (fails NotYours)
+    == not any id: Id<Registration> { (old self).owns_registration(client, id, number) }
 
   // The owner is only refused for what it asks, so no quota applies.
   claim every id: Id<Registration> {
-    if (old self).owns(client, id, number)
+    if (old self).owns_registration(client, id, number)
         and (old @registrations).at(id).descriptor.with_changes(changes) returns _ {
       succeeds
     }
@@ -259,14 +263,14 @@ pub fn Registry.update(edit self, client: Id<Client>, number: Int, changes: Str)
 
   // No other registration changes, so nobody else's does.
   claim every id: Id<Registration> {
-    if not (old self).owns(client, id, number) {
+    if not (old self).owns_registration(client, id, number) {
       identical(@registrations.get(id), (old @registrations).get(id))
     }
   }
 
   // An update that alters the descriptor is one change, and any other is none.
   claim every id: Id<Registration> {
-    if succeeds and (old self).owns(client, id, number) {
+    if succeeds and (old self).owns_registration(client, id, number) {
       before = (old @registrations).at(id).descriptor
       before.with_changes(changes) returns after
         and if after.json == before.json {
@@ -350,10 +354,12 @@ pub fn Registry.watch(edit self, client: Id<Client>, take query: Query) -> Int f
 }
 
 // Gives one of this client's watchers a new query, for the changes from now on.
+//
+// Unlike `watch`, this takes text, since a client is told `NotYours` even if its query is bad too.
 pub fn Registry.rewatch(edit self, client: Id<Client>, number: Int, text: Str)
     fails NotYours | BadQuery | OverQuota {
   claim if fails { identical(self, old self) }
-  claim (fails NotYours) == not any id: Id<Watcher> { (old self).has_opened(client, id, number) }
+  claim (fails NotYours) == not any id: Id<Watcher> { (old self).owns_watcher(client, id, number) }
 
   // However fast clients send them, waiting queries don't pile up without end.
   claim if succeeds { not (old self).is_out_of_room_for_queries(client) }
@@ -367,13 +373,13 @@ pub fn Registry.rewatch(edit self, client: Id<Client>, number: Int, text: Str)
   // No other watcher changes, so nobody else's does, and none has anything more to read.
   claim identical(self, Registry { ..old self, watchers: @watchers })
   claim every id: Id<Watcher> {
-    if not (old self).has_opened(client, id, number) {
+    if not (old self).owns_watcher(client, id, number) {
       identical(@watchers.get(id), (old @watchers).get(id))
     }
   }
 
   claim every id: Id<Watcher> {
-    if succeeds and (old self).has_opened(client, id, number) {
+    if succeeds and (old self).owns_watcher(client, id, number) {
       feed = @watchers.at(id).feed
       query.parse(text) returns parsed
         and identical(feed.latest_query(), parsed)
@@ -446,7 +452,7 @@ pub fn Registry.drop_watchers(edit self, client: Id<Client>) -> List<Int> {
   }
 
   claim result.is_sorted() and every number: Int {
-    result.has(number) == any id: Id<Watcher> { (old self).has_opened(client, id, number) }
+    result.has(number) == any id: Id<Watcher> { (old self).owns_watcher(client, id, number) }
   }
 
   numbers = @opened_by.members_of(client).map(id => @watchers.at(id).number).sorted()
@@ -515,7 +521,7 @@ pub fn Registry.rearmost_place(self, client: Id<Client>) -> Int? {
 pub fn Registry.is_lagging(self, client: Id<Client>, max_lag: Int) -> Bool {
   claim result == @has_watcher_behind(client, max_lag)
 
-  @opened_by.members_of(client).any(id => @journal.end() - @watchers.at(id).feed.position > max_lag)
+  @opened_by.members_of(client).any(id => @journal.lag(@watchers.at(id).feed) > max_lag)
 }
 
 // Returns the clients that have a watcher with more than `max_lag` changes left to read.
@@ -535,7 +541,7 @@ pub fn Registry.lagging_clients(self, max_lag: Int) -> List<Id<Client>> {
       }
     }
 
-    if @journal.end() - watcher.feed.position <= max_lag { continue }
+    if @journal.lag(watcher.feed) <= max_lag { continue }
     lagging.push_unique(
       @opened_by.owner_of(@watchers.id_at(at)) else panic("a watcher has a client")
     )
@@ -554,11 +560,17 @@ pub fn Registry.trim(edit self) {
 
 // ## Terms for claims
 
-spec fn Registry.owns(self, client: Id<Client>, id: Id<Registration>, number: Int) -> Bool {
+// Whether this client's registration, or its watcher, is the one that has this number.
+spec fn Registry.owns_registration(
+  self,
+  client: Id<Client>,
+  id: Id<Registration>,
+  number: Int,
+) -> Bool {
   @registered_by.owner_of(id) == client and @registrations.get(id)?.number == number
 }
 
-pub spec fn Registry.has_opened(self, client: Id<Client>, id: Id<Watcher>, number: Int) -> Bool {
+spec fn Registry.owns_watcher(self, client: Id<Client>, id: Id<Watcher>, number: Int) -> Bool {
   @opened_by.owner_of(id) == client and @watchers.get(id)?.number == number
 }
 
