@@ -2,12 +2,11 @@
 // server.
 import idmap { Id }
 import ./descriptor { BadDescriptor }
+import ./input { Input, max_line_size }
 import ./journal { Registration, Step }
 import ./pace { Pace, batch_size, turn_length }
 import ./query { BadQuery }
 import ./registry { Client, NotYours, OverQuota, Registry, Watcher }
-
-const max_line_size = 4096
 
 // A client whose input has ended may have crashed, which only a write would show. So it isn't kept
 // for longer than this with nothing to write, and a service isn't kept for longer at all.
@@ -17,8 +16,7 @@ const closing_time = 1s
 // it leaves no client both unread and unwritten to for longer than this.
 const probe_interval = 400ms
 
-// A session stops working when it has this much output, and the server stops reading for one that
-// has this much input.
+// A session stops working when it has this much output.
 pub const buffer_size = 64 << 10
 
 // A line of a listing. It's only looked up as it's written, so a slow reader holds little memory.
@@ -26,8 +24,7 @@ type ListingLine = registration(Id<Registration>) | watcher(Id<Watcher>) | end
 
 pub type Session {
   client: Id<Client>,
-  input: List<u8> = [],
-  input_ended_at: MonotonicTime? = none,
+  input: Input = Input.new(),
   out_of_touch_since: MonotonicTime? = none,
   listing: Deque<ListingLine> = Deque(),
   next_watcher: Size = 0,           // where the last turn left off among this client's watchers
@@ -43,17 +40,17 @@ pub type Progress = idle | busy | ended
 
 pub fn Session.new(client: Id<Client>) -> Session { Session { client } }
 
-pub fn Session.receive(edit self, bytes: [u8]) { @input.extend(bytes) }
+pub fn Session.receive(edit self, bytes: [u8]) { @input.add(bytes) }
 
-pub fn Session.end_input(edit self) { @input_ended_at = Clock.monotonic() }
+pub fn Session.end_input(edit self) { @input.end() }
 
-pub fn Session.has_room_for_input(self) -> Bool { @input.size < buffer_size }
+pub fn Session.has_room_for_input(self) -> Bool { @input.has_room() }
 
 pub fn Session.is_slow(self) -> Bool { @pace is some(pace) and pace.is_slow() }
 
 // How much longer the connection may stay open, whether or not its client is reading.
 pub fn Session.time_left(self, registry: Registry) -> Duration {
-  ended_at = @input_ended_at else return forever
+  ended_at = @input.ended_at else return forever
   if not registry.is_service(@client) { return forever }
   max(ended_at + closing_time - Clock.monotonic(), 0s)
 }
@@ -143,7 +140,7 @@ fn Session.count_turn(edit self, registry: Registry, took: Duration) {
 
 // A command only waits for the changes that came before it, since later ones may never stop.
 fn Session.is_command_due(edit self, registry: Registry) -> Bool {
-  if not @input.has('\n') { return false }
+  if not @input.has_line() { return false }
   changes = @command_follows else registry.change_count()
   @command_follows = changes
   registry.has_read(@client, changes)
@@ -179,7 +176,7 @@ fn Session.must_yield(self, turn_end: MonotonicTime) -> Bool {
 
 // How long the server has been neither reading from this client nor writing to it.
 fn Session.time_out_of_touch(edit self) -> Duration {
-  is_being_read = @has_room_for_input() and @input_ended_at is none
+  is_being_read = @has_room_for_input() and @input.ended_at is none
   if is_being_read or not @output.is_empty() { return 0s }
 
   now = Clock.monotonic()
@@ -192,26 +189,24 @@ fn Session.run_next_command(edit self, edit registry: Registry, may_change: Bool
   // A command that's run early mustn't be answered ahead of the one before it.
   if @answer_rewatch() { return :busy }
 
-  line_end = @input.find_or_end('\n')
-  line = copy (@input[..line_end].strip_suffix("\r") else @input[..line_end])
-  if line.size > max_line_size {
-    return @end_with("too_long a line is at most {max_line_size} bytes")
-  }
+  match @input.peek() {
+    :line(line) => {
+      if not may_change and (line.starts_with("register ") or line.starts_with("update ")) {
+        return :busy
+      }
 
-  if line_end < @input.size {
-    if not may_change and (line.starts_with("register ") or line.starts_with("update ")) {
-      return :busy
+      progress = @run_command(edit registry, copy line)
+      @input.remove_line()
+      @command_follows = none
+      progress
     }
+    :too_long => @end_with("too_long a line is at most {max_line_size} bytes")
+    :incomplete => :idle
 
-    @input.remove_range(0, line_end + 1)
-    @command_follows = none
-    return @run_command(edit registry, line)
+    // The sender may have crashed partway through this line, so it isn't run.
+    :cut_off => @end_with("bad_command the last line has no newline")
+    :ended => :ended
   }
-
-  if @input_ended_at is none { return :idle }
-
-  // The sender may have crashed partway through this line, so it isn't run.
-  if @input.is_empty() { :ended } else { @end_with("bad_command the last line has no newline") }
 }
 
 fn Session.run_command(edit self, edit registry: Registry, line: [u8]) -> Progress {

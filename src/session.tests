@@ -144,7 +144,7 @@ fn World.give_turn(edit self, seat: Seat, room: Size) -> Progress {
   while lines.first() is some(line) and @is_due(seat, line) { _ = lines.remove(0) }
 
   // Whatever is left has to be the reply to a command that it has just run.
-  if @peers[seat].session.input.count(byte => byte == '\n') < @peers[seat].sent.size {
+  if @peers[seat].session.input.bytes.count(byte => byte == '\n') < @peers[seat].sent.size {
     sent = @peers[seat].sent.remove(0)
     expect @owes_nothing_from_before(seat, sent.at)
     expect lines == @run(seat, sent.command)
