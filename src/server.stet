@@ -4,6 +4,7 @@ import idmap { Id }
 import net
 import sockets
 import tasks
+import ./output
 import ./registry { Client, Registry }
 import ./session { Progress, Session }
 
@@ -20,7 +21,7 @@ const max_time_without_rest = 1ms
 const max_hold = 1s
 
 const limits = conns.Limits {
-  max_unsent_bytes: session.buffer_size,
+  max_unsent_bytes: output.buffer_size,
   max_connections: 4096,
   idle_timeout: forever,  // A service may have no more to say. TCP keepalive finds a dead one.
   write_timeout: 60s,
@@ -168,9 +169,9 @@ fn give_turn(
 // Hands a session's output to its socket. If the socket can't take it, returns what becomes of the
 // session.
 fn flush(edit open: Session, client: Id<Client>, edit all: Conns<Id<Client>>) -> Progress? {
-  if open.output.is_empty() { return none }
-  match all.send(client, open.output) {
-    :queued => open.output = ""
+  if open.output.text.is_empty() { return none }
+  match all.send(client, open.output.text) {
+    :queued => open.output.text = ""
     :full => return :idle
     :closed => return :ended
   }
@@ -185,7 +186,7 @@ fn Server.end_session(edit self, client: Id<Client>) {
 
   // There will be no later turn, so the socket has to take the last output now.
   @sockets.set_max_unsent(client, Size.max_items())
-  _ = @sockets.send(client, ended.output)
+  _ = @sockets.send(client, ended.output.text)
   @sockets.close(client)
 }
 

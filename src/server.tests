@@ -195,8 +195,8 @@ test "the server never sleeps while it owes a client that has room" (actions: Li
     bench.settle()
     for edit client in clients {
       if edit bench.server.sessions.get(client) is some(open) {
-        if not open.output.is_empty() { continue }
-        expect open.take_turn(edit bench.server.registry) is :idle and open.output.is_empty()
+        if not open.output.text.is_empty() { continue }
+        expect open.take_turn(edit bench.server.registry) is :idle and open.output.text.is_empty()
       } else {
         client = bench.connect("watch\n")
         bench.settle()
@@ -248,7 +248,7 @@ fn Reader.follow(edit self, line: Str) {
 // The socket takes nothing, so the service reads its session's output just when the test says.
 fn Bench.read(edit self, client: Id<Client>, edit reader: Reader) {
   edit open = @server.sessions.get(client) else panic("the service was disconnected")
-  for line in replace(edit open.output, "").lines() { reader.follow(line) }
+  for line in replace(edit open.output.text, "").lines() { reader.follow(line) }
 }
 
 fn expect_service_stays(events: [Event]) {
@@ -291,7 +291,7 @@ fn expect_service_stays(events: [Event]) {
   loop {
     bench.read(service, edit reader)
     bench.settle()
-    if bench.server.sessions.get(service)?.output == "" { break }
+    if bench.server.sessions.get(service)?.output.text == "" { break }
   }
 
   // Each watcher has been told of every update, or else that it was dropped.

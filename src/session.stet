@@ -3,7 +3,7 @@
 import idmap { Id }
 import ./descriptor { BadDescriptor }
 import ./input { Input, max_line_size }
-import ./journal { Registration, Step }
+import ./output { Output }
 import ./pace { Pace, batch_size, turn_length }
 import ./query { BadQuery }
 import ./registry { Client, NotYours, OverQuota, Registry, Watcher }
@@ -16,23 +16,13 @@ const closing_time = 1s
 // it leaves no client both unread and unwritten to for longer than this.
 const probe_interval = 400ms
 
-// A session stops working when it has this much output.
-pub const buffer_size = 64 << 10
-
-// A line of a listing. It's only looked up as it's written, so a slow reader holds little memory.
-type ListingLine = registration(Id<Registration>) | watcher(Id<Watcher>) | end
-
 pub type Session {
   client: Id<Client>,
   input: Input = Input.new(),
-  out_of_touch_since: MonotonicTime? = none,
-  listing: Deque<ListingLine> = Deque(),
-  next_watcher: Size = 0,           // where the last turn left off among this client's watchers
-  command_follows: Size? = none,    // how many changes came before the next command
-  unanswered_rewatch: Int? = none,  // the watcher whose `watching` has yet to be written
-  dropped: List<Int> = [],          // the watchers whose `dropped` has yet to be written
-  pace: Pace? = none,               // since its watchers last caught up
-  pub output: Text = "",
+  pub output: Output = Output.new(),
+  next_watcher: Size = 0,         // where the last turn left off among this client's watchers
+  command_follows: Size? = none,  // how many changes came before the next command
+  pace: Pace? = none,             // since its watchers last caught up
 }
 
 // How a turn left a session. One that's `busy` needs another turn even if nothing else happens.
@@ -74,12 +64,9 @@ pub fn Session.take_turn(edit self, edit registry: Registry, may_change: Bool = 
 
   turn_began = Clock.monotonic()
   turn_end = turn_began + turn_length
-  while @listing.pop_front() is some(line) {
-    @write_listing_line(registry, line)
+  while @output.write_due_line(registry) {
     if @must_yield(turn_end) { return :busy }
   }
-
-  for number in replace(edit @dropped, []) { @say("dropped {number}") }
 
   has_caught_up = @write_notices(edit registry, turn_end)
   if has_caught_up { @pace = none } else { @count_turn(registry, Clock.monotonic() - turn_began) }
@@ -88,10 +75,11 @@ pub fn Session.take_turn(edit self, edit registry: Registry, may_change: Bool = 
     return @run_next_command(edit registry, may_change)
   }
 
-  // Every command has a reply, so one that's run early serves as a probe.
+  // Every command has a reply, so one that's run early serves as a probe. If the last command's
+  // reply is still being held, that goes first.
   silence = @time_out_of_touch()
   if silence >= probe_interval and not @has_room_for_input() {
-    @run_next_command(edit registry, may_change)
+    if @output.release_watching() { :busy } else { @run_next_command(edit registry, may_change) }
   } else if silence >= closing_time {
     @end_with("too_slow a query has {closing_time} to find a match once its client stops sending")
   } else {
@@ -112,7 +100,7 @@ fn Session.write_notices(edit self, edit registry: Registry, turn_end: Monotonic
     var steps = 0
     while steps < batch_size and registry.advance(watcher) is some(step) {
       steps += 1
-      @write_step(number, step)
+      @output.write_step(number, step)
       if @must_yield(turn_end) {
         // One that only had the end of this turn begins the next, or it could trail the others.
         if steps_in_turn > 0 { @next_watcher = at }
@@ -156,7 +144,7 @@ pub fn Session.give_up_on_notices(edit self, edit registry: Registry) -> Progres
   // No watcher ends unawares.
   claim every id: Id<Watcher> {
     if (old registry).watcher(id) is some(watcher) and registry.watcher(id) is none {
-      @dropped.has(watcher.number)
+      @output.owed.has(:dropped(watcher.number))
     }
   }
 
@@ -164,31 +152,23 @@ pub fn Session.give_up_on_notices(edit self, edit registry: Registry) -> Progres
     return @end_with("too_slow this connection fell too far behind")
   }
 
-  _ = @answer_rewatch()
-  @dropped += registry.drop_watchers(@client)
+  for number in registry.drop_watchers(@client) { @output.owe(:dropped(number)) }
+
   @next_watcher = 0
   :busy
 }
 
 fn Session.must_yield(self, turn_end: MonotonicTime) -> Bool {
-  @output.size >= buffer_size or Clock.monotonic() >= turn_end
+  @output.is_full() or Clock.monotonic() >= turn_end
 }
 
 // How long the server has been neither reading from this client nor writing to it.
 fn Session.time_out_of_touch(edit self) -> Duration {
   is_being_read = @has_room_for_input() and @input.ended_at is none
-  if is_being_read or not @output.is_empty() { return 0s }
-
-  now = Clock.monotonic()
-  since = @out_of_touch_since else now
-  @out_of_touch_since = since
-  now - since
+  if is_being_read { 0s } else { @output.time_silent() }
 }
 
 fn Session.run_next_command(edit self, edit registry: Registry, may_change: Bool) -> Progress {
-  // A command that's run early mustn't be answered ahead of the one before it.
-  if @answer_rewatch() { return :busy }
-
   match @input.peek() {
     :line(line) => {
       if not may_change and (line.starts_with("register ") or line.starts_with("update ")) {
@@ -228,9 +208,9 @@ fn Session.run_command(edit self, edit registry: Registry, line: [u8]) -> Progre
 }
 
 fn Session.register(edit self, edit registry: Registry, text: Str) {
-  parsed = descriptor.parse(text) catch e { return @say("error bad_descriptor {e.reason}") }
+  parsed = descriptor.parse(text) catch e { return @output.say("error bad_descriptor {e.reason}") }
   number = registry.register(@client, parsed) catch e { return @refuse(e, "registrations") }
-  @say("registered {number}")
+  @output.say("registered {number}")
 }
 
 fn Session.update(edit self, edit registry: Registry, text: Str) {
@@ -238,11 +218,12 @@ fn Session.update(edit self, edit registry: Registry, text: Str) {
   {
     number = read_number(word) else fail NotYours {}
     registry.update(@client, number, (changes else "").trim())
-    @say("updated {number}")
+    @output.say("updated {number}")
   } catch e {
     match e {
-      NotYours(_) => @say("error not_yours this connection has no registration with that number")
-      BadDescriptor(bad) => @say("error bad_descriptor {bad.reason}")
+      NotYours(_) =>
+        @output.say("error not_yours this connection has no registration with that number")
+      BadDescriptor(bad) => @output.say("error bad_descriptor {bad.reason}")
     }
   }
 }
@@ -254,9 +235,9 @@ fn read_number(word: Str) -> Int? {
 }
 
 fn Session.watch(edit self, edit registry: Registry, text: Str) {
-  parsed = query.parse(text) catch e { return @say("error bad_query {e.reason}") }
+  parsed = query.parse(text) catch e { return @output.say("error bad_query {e.reason}") }
   number = registry.watch(@client, parsed) catch e { return @refuse(e, "watchers") }
-  @say("watching {number}")
+  @output.say("watching {number}")
 }
 
 // The watcher may have earlier changes still to read, so the reply waits until it has read them.
@@ -265,58 +246,22 @@ fn Session.rewatch(edit self, edit registry: Registry, text: Str) {
   {
     number = read_number(word) else fail NotYours {}
     registry.rewatch(@client, number, (new_query else "").trim())
-    @unanswered_rewatch = number
+    @output.owe(:watching(number))
   } catch e {
     match e {
-      NotYours(_) => @say("error not_yours this connection has no watcher with that number")
-      BadQuery(bad) => @say("error bad_query {bad.reason}")
+      NotYours(_) => @output.say("error not_yours this connection has no watcher with that number")
+      BadQuery(bad) => @output.say("error bad_query {bad.reason}")
       OverQuota(quota) => @refuse(quota, "new queries waiting")
     }
   }
 }
 
-// Returns false if no reply was owed.
-fn Session.answer_rewatch(edit self) -> Bool {
-  number = @unanswered_rewatch.take() else return false
-  @say("watching {number}")
-  true
-}
-
-fn Session.write_step(edit self, watcher: Int, step: Step) {
-  match step {
-    :notice(:appeared(entry)) => @say("appeared {watcher} {entry.number} {entry.descriptor.json}")
-    :notice(:changed(entry)) => @say("changed {watcher} {entry.number} {entry.descriptor.json}")
-    :notice(:resumed(entry)) => @say("resumed {watcher} {entry.number} {entry.descriptor.json}")
-    :notice(:suspended(number)) => @say("suspended {watcher} {number}")
-    :notice(:disappeared(number)) => @say("disappeared {watcher} {number}")
-    :synced => @say("synced {watcher}")
-    :rewatching => _ = @answer_rewatch()
-    :no_match => {}
-  }
-}
-
 fn Session.start_listing(edit self, registry: Registry) {
-  for id in registry.registration_ids() { @listing.push_back(:registration(id)) }
+  for id in registry.registration_ids() { @output.owe(:registration(id)) }
 
-  for id in registry.watcher_ids() { @listing.push_back(:watcher(id)) }
+  for id in registry.watcher_ids() { @output.owe(:watcher(id)) }
 
-  @listing.push_back(:end)
-}
-
-// An entry that has gone since the listing began is left out.
-fn Session.write_listing_line(edit self, registry: Registry, line: ListingLine) {
-  match line {
-    :registration(id) => if registry.registration(id) is some(entry) {
-      @say("registration {entry.number} {entry.address} {entry.descriptor.json}")
-    }
-    :watcher(id) => if registry.watcher(id) is some(entry) {
-      @say("watcher {entry.number} {entry.address} {entry.feed.latest_query().text}".trim_end())
-    }
-    :end => {
-      @say("end")
-      @listing.shrink_to_fit()
-    }
-  }
+  @output.owe(:end)
 }
 
 fn Session.refuse(edit self, quota: OverQuota, things: Str) {
@@ -325,16 +270,10 @@ fn Session.refuse(edit self, quota: OverQuota, things: Str) {
     :server => "the registry"
   }
 
-  @say("error full {holder} has too many {things}")
+  @output.say("error full {holder} has too many {things}")
 }
 
 fn Session.end_with(edit self, error: Str) -> Progress {
-  @say("error {error}")
+  @output.say("error {error}")
   :ended
-}
-
-fn Session.say(edit self, line: Str) {
-  @output.add(line)
-  @output.push('\n')
-  @out_of_touch_since = none
 }

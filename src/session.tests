@@ -2,6 +2,7 @@
 // model. Like a client, the model knows registrations and watchers only by their numbers.
 import clock { FakeClock }
 import sim
+import ./output { buffer_size }
 
 type Seat = Int where 0 <= it < 3
 type Level = Int where 0 <= it < 3
@@ -138,9 +139,9 @@ fn World.leave(edit self, seat: Seat) {
 
 // Gives a session a turn in which it has `room` bytes to fill, and checks each line that it writes.
 fn World.give_turn(edit self, seat: Seat, room: Size) -> Progress {
-  @peers[seat].session.output = " ".repeat(buffer_size - room)
+  @peers[seat].session.output.text = " ".repeat(buffer_size - room)
   progress = @peers[seat].session.take_turn(edit @registry)
-  var lines = @peers[seat].session.output[buffer_size - room..].lines().map(line => copy line)
+  var lines = @peers[seat].session.output.text[buffer_size - room..].lines().map(line => copy line)
   while lines.first() is some(line) and @is_due(seat, line) { _ = lines.remove(0) }
 
   // Whatever is left has to be the reply to a command that it has just run.
@@ -384,7 +385,7 @@ test "a listing leaves out what goes while it's being written, and what comes" {
   service.receive("register \{}\nregister \{}\nwatch\n")
   while service.take_turn(edit registry) is :busy {}
 
-  operator.output = " ".repeat(buffer_size - 1)
+  operator.output.text = " ".repeat(buffer_size - 1)
   operator.receive("list\n")
   for _ in 0..2 { _ = operator.take_turn(edit registry) }
 
@@ -392,7 +393,7 @@ test "a listing leaves out what goes while it's being written, and what comes" {
   _ = registry.register(registry.connect("10.0.0.3:3"), descriptor.parse("\{}"))
   while operator.take_turn(edit registry) is :busy {}
 
-  expect operator.output.trim_start() == "registration 1 10.0.0.1:1 \{}\nend\n"
+  expect operator.output.text.trim_start() == "registration 1 10.0.0.1:1 \{}\nend\n"
 }
 
 // A test can't see what's freed, but memory that was kept wouldn't be asked for again.
@@ -430,10 +431,10 @@ test "only a client that can't be read from has a command run ahead of its `sync
   while not lines.has("synced 1") {
     _ = session.take_turn(edit registry)
     longest_silence = max(longest_silence, Clock.ms - last_written)
-    for line in session.output.lines() { lines.push(line) }
+    for line in session.output.text.lines() { lines.push(line) }
 
-    if not session.output.is_empty() { last_written = Clock.ms }
-    session.output = ""
+    if not session.output.text.is_empty() { last_written = Clock.ms }
+    session.output.text = ""
   }
 
   before_synced = lines[..lines.find("synced 1") else panic("the loop ended on it")]
@@ -464,8 +465,8 @@ test "a client that isn't being read from is written to or disconnected, whateve
     if session.time_left(registry) == 0s { break }
     progress = session.take_turn(edit registry)
     expect Clock.ms - last_written <= 1200
-    if not session.output.is_empty() { last_written = Clock.ms }
-    session.output = ""
+    if not session.output.text.is_empty() { last_written = Clock.ms }
+    session.output.text = ""
   }
 }
 
@@ -489,7 +490,7 @@ test "new queries that are run early are answered in order, and then take over i
   var lines = List<Text>()
   while lines.count(line => line == "synced 1") < 3 {
     expect session.take_turn(edit registry) is :busy
-    for line in replace(edit session.output, "").lines() { lines.push(line) }
+    for line in replace(edit session.output.text, "").lines() { lines.push(line) }
   }
 
   expect lines[3].starts_with("watching ") and lines[4].starts_with("error bad_query ")
@@ -516,8 +517,8 @@ test "a client whose new queries pile up is refused more once there are 1,000, a
   refusal = "error full the registry has too many new queries waiting"
   while (counts.get(refusal) else 0) < 20 {
     expect session.take_turn(edit registry) is :busy and Clock.ms - last_written <= 600
-    if not session.output.is_empty() { last_written = Clock.ms }
-    for line in replace(edit session.output, "").lines() { counts.increment(line) }
+    if not session.output.text.is_empty() { last_written = Clock.ms }
+    for line in replace(edit session.output.text, "").lines() { counts.increment(line) }
 
     feed = registry.watcher(registry.watchers_of(session.client)[0])?.feed else panic("it stays")
     expect feed.rewatches.size <= 1000 and (not counts.has(refusal) or feed.rewatches.size >= 999)
@@ -527,9 +528,11 @@ test "a client whose new queries pile up is refused more once there are 1,000, a
 test "a client whose watcher keeps up may send any number of new queries at once" {
   var registry = Registry.new(), session = Session.new(registry.connect("here")), output = ""
   session.receive("watch\n" + "rewatch 1 {"n=1..1".pad_end(100)}\n".repeat(1000))
-  while session.take_turn(edit registry) is :busy { output += replace(edit session.output, "") }
+  while session.take_turn(edit registry) is :busy {
+    output += replace(edit session.output.text, "")
+  }
 
-  expect output + session.output == "watching 1\nsynced 1\n".repeat(1001)
+  expect output + session.output.text == "watching 1\nsynced 1\n".repeat(1001)
 }
 
 test "a half-closed client is answered in full for as long as its query finds matches"
@@ -544,11 +547,13 @@ test "a half-closed client is answered in full for as long as its query finds ma
   session.end_input()
   started = Clock.ms
   var output = ""
-  while session.take_turn(edit registry) is :busy { output += replace(edit session.output, "") }
+  while session.take_turn(edit registry) is :busy {
+    output += replace(edit session.output.text, "")
+  }
 
   expect Clock.ms - started > 4000
   expect output.count("appeared ") == 10 and output.ends_with("synced 1\n")
-  expect session.output == ""
+  expect session.output.text == ""
 }
 
 test "a client is slow once its turns keep running out of time, and until it has caught up"
