@@ -1,12 +1,11 @@
 // The protocol, for one connection. It turns input into output, and leaves the socket to the
 // server.
 import idmap { Id }
-import ./descriptor { BadDescriptor }
+import ./command { Command }
 import ./input { Input, max_line_size }
 import ./output { Output }
 import ./pace { Pace, batch_size, turn_length }
-import ./query { BadQuery }
-import ./registry { Client, NotYours, OverQuota, Registry, Watcher }
+import ./registry { Client, Registry, Watcher }
 
 // A client whose input has ended may have crashed, which only a write would show. So it isn't kept
 // for longer than this with nothing to write, and a service isn't kept for longer at all.
@@ -171,14 +170,15 @@ fn Session.time_out_of_touch(edit self) -> Duration {
 fn Session.run_next_command(edit self, edit registry: Registry, may_change: Bool) -> Progress {
   match @input.peek() {
     :line(line) => {
-      if not may_change and (line.starts_with("register ") or line.starts_with("update ")) {
-        return :busy
+      command = Command(line)
+      if command.may_make_change() and not may_change { return :busy }
+      command.run(@client, edit registry, edit @output) catch e {
+        return @end_with("bad_command {e.reason}")
       }
 
-      progress = @run_command(edit registry, copy line)
       @input.remove_line()
       @command_follows = none
-      progress
+      :busy
     }
     :too_long => @end_with("too_long a line is at most {max_line_size} bytes")
     :incomplete => :idle
@@ -187,90 +187,6 @@ fn Session.run_next_command(edit self, edit registry: Registry, may_change: Bool
     :cut_off => @end_with("bad_command the last line has no newline")
     :ended => :ended
   }
-}
-
-fn Session.run_command(edit self, edit registry: Registry, line: [u8]) -> Progress {
-  text = line.utf8() else return @end_with("bad_command a line has to be UTF-8")
-  (command, rest) = text.cut(' ')
-  argument = (rest else "").trim()
-  match command {
-    "register" => @register(edit registry, argument)
-    "update" => @update(edit registry, argument)
-    "watch" => @watch(edit registry, argument)
-    "rewatch" => @rewatch(edit registry, argument)
-    "list" if argument.is_empty() => @start_listing(registry)
-
-    // The client may be speaking another protocol, as a browser would, so no more of it is run.
-    else => return @end_with("bad_command expected register, update, watch, rewatch or list")
-  }
-
-  :busy
-}
-
-fn Session.register(edit self, edit registry: Registry, text: Str) {
-  parsed = descriptor.parse(text) catch e { return @output.say("error bad_descriptor {e.reason}") }
-  number = registry.register(@client, parsed) catch e { return @refuse(e, "registrations") }
-  @output.say("registered {number}")
-}
-
-fn Session.update(edit self, edit registry: Registry, text: Str) {
-  (word, changes) = text.cut(' ')
-  {
-    number = read_number(word) else fail NotYours {}
-    registry.update(@client, number, (changes else "").trim())
-    @output.say("updated {number}")
-  } catch e {
-    match e {
-      NotYours(_) =>
-        @output.say("error not_yours this connection has no registration with that number")
-      BadDescriptor(bad) => @output.say("error bad_descriptor {bad.reason}")
-    }
-  }
-}
-
-// A number has to be written as the server writes it, so `02` and `+2` aren't 2.
-fn read_number(word: Str) -> Int? {
-  number = try word.to_int()
-  if word == "{number}" { number } else { none }
-}
-
-fn Session.watch(edit self, edit registry: Registry, text: Str) {
-  parsed = query.parse(text) catch e { return @output.say("error bad_query {e.reason}") }
-  number = registry.watch(@client, parsed) catch e { return @refuse(e, "watchers") }
-  @output.say("watching {number}")
-}
-
-// The watcher may have earlier changes still to read, so the reply waits until it has read them.
-fn Session.rewatch(edit self, edit registry: Registry, text: Str) {
-  (word, new_query) = text.cut(' ')
-  {
-    number = read_number(word) else fail NotYours {}
-    registry.rewatch(@client, number, (new_query else "").trim())
-    @output.owe(:watching(number))
-  } catch e {
-    match e {
-      NotYours(_) => @output.say("error not_yours this connection has no watcher with that number")
-      BadQuery(bad) => @output.say("error bad_query {bad.reason}")
-      OverQuota(quota) => @refuse(quota, "new queries waiting")
-    }
-  }
-}
-
-fn Session.start_listing(edit self, registry: Registry) {
-  for id in registry.registration_ids() { @output.owe(:registration(id)) }
-
-  for id in registry.watcher_ids() { @output.owe(:watcher(id)) }
-
-  @output.owe(:end)
-}
-
-fn Session.refuse(edit self, quota: OverQuota, things: Str) {
-  holder = match quota {
-    :client => "this connection"
-    :server => "the registry"
-  }
-
-  @output.say("error full {holder} has too many {things}")
 }
 
 fn Session.end_with(edit self, error: Str) -> Progress {

@@ -3,12 +3,13 @@
 import clock { FakeClock }
 import sim
 import ./output { buffer_size }
+import ./descriptor
 
 type Seat = Int where 0 <= it < 3
 type Level = Int where 0 <= it < 3
 type Number = Int where 1 <= it <= 4
 
-type Command =
+type Request =
   | register(Level)
   | update(Number, Level)
   | watch(low: Level, span: Level)
@@ -18,10 +19,10 @@ type Command =
 
 // A seat holds one client at a time, and `leave` puts a new one there. A short turn has room for
 // one line, so that other things happen partway through a reply.
-type Action = send(Seat, Command) | ask(Seat, Command) | short_turn(Seat) | turn(Seat) | leave(Seat)
+type Action = send(Seat, Request) | ask(Seat, Request) | short_turn(Seat) | turn(Seat) | leave(Seat)
 
 // Each `at` is how many actions had begun.
-data Sent { command: Command, at: Int }
+data Sent { command: Request, at: Int }
 data Notice { line: Text, at: Int }
 
 data Service { seat: Seat, number: Int, level: Level, address: Text }
@@ -51,7 +52,7 @@ data World {
 
 fn offer(level: Level) -> Text { "\{\"level\":{level}}" }
 
-fn Command.line(self) -> Text {
+fn Request.line(self) -> Text {
   match self {
     :register(level) => "register {offer(level)}"
     :update(number, level) => "update {number} {offer(level)}"
@@ -178,7 +179,7 @@ fn World.owes_nothing_from_before(self, seat: Seat, at: Int) -> Bool {
 }
 
 // Runs a command in the model, and returns the lines that it's answered with at once.
-fn World.run(edit self, seat: Seat, command: Command) -> List<Text> {
+fn World.run(edit self, seat: Seat, command: Request) -> List<Text> {
   address = @peers[seat].address
   match command {
     :register(_) if @services.count(service => service.seat == seat) == 256 => [
@@ -293,12 +294,12 @@ test "clients read just the lines that a plain model says" (actions: List<Action
 }
 
 test "a refused command takes no number" {
-  command = each(Command.register(0), Command.watch(0, 0))
+  command = each(Request.register(0), Request.watch(0, 0))
   compare_with_model(List.filled(257, Action.ask(0, command)) + [:ask(1, command)])
 }
 
 test "a client may leave, register or update at any point of a listing or a snapshot" {
-  command = each(Command.list, Command.watch(0, 2))
+  command = each(Request.list, Request.watch(0, 2))
   turns = List.filled(each(0..7), Action.short_turn(2))
   meanwhile = each(
     Action.leave(0),
@@ -404,7 +405,10 @@ test "a session keeps no memory from a listing that it has finished" {
 
   var sizes = List<Int>()
   for _ in 0..2 {
-    sizes.push(sim.bytes_allocated(() => session.start_listing(registry)))
+    sizes.push(sim.bytes_allocated(() => {
+      Command("list").run(session.client, edit registry, edit session.output)
+    }))
+
     while session.take_turn(edit registry) is :busy {}
   }
 
