@@ -2,9 +2,7 @@
 //
 // All that its turns take is set against how far its rearmost watcher moves. So it makes no
 // difference whether the time goes on one query, on many or on writing their notices.
-
-pub const turn_length = 1ms
-pub const batch_size = 64  // how many steps a watcher takes before its client's next one does
+import ./turn { batch_size, turn_length }
 
 // A turn that fills its output may be brief, but sending that and the next round take about this.
 const shortest_turn = 100us

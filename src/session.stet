@@ -4,22 +4,16 @@ import idmap { Id }
 import ./command { Command }
 import ./input { Input, max_line_size }
 import ./output { Output }
-import ./pace { Pace, batch_size, turn_length }
+import ./pace { Pace }
+import ./probe { closing_time }
 import ./registry { Client, Registry, Watcher }
-
-// A client whose input has ended may have crashed, which only a write would show. So it isn't kept
-// for longer than this with nothing to write, and a service isn't kept for longer at all.
-const closing_time = 1s
-
-// The server can't see a connection close behind input that it isn't reading, unless it writes. So
-// it leaves no client both unread and unwritten to for longer than this.
-const probe_interval = 400ms
+import ./turn { Rotation, Turn }
 
 pub type Session {
   client: Id<Client>,
   input: Input = Input.new(),
   pub output: Output = Output.new(),
-  next_watcher: Size = 0,         // where the last turn left off among this client's watchers
+  rotation: Rotation = Rotation.new(),
   command_follows: Size? = none,  // how many changes came before the next command
   pace: Pace? = none,             // since its watchers last caught up
 }
@@ -61,58 +55,30 @@ pub fn Session.take_turn(edit self, edit registry: Registry, may_change: Bool = 
   claim before Registry.update(_, client, _, _) { client == old @client }
   claim before Registry.rewatch(_, client, _, _) { client == old @client }
 
-  turn_began = Clock.monotonic()
-  turn_end = turn_began + turn_length
+  turn = Turn.begin()
   while @output.write_due_line(registry) {
-    if @must_yield(turn_end) { return :busy }
+    if turn.is_over(@output) { return :busy }
   }
 
-  has_caught_up = @write_notices(edit registry, turn_end)
-  if has_caught_up { @pace = none } else { @count_turn(registry, Clock.monotonic() - turn_began) }
+  has_caught_up = @rotation.write_notices(@client, edit registry, edit @output, turn)
+  if has_caught_up { @pace = none } else { @count_turn(registry, turn.time_taken()) }
 
   if has_caught_up or @is_command_due(registry) {
     return @run_next_command(edit registry, may_change)
   }
 
-  // Every command has a reply, so one that's run early serves as a probe. If the last command's
-  // reply is still being held, that goes first.
-  silence = @time_out_of_touch()
-  if silence >= probe_interval and not @has_room_for_input() {
-    if @output.release_watching() { :busy } else { @run_next_command(edit registry, may_change) }
-  } else if silence >= closing_time {
-    @end_with("too_slow a query has {closing_time} to find a match once its client stops sending")
-  } else {
-    :busy
-  }
-}
+  match probe.advise(@input, edit @output) {
+    :carry_on => :busy
 
-// Returns whether all of the watchers caught up. They go in rotation, so that none is left behind
-// by the others.
-fn Session.write_notices(edit self, edit registry: Registry, turn_end: MonotonicTime) -> Bool {
-  watchers = copy registry.watchers_of(@client)
-  var caught_up_in_a_row = 0, steps_in_turn = 0
-  while caught_up_in_a_row < watchers.size {
-    at = @next_watcher
-    watcher = watchers[at]
-    @next_watcher = (at + 1) % watchers.size
-    number = registry.watcher(watcher)?.number else panic("a client's watchers are all live")
-    var steps = 0
-    while steps < batch_size and registry.advance(watcher) is some(step) {
-      steps += 1
-      @output.write_step(number, step)
-      if @must_yield(turn_end) {
-        // One that only had the end of this turn begins the next, or it could trail the others.
-        if steps_in_turn > 0 { @next_watcher = at }
-        return false
-      }
+    // Every command has a reply, so one that's run early will do, once the last has been answered.
+    :write_something => if @output.release_watching() {
+      :busy
+    } else {
+      @run_next_command(edit registry, may_change)
     }
-
-    steps_in_turn += steps
-    caught_up_in_a_row = if steps < batch_size { caught_up_in_a_row + 1 } else { 0 }
+    :disconnect =>
+      @end_with("too_slow a query has {closing_time} to find a match once its client stops sending")
   }
-
-  @next_watcher = 0
-  true
 }
 
 fn Session.count_turn(edit self, registry: Registry, took: Duration) {
@@ -153,18 +119,8 @@ pub fn Session.give_up_on_notices(edit self, edit registry: Registry) -> Progres
 
   for number in registry.drop_watchers(@client) { @output.owe(:dropped(number)) }
 
-  @next_watcher = 0
+  @rotation = Rotation.new()
   :busy
-}
-
-fn Session.must_yield(self, turn_end: MonotonicTime) -> Bool {
-  @output.is_full() or Clock.monotonic() >= turn_end
-}
-
-// How long the server has been neither reading from this client nor writing to it.
-fn Session.time_out_of_touch(edit self) -> Duration {
-  is_being_read = @has_room_for_input() and @input.ended_at is none
-  if is_being_read { 0s } else { @output.time_silent() }
 }
 
 fn Session.run_next_command(edit self, edit registry: Registry, may_change: Bool) -> Progress {
