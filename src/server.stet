@@ -5,6 +5,7 @@ import net
 import sockets
 import tasks
 import ./output
+import ./pace { Backpressure }
 import ./registry { Client, Registry }
 import ./session { Progress, Session }
 
@@ -13,12 +14,6 @@ const drain_timeout = 2s
 // The runtime seldom asks the system which sockets are ready unless this task is asleep. So a
 // server that always has work rests this often, for as short a time as it can.
 const max_time_without_rest = 1ms
-
-// A client can fall behind through no fault of its own, when others make changes faster than its
-// turns can deliver them. So once it's halfway to `max_lag`, registrations and updates wait for it,
-// though never for longer than this. The other half is room for the disappearances, which can't
-// wait.
-const max_hold = 1s
 
 const limits = conns.Limits {
   max_unsent_bytes: output.buffer_size,
@@ -43,10 +38,7 @@ type Server {
   sockets: Conns<Id<Client>> = Conns.new(limits),
   sessions: Map<Id<Client>, Session> = Map(),
   registry: Registry = Registry.new(),
-  // How many changes a watcher may leave unread, which bounds the journal's memory. It allows for a
-  // full registry to empty and fill again, twice over.
-  max_lag: Size = 50_000,
-  held_since: MonotonicTime? = none,  // when registrations and updates began to wait
+  backpressure: Backpressure = Backpressure.new(),
 }
 
 // The most that a wait brought.
@@ -63,13 +55,13 @@ pub fn run(take listener: net.Conn) {
     var news = server.take_in(listener, patience, must_rest)
     until = Clock.monotonic() + busy_for
     while news is :connection or (news is :input and must_rest) {
-      if server.held_since is not none or Clock.monotonic() >= until { break }
+      if server.backpressure.is_holding() or Clock.monotonic() >= until { break }
       news = server.take_in(listener, 0s, must_rest)
     }
 
     if must_rest or patience > 0s { busy_for = 0s }
     turns_began = Clock.monotonic()
-    patience = server.give_turns()
+    patience = server.work()
     busy_for += Clock.monotonic() - turns_began
   }
 
@@ -117,38 +109,45 @@ fn Server.accept(edit self, take socket: net.Conn) {
   if not @sockets.add(client, socket) { @end_session(client) }
 }
 
-// Returns how long the next round may wait for the sockets.
-fn Server.give_turns(edit self) -> Duration {
-  may_change = if @held_since is some(at) { Clock.monotonic() - at >= max_hold } else { true }
+// Does a round's work, and returns how long the next round may wait for the sockets.
+fn Server.work(edit self) -> Duration {
   changes_before = @registry.change_count()
-  var patience: Duration = forever, ended = List<Id<Client>>(), must_hold = false
-  for client, edit open in @sessions {
-    match give_turn(edit open, client, edit @sockets, edit @registry, may_change) {
-      :idle => patience = min(patience, open.time_left(@registry))
-      :busy => {
-        patience = 0s
+  may_change = @backpressure.allows_changes()
+  turns = @give_turns(may_change)
+  @backpressure.end_round(may_change, turns.is_anyone_waited_for)
 
-        // Nobody waits for a slow client, or for one whose socket is full, which is `idle`.
-        if not open.is_slow() and @registry.is_lagging(client, @max_lag / 2) { must_hold = true }
-      }
-      :ended => ended.push(client)
-    }
-  }
-
-  if not must_hold { @held_since = none } else if may_change { @held_since = Clock.monotonic() }
-
-  for client in @registry.lagging_clients(@max_lag) {
-    Log.line("giving up on the watchers of a client that is over {@max_lag} changes behind")
-    edit open = @sessions.get(client) else panic("a client has a session")
-    if open.give_up_on_notices(edit @registry) is :ended { ended.push(client) }
-  }
-
-  for client in ended { @end_session(client) }
+  too_slow = @give_up_on_laggards()
+  for client in turns.ended + too_slow { @end_session(client) }
 
   @registry.trim()
 
   // A session that has had its turn hasn't seen the changes that came after it.
-  if @registry.change_count() == changes_before { patience } else { 0s }
+  if @registry.change_count() == changes_before { turns.patience } else { 0s }
+}
+
+// What came of giving every session a turn.
+type Turns {
+  patience: Duration = forever,  // how soon one needs another, even if nothing happens
+  ended: List<Id<Client>> = [],
+  is_anyone_waited_for: Bool = false,
+}
+
+fn Server.give_turns(edit self, may_change: Bool) -> Turns {
+  var turns = Turns {}
+  for client, edit open in @sessions {
+    progress = give_turn(edit open, client, edit @sockets, edit @registry, may_change)
+    match progress {
+      :idle => turns.patience = min(turns.patience, open.time_left(@registry))
+      :busy => turns.patience = 0s
+      :ended => turns.ended.push(client)
+    }
+
+    if @backpressure.waits_for(client, progress, open.pace, @registry) {
+      turns.is_anyone_waited_for = true
+    }
+  }
+
+  turns
 }
 
 // A session does no work until its socket has taken what it last wrote.
@@ -177,6 +176,19 @@ fn flush(edit open: Session, client: Id<Client>, edit all: Conns<Id<Client>>) ->
   }
 
   none
+}
+
+// Returns those that have to be disconnected.
+fn Server.give_up_on_laggards(edit self) -> List<Id<Client>> {
+  var ended = List<Id<Client>>()
+  for client in @backpressure.laggards(@registry) {
+    max_lag = @backpressure.max_lag
+    Log.line("giving up on the watchers of a client that is over {max_lag} changes behind")
+    edit open = @sessions.get(client) else panic("a client has a session")
+    if open.give_up_on_notices(edit @registry) is :ended { ended.push(client) }
+  }
+
+  ended
 }
 
 // Every way that a connection can end comes through here.

@@ -15,8 +15,10 @@ WorkClock is Clock {
   forward now, monotonic_micros
 }
 
+fn server_with_max_lag(max_lag: Size) -> Server { Server { backpressure: Backpressure(max_lag) } }
+
 // The far ends of the sockets are only kept open. No test writes enough to fill one.
-type Bench { server: Server = Server { max_lag: 200 }, far_ends: List<net.Conn> = [] }
+type Bench { server: Server = server_with_max_lag(200), far_ends: List<net.Conn> = [] }
 
 fn Bench.connect(edit self, commands: Str) -> Id<Client> {
   :ok(near, far) = Sockets.pair() else panic("a fake pair can't fail")
@@ -29,7 +31,7 @@ fn Bench.connect(edit self, commands: Str) -> Id<Client> {
 }
 
 fn Bench.settle(edit self) {
-  while @server.give_turns() == 0s {}
+  while @server.work() == 0s {}
 }
 
 // Connects a service whose queries match nothing.
@@ -52,7 +54,7 @@ fn Bench.churn(edit self) -> Int {
 
   var rounds = 0
   while services.any(service => @server.sessions.has(service)) {
-    _ = @server.give_turns()
+    _ = @server.work()
     rounds += 1
   }
 
@@ -73,7 +75,7 @@ test "registrations wait for a client whose queries are cheap, so it keeps its w
 
 test "a client whose queries are costly holds up nobody, and loses its watchers"
     with fake_net, Clock = WorkClock { step_ns: 20_000 } {
-  var bench = Bench { server: Server { max_lag: 400 } }
+  var bench = Bench { server: server_with_max_lag(400) }
   watcher = bench.connect_watcher()
   for _ in 0..5 { expect bench.churn() == 6 }
 
@@ -92,7 +94,7 @@ fn Bench.update_in_bulk(edit self) -> Int {
 
   var rounds = 0
   while @server.registry.change_count() < goal {
-    _ = @server.give_turns()
+    _ = @server.work()
     rounds += 1
   }
 
@@ -134,7 +136,7 @@ test "whatever a client's queries cost, others wait for it no longer than 300 µ
 test "only registrations and updates wait, and for a second at most"
     with fake_net, Clock = WorkClock { step_ns: 900 } {
   command = each("register \{}\n", "update 1 \{\"a\":1}\n")
-  var bench = Bench { server: Server { max_lag: 10_000 } }
+  var bench = Bench { server: server_with_max_lag(10_000) }
   service = bench.connect("register \{}\n")
   watcher = bench.connect_watcher()
   for _ in 0..30 {
@@ -144,18 +146,18 @@ test "only registrations and updates wait, and for a second at most"
     }
   }
 
-  _ = bench.server.give_turns()
+  _ = bench.server.work()
   started = Clock.monotonic()
   changes_before = bench.server.registry.change_count()
   bench.server.handle(:data(service, copy command.bytes))
   other = bench.connect("watch\n")
-  _ = bench.server.give_turns()
+  _ = bench.server.work()
   expect bench.server.registry.watchers_of(other).size == 1
   bench.server.end_session(other)
 
   while bench.server.registry.change_count() == changes_before {
     Clock.elapsed_ns += 7_000_000  // The rest of each round takes this long.
-    _ = bench.server.give_turns()
+    _ = bench.server.work()
   }
 
   expect 990ms <= Clock.monotonic() - started <= 1010ms
@@ -252,7 +254,7 @@ fn Bench.read(edit self, client: Id<Client>, edit reader: Reader) {
 }
 
 fn expect_service_stays(events: [Event]) {
-  var bench = Bench { server: Server { max_lag: 6 } }, reader = Reader {}
+  var bench = Bench { server: server_with_max_lag(6) }, reader = Reader {}
   other = bench.connect("register \{\"n\":0}\n")
   service = bench.connect("register \{}\n")
   bench.settle()
@@ -284,7 +286,7 @@ fn expect_service_stays(events: [Event]) {
       commands.push(line)
     }
 
-    _ = bench.server.give_turns()
+    _ = bench.server.work()
     expect bench.server.registry.is_service(service)
   }
 

@@ -14,8 +14,8 @@ pub type Session {
   input: Input = Input.new(),
   pub output: Output = Output.new(),
   rotation: Rotation = Rotation.new(),
+  pub readonly pace: Pace = Pace.new(),
   command_follows: Size? = none,  // how many changes came before the next command
-  pace: Pace? = none,             // since its watchers last caught up
 }
 
 // How a turn left a session. One that's `busy` needs another turn even if nothing else happens.
@@ -28,8 +28,6 @@ pub fn Session.receive(edit self, bytes: [u8]) { @input.add(bytes) }
 pub fn Session.end_input(edit self) { @input.end() }
 
 pub fn Session.has_room_for_input(self) -> Bool { @input.has_room() }
-
-pub fn Session.is_slow(self) -> Bool { @pace is some(pace) and pace.is_slow() }
 
 // How much longer the connection may stay open, whether or not its client is reading.
 pub fn Session.time_left(self, registry: Registry) -> Duration {
@@ -61,7 +59,11 @@ pub fn Session.take_turn(edit self, edit registry: Registry, may_change: Bool = 
   }
 
   has_caught_up = @rotation.write_notices(@client, edit registry, edit @output, turn)
-  if has_caught_up { @pace = none } else { @count_turn(registry, turn.time_taken()) }
+  if has_caught_up {
+    @pace.catch_up()
+  } else {
+    @pace.count_turn(@client, registry, turn.time_taken())
+  }
 
   if has_caught_up or @is_command_due(registry) {
     return @run_next_command(edit registry, may_change)
@@ -78,16 +80,6 @@ pub fn Session.take_turn(edit self, edit registry: Registry, may_change: Bool = 
     }
     :disconnect =>
       @end_with("too_slow a query has {closing_time} to find a match once its client stops sending")
-  }
-}
-
-fn Session.count_turn(edit self, registry: Registry, took: Duration) {
-  watchers = registry.watchers_of(@client).size
-  place = registry.rearmost_place(@client) else panic("a client with no watchers has caught up")
-  if edit @pace is some(pace) {
-    pace.count_turn(took, place, watchers)
-  } else {
-    @pace = Pace(place, watchers)
   }
 }
 

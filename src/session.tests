@@ -570,10 +570,10 @@ test "a client is slow once its turns keep running out of time, and until it has
   for _ in 0..4 { world.act(:ask(2, :register(0))) }
 
   world.act(:turn(0))
-  expect not world.peers[0].session.is_slow()
+  expect not world.peers[0].session.pace.is_slow()
   world.act(:turn(0))
-  expect world.peers[0].session.is_slow()
+  expect world.peers[0].session.pace.is_slow()
   while world.give_turn(0, buffer_size) is :busy {}
 
-  expect not world.peers[0].session.is_slow()
+  expect not world.peers[0].session.pace.is_slow()
 }
