@@ -4,16 +4,13 @@ import idmap { Id }
 import net
 import sockets
 import tasks
+import ./intake { Intake, News }
 import ./output
 import ./pace { Backpressure }
 import ./registry { Client, Registry }
 import ./session { Progress, Session }
 
 const drain_timeout = 2s
-
-// The runtime seldom asks the system which sockets are ready unless this task is asleep. So a
-// server that always has work rests this often, for as short a time as it can.
-const max_time_without_rest = 1ms
 
 const limits = conns.Limits {
   max_unsent_bytes: output.buffer_size,
@@ -41,28 +38,14 @@ type Server {
   backpressure: Backpressure = Backpressure.new(),
 }
 
-// The most that a wait brought.
-type News = nothing | input | connection
-
 // Serves the clients that connect to `listener`, until this task is canceled.
 pub fn run(take listener: net.Conn) {
-  var server = Server {}, patience: Duration = forever, busy_for = 0s
+  var server = Server {}, intake = Intake.new()
   while not tasks.is_canceled() {
-    // A wait accepts just one connection, and hears from about 64. So that costly turns don't keep
-    // a crowd waiting, this goes on for up to as long as the turns took. It doesn't while changes
-    // are held, since each connection adds one to those that the hold has to let through.
-    must_rest = patience == 0s and busy_for >= max_time_without_rest
-    var news = server.take_in(listener, patience, must_rest)
-    until = Clock.monotonic() + busy_for
-    while news is :connection or (news is :input and must_rest) {
-      if server.backpressure.is_holding() or Clock.monotonic() >= until { break }
-      news = server.take_in(listener, 0s, must_rest)
-    }
-
-    if must_rest or patience > 0s { busy_for = 0s }
-    turns_began = Clock.monotonic()
+    intake.take_in(server.backpressure.is_holding(), patience => server.wait(listener, patience))
+    work_began = Clock.monotonic()
     patience = server.work()
-    busy_for += Clock.monotonic() - turns_began
+    intake.count_work(Clock.monotonic() - work_began, patience)
   }
 
   Net.close(listener)
@@ -70,8 +53,7 @@ pub fn run(take listener: net.Conn) {
 }
 
 // Waits for the sockets, and handles what they have.
-fn Server.take_in(edit self, listener: net.Conn, patience: Duration, must_rest: Bool) -> News {
-  if must_rest { _ = Timer.sleep(1us) }  // A wait with so short a limit would take a millisecond.
+fn Server.wait(edit self, listener: net.Conn, patience: Duration) -> News {
   tasks.limit_waits(patience, () => @sockets.wait_and_accept([listener.id()]))
   var news = News.nothing
   while @sockets.next() is some(event) {
