@@ -40,6 +40,16 @@ pub fn Output.say(edit self, line: Str) {
 
 pub fn Output.owe(edit self, line: Owed) { @owed.push_back(line) }
 
+pub fn Output.owe_dropped(edit self, watchers: [Int]) {
+  claim every number in watchers { @owed.has(:dropped(number)) }
+
+  for at, watcher in watchers {
+    invariant every number in watchers[..at] { @owed.has(:dropped(number)) }
+
+    @owe(:dropped(watcher))
+  }
+}
+
 // Writes the oldest line that's owed, or returns false if none is due.
 pub fn Output.write_due_line(edit self, registry: Registry) -> Bool {
   if @is_holding_watching() { return false }

@@ -109,8 +109,7 @@ pub fn Session.give_up_on_notices(edit self, edit registry: Registry) -> Progres
     return @end_with("too_slow this connection fell too far behind")
   }
 
-  for number in registry.drop_watchers(@client) { @output.owe(:dropped(number)) }
-
+  @output.owe_dropped(registry.drop_watchers(@client))
   @rotation = Rotation.new()
   :busy
 }
