@@ -43,11 +43,7 @@ pub fn Output.owe(edit self, line: Owed) { @owed.push_back(line) }
 pub fn Output.owe_dropped(edit self, watchers: [Int]) {
   claim every number in watchers { @owed.has(:dropped(number)) }
 
-  for at, watcher in watchers {
-    invariant every number in watchers[..at] { @owed.has(:dropped(number)) }
-
-    @owe(:dropped(watcher))
-  }
+  for watcher in watchers { @owe(:dropped(watcher)) }
 }
 
 // Writes the oldest line that's owed, or returns false if none is due.
