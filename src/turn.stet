@@ -6,15 +6,16 @@ import ./registry { Client, Registry }
 pub const turn_length = 1ms
 pub const batch_size = 64  // how many steps a watcher takes before its client's next one does
 
-pub type Turn { began: MonotonicTime }
+pub type Turn { began: MonotonicTime, ends: MonotonicTime }
 
-pub fn Turn.begin() -> Turn { Turn { began: Clock.monotonic() } }
+pub fn Turn.begin() -> Turn {
+  began = Clock.monotonic()
+  Turn { began, ends: began + turn_length }
+}
 
 pub fn Turn.time_taken(self) -> Duration { Clock.monotonic() - @began }
 
-pub fn Turn.is_over(self, output: Output) -> Bool {
-  output.is_full() or @time_taken() >= turn_length
-}
+pub fn Turn.is_over(self, output: Output) -> Bool { output.is_full() or Clock.monotonic() >= @ends }
 
 // A client's watchers go in rotation, so that none is left behind by the others. `next` is where
 // the last turn left off.
