@@ -13,7 +13,7 @@
    that doesn't match my query, I only hear `suspended` and `disappeared`, and only if it once
    matched the query that my watcher had then.
 6. A client that is slow, has costly queries or sends nonsense doesn't hold up mine.
-7. If I add a service on `appeared` or `resumed`, replace it on `changed`, and drop it on
+7. If I add a service on `appeared` or `resumed`, replace it on `changed`, and remove it on
    `suspended` or `disappeared`, then once I've caught up I hold exactly the live services that
    match my latest query, with their current descriptors.
 8. Only my own connection can change my registration, or my query.

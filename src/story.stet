@@ -167,7 +167,7 @@ pub spec fn standing_after(notice: Notice) -> Standing {
 
 // `appeared` comes first and only then, and nothing follows `disappeared`. In between, `changed`
 // and `suspended` are about a service that the client holds, and `resumed` about one that it
-// dropped.
+// set aside.
 pub spec fn may_be_told(told: [Notice], notice: Notice) -> Bool {
   match standing(told, told_number(notice)) {
     :untold => notice is :appeared(_)
